@@ -1,0 +1,3 @@
+# logictree
+
+Reads an earthquake logic tree, and counts, lists and prunes the complete models that it describes.
