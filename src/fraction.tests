@@ -1,0 +1,31 @@
+fn ratio(top: u64, bottom: u64) -> Fraction { Fraction(Nat.from_u64(top), Nat.from_u64(bottom)) }
+
+type Positive = u16 where it > 0
+
+test "decimals and ratios are read exactly" {
+  expect parse("0.25") == ratio(1, 4)
+  expect parse(".50") == ratio(1, 2)
+  expect parse("2/6") == ratio(1, 3)
+  expect parse("1") == Fraction.one()
+  expect parse("0.3333333333333333333333333333333333333333") != ratio(1, 3)
+}
+
+test "anything else isn't a fraction" {
+  expect parse(each("", ".", "-1", "+1", "1e-3", "1/0", "1/", "/2", "0.5/2", "1/2/3", "1.2.3"))
+    is none
+}
+
+test "a fraction prints as a decimal if it has one" {
+  expect "{ratio(1, 8)} {ratio(3, 1000)} {ratio(2, 6)}" == "0.125 0.003 1/3"
+  expect "{ratio(0, 7)} {ratio(7, 7)} {ratio(100, 1)} {ratio(11, 10)}" == "0 1 100 1.1"
+}
+
+test "what's printed reads back the same" (top: u16, bottom: Positive) {
+  expect parse("{ratio(top, bottom)}") == ratio(top, bottom)
+}
+
+test "arithmetic agrees with small integers" (a: u16, b: Positive, c: Positive, d: Positive) {
+  expect ratio(a, b).times(ratio(c, d)) == ratio(u64(a) * c, u64(b) * d)
+  expect ratio(a, b).over(ratio(c, d)) == ratio(u64(a) * d, u64(b) * c)
+  expect ratio(a, b).compare(ratio(c, d)) == (Int(a) * d - Int(c) * b).sign()
+}
