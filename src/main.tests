@@ -1,0 +1,37 @@
+// These tests run the real main on a simulated machine.
+import server/scenarios { CommandResult, run_command }
+
+const small = "choice source [faults: 0.6 [choice mmax [7.0: 1/3, 7.5: 2/3]], grid: 0.4]"
+
+fn with_tool(scene: fn()) {
+  files: [(Str, [u8])] = [("small", small), ("bad", "choice a [x: 1]\n  choice b [x: 0.9]")]
+  scenarios.run(main, autostart: false, files: files, scene)
+}
+
+fn printed(stdout: Str) -> CommandResult { CommandResult { stdout } }
+
+fn refused(exit_code: u8, message: Str) -> CommandResult {
+  CommandResult { exit_code, stderr: "{message}\n" }
+}
+
+test "check reads a file or standard input" with scenarios {
+  with_tool(() => {
+    expect run_command("check small") == printed("ok\n")
+    expect run_command("check -", input: "\u{feff}{small}") == printed("ok\n")
+  })
+}
+
+test "a mistake in a tree is reported with its place, and exits with 1" with scenarios {
+  with_tool(() => {
+    expect run_command("check bad") == refused(1, "bad:2:3: the weights of b add up to 0.9, not 1")
+    expect run_command("check -") == refused(1, "<stdin>:1:1: the tree has no choices")
+    expect run_command("check -", input: [0xff]) == refused(1, "<stdin>: this isn't UTF-8 text")
+  })
+}
+
+test "a wrong command line or a missing file exits with 2" with scenarios {
+  with_tool(() => {
+    expect run_command("check none") == refused(2, "logictree: none: no such file or folder")
+    expect run_command(each("", "check", "grow small")).exit_code == 2
+  })
+}

@@ -1,0 +1,129 @@
+// Reads the bracketed notation, and checks each choice's weights.
+
+import scan
+import unicode
+import ./fraction { Fraction }
+import ./tree { Alternative, Choice, Item, Mistake, Tree }
+import ./weights { Weights }
+
+// Far more than any real tree needs, and few enough to fit on the stack.
+pub const max_nesting = 2000
+
+type Parser { input: scan.Scanner }
+
+pub fn parse(text: Str) -> Tree {
+  var parser = Parser { input: scan.new(text, scan.Comments { line: "#" }) }
+  parser.tree() catch TooDeep(_) {
+    fail parser.mistake("this is nested more than {max_nesting} levels deep")
+  }
+}
+
+fn Parser.tree(edit self) -> Tree {
+  var items = List<Item>()
+  while @input.skip_to_token() is not none { items.push(@item("'choice'")) }
+  if items.is_empty() { fail @mistake("the tree has no choices") }
+  Tree { items }
+}
+
+// Reads the items up to a closing bracket.
+fn Parser.block(edit self) -> List<Item> {
+  max_depth max_nesting
+
+  var items = List<Item>()
+  while not @input.eat_token("]") { items.push(@item("'choice' or ']'")) }
+  items
+}
+
+fn Parser.item(edit self, expected: Str) -> Item {
+  offset = @next_offset()
+  if @eat_keyword("choice") { return :choice(@choice(offset)) }
+  fail @unexpected(expected)
+}
+
+fn Parser.choice(edit self, offset: Size) -> Choice {
+  name = @name("the choice's name")
+  @expect_token("[")
+  var alternatives = List<Alternative>(), written = List<Fraction>(), seen = Set<Text>()
+  while not @input.eat_token("]") {
+    start = @next_offset()
+    label = @name("an alternative or ']'")
+    if seen.has(label) {
+      fail Mistake { offset: start, message: "{name} has two alternatives named {label}" }
+    }
+
+    seen.add(label)
+    @expect_token(":")
+    written.push(@weight())
+    items: List<Item> = if @input.eat_token("[") { @block() } else { [] }
+    alternatives.push(Alternative { name: label, items })
+    _ = @input.eat_token(",")
+  }
+
+  weights = Weights(written) catch e {
+    message = match e {
+      :zero(at) => "{name}={alternatives[at].name} has a weight of 0, so leave it out"
+      :wrong_sum(sum) => "the weights of {name} add up to {sum}, not 1"
+    }
+
+    fail Mistake { offset, message }
+  }
+
+  Choice { offset, name, alternatives, weights }
+}
+
+fn Parser.weight(edit self) -> Fraction {
+  weight = fraction.parse(@peek_word()) else fail @unexpected("a weight such as 0.25 or 1/3")
+  _ = @word()
+  weight
+}
+
+fn Parser.name(edit self, expected: Str) -> Text {
+  name = @peek_word()
+  if name.is_empty() or name.has('/') { fail @unexpected(expected) }
+  @word()
+}
+
+// Names, keywords and weights are all words.
+fn is_in_word(c: Char) -> Bool {
+  if Int(c) < 128 {
+    c is 'a'..='z' | 'A'..='Z' | '0'..='9' | '_' | '.' | '-' | '+' | '/'
+  } else {
+    unicode.is_letter(c)
+  }
+}
+
+fn Parser.word(edit self) -> Text {
+  _ = @input.skip_to_token()
+  @input.eat_chars_while(is_in_word)
+}
+
+fn Parser.peek_word(self) -> Text {
+  var ahead = copy self
+  ahead.word()
+}
+
+fn Parser.eat_keyword(edit self, keyword: Str) -> Bool {
+  @peek_word() == keyword and @input.eat_token(keyword)
+}
+
+fn Parser.expect_token(edit self, token: Str) {
+  if not @input.eat_token(token) { fail @unexpected("'{token}'") }
+}
+
+fn Parser.next_offset(edit self) -> Size {
+  _ = @input.skip_to_token()
+  @input.offset()
+}
+
+fn Parser.unexpected(edit self, expected: Str) -> Mistake {
+  _ = @input.skip_to_token()
+  word = @peek_word()
+  found = match @input.peek() {
+    none => "the end of the file"
+    some(c) => if word.is_empty() { "'{c}'" } else { "'{word}'" }
+  }
+
+  @mistake("expected {expected}, but found {found}")
+}
+
+fn Parser.mistake(self, message: Str) -> Mistake { Mistake { offset: @input.offset(), message } }

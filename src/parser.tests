@@ -1,0 +1,46 @@
+fn refusal(text: Str) -> Text {
+  _ = parse(text) catch e { return "{e.offset}: {e.message}" }
+  "accepted"
+}
+
+test "a tree prints in a standard layout, which reads back the same" {
+  printed = """
+    choice source [
+      faults: 0.6 [
+        choice mmax [
+          7.0: 1/3
+          7.5: 2/3
+        ]
+      ]
+      Tōhoku: 0.4
+    ]
+
+    """
+
+  text = "choice source[faults:3/5[choice mmax[7.0: 1/3, 7.5: 4/6,]] # why\r\n Tōhoku : .40 []]"
+  expect parse(text).notation() == printed
+  expect parse(printed).notation() == printed
+}
+
+test "bad weights are refused" {
+  expect refusal("choice a [x: 0.5, y: 0.4]") == "0: the weights of a add up to 0.9, not 1"
+  expect refusal("choice a [x: 1 [choice b []]]") == "16: the weights of b add up to 0, not 1"
+  expect refusal("choice a [x: 1, y: 0]") == "0: a=y has a weight of 0, so leave it out"
+  expect refusal("choice a [x: -1, y: 2]")
+    == "13: expected a weight such as 0.25 or 1/3, but found '-1'"
+}
+
+test "bad notation is refused" {
+  expect refusal("# nothing") == "9: the tree has no choices"
+  expect refusal("choices a [x: 1]") == "0: expected 'choice', but found 'choices'"
+  expect refusal("choice a [x: 1]]") == "15: expected 'choice', but found ']'"
+  expect refusal("choice a/b [x: 1]") == "7: expected the choice's name, but found 'a/b'"
+  expect refusal("choice a [x 1]") == "12: expected ':', but found '1'"
+  expect refusal("choice a [x: 0.5, x: 0.5]") == "18: a has two alternatives named x"
+  expect refusal("choice a [x: 1")
+    == "14: expected an alternative or ']', but found the end of the file"
+}
+
+test "nesting that would overflow the stack is refused" {
+  expect refusal("choice a [x: 1 [".repeat(5000)).ends_with("nested more than 2000 levels deep")
+}
