@@ -3,6 +3,7 @@
 import cli
 import io
 import scan
+import ./expansion
 import ./parser
 import ./tree { Mistake }
 
@@ -20,7 +21,7 @@ fn Command.file(self) -> cli.FileOrDash {
 }
 
 fn run(command: Command, text: Str, print: fn([u8]) fails io.Error) {
-  _ = parser.parse(text)
+  _ = expansion.expand(parser.parse(text))
   match command {
     :check(_) => print("ok\n")
   }

@@ -3,13 +3,13 @@
 import scan
 import unicode
 import ./fraction { Fraction }
-import ./tree { Alternative, Choice, Item, Mistake, Tree }
+import ./tree { Alternative, Choice, Item, Mistake, Subtree, Tree, Use }
 import ./weights { Weights }
 
 // Far more than any real tree needs, and few enough to fit on the stack.
 pub const max_nesting = 2000
 
-type Parser { input: scan.Scanner }
+type Parser { input: scan.Scanner, subtrees: Map<Text, Size> = Map() }
 
 pub fn parse(text: Str) -> Tree {
   var parser = Parser { input: scan.new(text, scan.Comments { line: "#" }) }
@@ -19,10 +19,34 @@ pub fn parse(text: Str) -> Tree {
 }
 
 fn Parser.tree(edit self) -> Tree {
-  var items = List<Item>()
-  while @input.skip_to_token() is not none { items.push(@item("'choice'")) }
+  var subtrees = List<Subtree>(), items = List<Item>()
+  while @input.skip_to_token() is not none {
+    offset = @input.offset()
+    if @eat_keyword("define") {
+      subtrees.push(@subtree(offset))
+    } else {
+      items.push(@item("'choice', 'use' or 'define'"))
+    }
+  }
+
   if items.is_empty() { fail @mistake("the tree has no choices") }
-  Tree { items }
+  Tree { subtrees, items }
+}
+
+fn Parser.subtree(edit self, offset: Size) -> Subtree {
+  name = @name("the subtree's name")
+  if @subtrees.has(name) {
+    fail Mistake { offset, message: "the subtree {name} is defined twice" }
+  }
+
+  @expect_token("[")
+  items = @block()
+  if items.is_empty() {
+    fail Mistake { offset, message: "the subtree {name} has no choices" }
+  }
+
+  @subtrees[name] = @subtrees.size
+  Subtree { offset, name, items }
 }
 
 // Reads the items up to a closing bracket.
@@ -30,14 +54,23 @@ fn Parser.block(edit self) -> List<Item> {
   max_depth max_nesting
 
   var items = List<Item>()
-  while not @input.eat_token("]") { items.push(@item("'choice' or ']'")) }
+  while not @input.eat_token("]") { items.push(@item("'choice', 'use' or ']'")) }
   items
 }
 
 fn Parser.item(edit self, expected: Str) -> Item {
   offset = @next_offset()
   if @eat_keyword("choice") { return :choice(@choice(offset)) }
+  if @eat_keyword("use") { return :use(@use(offset)) }
   fail @unexpected(expected)
+}
+
+fn Parser.use(edit self, offset: Size) -> Use {
+  name = @name("a subtree's name")
+  subtree = @subtrees.get(name)
+    else fail Mistake { offset, message: "no subtree named {name} is defined before this" }
+
+  Use { offset, subtree, label: if @eat_keyword("as") { @name("a label") } else { none } }
 }
 
 fn Parser.choice(edit self, offset: Size) -> Choice {
@@ -73,14 +106,14 @@ fn Parser.choice(edit self, offset: Size) -> Choice {
 
 fn Parser.weight(edit self) -> Fraction {
   weight = fraction.parse(@peek_word()) else fail @unexpected("a weight such as 0.25 or 1/3")
-  _ = @word()
+  _ = eat_word(edit @input)
   weight
 }
 
 fn Parser.name(edit self, expected: Str) -> Text {
   name = @peek_word()
   if name.is_empty() or name.has('/') { fail @unexpected(expected) }
-  @word()
+  eat_word(edit @input)
 }
 
 // Names, keywords and weights are all words.
@@ -92,14 +125,14 @@ fn is_in_word(c: Char) -> Bool {
   }
 }
 
-fn Parser.word(edit self) -> Text {
-  _ = @input.skip_to_token()
-  @input.eat_chars_while(is_in_word)
+fn eat_word(edit input: scan.Scanner) -> Text {
+  _ = input.skip_to_token()
+  input.eat_chars_while(is_in_word)
 }
 
 fn Parser.peek_word(self) -> Text {
-  var ahead = copy self
-  ahead.word()
+  var ahead = copy @input
+  eat_word(edit ahead)
 }
 
 fn Parser.eat_keyword(edit self, keyword: Str) -> Bool {

@@ -32,8 +32,9 @@ test "bad weights are refused" {
 
 test "bad notation is refused" {
   expect refusal("# nothing") == "9: the tree has no choices"
-  expect refusal("choices a [x: 1]") == "0: expected 'choice', but found 'choices'"
-  expect refusal("choice a [x: 1]]") == "15: expected 'choice', but found ']'"
+  expect refusal("choices a [x: 1]")
+    == "0: expected 'choice', 'use' or 'define', but found 'choices'"
+  expect refusal("choice a [x: 1]]") == "15: expected 'choice', 'use' or 'define', but found ']'"
   expect refusal("choice a/b [x: 1]") == "7: expected the choice's name, but found 'a/b'"
   expect refusal("choice a [x 1]") == "12: expected ':', but found '1'"
   expect refusal("choice a [x: 0.5, x: 0.5]") == "18: a has two alternatives named x"
@@ -43,4 +44,16 @@ test "bad notation is refused" {
 
 test "nesting that would overflow the stack is refused" {
   expect refusal("choice a [x: 1 [".repeat(5000)).ends_with("nested more than 2000 levels deep")
+}
+
+test "subtrees are printed first" {
+  expect parse("choice a [x: 1] define s [choice b [y: 1]] use s use s as n").notation()
+    == "define s [\n  choice b [\n    y: 1\n  ]\n]\n\nchoice a [\n  x: 1\n]\nuse s\nuse s as n\n"
+}
+
+test "a subtree is defined once, before it's used" {
+  expect refusal("use s") == "0: no subtree named s is defined before this"
+  expect refusal("define s [use s]") == "10: no subtree named s is defined before this"
+  expect refusal("define s []") == "0: the subtree s has no choices"
+  expect refusal("define s [choice a [x: 1]] define s []") == "27: the subtree s is defined twice"
 }

@@ -5,9 +5,21 @@ import ./weights { Weights }
 // Something that's wrong with a tree, at a byte offset in its text.
 pub data Mistake { offset: Size, message: Text }
 
-pub data Tree { items: List<Item> }
+pub data Tree { subtrees: List<Subtree>, items: List<Item> }
 
-pub type Item = choice(Choice)
+// A subtree can only use those before it, so none contains itself.
+pub data Subtree { offset: Size, name: Text, items: List<Item> }
+
+pub type Item = choice(Choice) | use(Use)
+
+// `subtree` is a position in the tree's list.
+pub data Use { offset: Size, subtree: Size, label: Text? }
+
+// Returns what goes in front of the names in the subtree, given what goes in front of those
+// outside.
+pub fn Use.prefix_inside(self, outside: Str) -> Text {
+  if @label is some(label) { "{outside}{label}/" } else { outside }
+}
 
 pub data Choice { offset: Size, name: Text, alternatives: List<Alternative>, weights: Weights }
   where alternatives.size == weights.shares.size
@@ -18,25 +30,36 @@ pub data Alternative { name: Text, items: List<Item> }
 // Prints the notation that the parser reads.
 pub fn Tree.notation(self) -> Text {
   var out = ""
-  add_items(edit out, @items, "")
+  for subtree in @subtrees {
+    out.add("define {subtree.name} [\n")
+    @add_items(edit out, subtree.items, "  ")
+    out.add("]\n\n")
+  }
+
+  @add_items(edit out, @items, "")
   out
 }
 
-fn add_items(edit out: Text, items: [Item], indent: Str) {
+fn Tree.add_items(self, edit out: Text, items: [Item], indent: Str) {
   for item in items {
     match item {
-      :choice(choice) => add_choice(edit out, choice, indent)
+      :choice(choice) => @add_choice(edit out, choice, indent)
+      :use(use) => {
+        out.add("{indent}use {@subtrees[use.subtree].name}")
+        if use.label is some(label) { out.add(" as {label}") }
+        out.add("\n")
+      }
     }
   }
 }
 
-fn add_choice(edit out: Text, choice: Choice, indent: Str) {
+fn Tree.add_choice(self, edit out: Text, choice: Choice, indent: Str) {
   out.add("{indent}choice {choice.name} [\n")
   for at, alternative in choice.alternatives {
     out.add("{indent}  {alternative.name}: {choice.weights.at(at)}")
     if not alternative.items.is_empty() {
       out.add(" [\n")
-      add_items(edit out, alternative.items, "{indent}    ")
+      @add_items(edit out, alternative.items, "{indent}    ")
       out.add("{indent}  ]")
     }
 

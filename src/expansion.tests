@@ -1,0 +1,38 @@
+fn names(text: Str) -> Text {
+  expand(parser.parse(text)).sites.map(site => site.name).join(" ")
+}
+
+fn refusal(text: Str) -> Text {
+  _ = expand(parser.parse(text)) catch e { return "{e.offset}: {e.message}" }
+  "accepted"
+}
+
+const fault = "define fault [choice mmax [low: 1]] "
+
+test "a label goes in front of a subtree's names" {
+  expect names("{fault} use fault use fault as north") == "mmax north/mmax"
+  expect names("{fault} define zone [use fault as a use fault] use zone as west")
+    == "west/a/mmax west/mmax"
+}
+
+test "branches share the sites of a subtree that they both use" {
+  expect names("{fault} choice source [a: 0.5 [use fault] b: 0.5 [use fault]]") == "mmax source"
+}
+
+test "a name may be chosen in two branches, but not twice on one path" {
+  expect names("choice a [x: 0.5 [choice b [p: 1]] y: 0.5 [choice b [q: 1]]]") == "b b a"
+  expect refusal("choice a [x: 1] choice a [y: 1]") == "16: a is chosen twice on one path"
+  expect refusal("choice a [x: 1 [choice a [y: 1]]]") == "0: a is chosen twice on one path"
+  expect refusal("{fault}use fault use fault") == "46: mmax is chosen twice on one path"
+}
+
+test "a subtree has to be used" {
+  expect refusal("{fault} define zone [use fault] choice a [x: 1]")
+    == "37: the subtree zone is never used"
+}
+
+test "subtrees that would overflow the stack are refused" {
+  var text = "define s0 [choice a [x: 1]]"
+  for level in 1..=5000 { text.add(" define s{level} [use s{level - 1}]") }
+  expect refusal("{text} use s5000") == "0: subtrees nest this more than 2000 levels deep"
+}
