@@ -1,5 +1,7 @@
-// Puts subtrees where they're used, gives each choice its full name, and checks those names.
+// Puts subtrees where they're used, gives each choice its full name, and checks the names
+// in its condition.
 
+import ./condition { Condition }
 import ./parser { max_nesting }
 import ./tree { Choice, Item, Mistake, Tree, Use }
 import ./weights { Weights }
@@ -13,6 +15,7 @@ pub type SiteId = index of Expansion.sites
 pub data Site {
   origin: Origin,
   name: Text,
+  condition: Condition,  // with full names
   alternatives: List<Text>,
   weights: Weights,
   bodies: List<List<SiteId>>,  // what's nested under each alternative
@@ -21,8 +24,9 @@ pub data Site {
 // A prefix is empty, or has the label of each enclosing `use … as`, as in "north/".
 pub data Origin { prefix: Text, offset: Size }
 
-// Some sites in a row, and the full names of the choices that are made in or under them.
-type Block { sites: List<SiteId> = [], chosen: Set<Text> = Set() }
+// Some sites in a row, and the full names of the choices that are made or asked about in or under
+// them. `asked` has the offset of a choice that asks.
+type Block { sites: List<SiteId> = [], chosen: Set<Text> = Set(), asked: Map<Text, Size> = Map() }
 
 type Expander {
   tree: read Tree,
@@ -43,7 +47,31 @@ pub fn expand(tree: Tree) -> Expansion {
     }
   }
 
+  check_picks_exist(expander.expansion.sites)
   Expansion { sites: take expander.expansion.sites, top: top.sites }
+}
+
+fn check_picks_exist(sites: [Site]) {
+  var offered = Map<Text, Set<Text>>()
+  for site in sites {
+    offered.get_or_insert(site.name, Set()).extend(site.alternatives)
+  }
+
+  for site in sites {
+    for pick in site.condition.picks() {
+      offset = site.origin.offset
+      asks = "{site.name} depends on {pick}"
+      alternatives = offered.get(pick.choice) else {
+        outside = pick.choice.trim_prefix(site.origin.prefix)
+        hint = if offered.has(outside) { " (for the one outside, write /{outside})" } else { "" }
+        fail Mistake { offset, message: "{asks}, but there's no such choice{hint}" }
+      }
+
+      if not alternatives.has(pick.alternative) {
+        fail Mistake { offset, message: "{asks}, but {pick.choice} has no such alternative" }
+      }
+    }
+  }
 }
 
 fn Expander.block(edit self, items: [Item], prefix: Str) -> Block {
@@ -56,9 +84,7 @@ fn Expander.block(edit self, items: [Item], prefix: Str) -> Block {
       :use(use) => (@use(use, prefix), use.offset)
     }
 
-    block.check_next(next, offset)
-    block.sites.extend(next.sites)
-    block.add_names(next)
+    block.add_next(next, offset)
   }
 
   block
@@ -73,12 +99,15 @@ fn Expander.choice(edit self, choice: Choice, prefix: Str) -> Block {
     bodies.push(body.sites)
   }
 
-  var block = Block { chosen: Set.of([name]) }
-  block.check_next(nested, choice.offset)
-  block.add_names(nested)
+  // On a path, the condition comes first, then the choice, and then what's nested.
+  condition = choice.condition.in_full(prefix)
+  var block = Block { asked: Map.of(condition.picks(), pick => (pick.choice, choice.offset)) }
+  block.add_next(Block { chosen: Set.of([name]) }, choice.offset)
+  block.add_next(nested, choice.offset)
   @expansion.sites.push(Site {
     origin: Origin { prefix, offset: choice.offset },
     name,
+    condition,
     alternatives: choice.alternatives.map(alternative => alternative.name),
     weights: choice.weights,
     bodies,
@@ -98,12 +127,25 @@ fn Expander.use(edit self, use: Use, prefix: Str) -> Block {
 }
 
 // Fails unless `next`, which is written at `offset`, may follow this block on a path.
-fn Block.check_next(self, next: Block, offset: Size) {
+fn Block.add_next(edit self, next: Block, offset: Size) {
   for name in next.chosen {
     if @chosen.has(name) {
       fail Mistake { offset, message: "{name} is chosen twice on one path" }
     }
+
+    if @asked.get(name) is some(asker) {
+      fail Mistake {
+        offset: asker,
+        message: "this choice depends on {name}, which isn't chosen yet",
+      }
+    }
   }
+
+  @sites.extend(next.sites)
+  @add_names(next)
 }
 
-fn Block.add_names(edit self, other: Block) { @chosen.add_all(other.chosen) }
+fn Block.add_names(edit self, other: Block) {
+  @chosen.add_all(other.chosen)
+  for name, asker in other.asked { @asked[name] = asker }
+}

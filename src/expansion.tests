@@ -36,3 +36,36 @@ test "subtrees that would overflow the stack are refused" {
   for level in 1..=5000 { text.add(" define s{level} [use s{level - 1}]") }
   expect refusal("{text} use s5000") == "0: subtrees nest this more than 2000 levels deep"
 }
+
+test "a condition has to name a choice and an alternative that exist" {
+  expect refusal("choice a [x: 1] choice b when a = x [y: 1]") == "accepted"
+  expect refusal("choice b when not a = x [y: 1]")
+    == "0: b depends on a=x, but there's no such choice"
+  expect refusal("choice a [x: 1] choice b when a = x or a = z [y: 1]")
+    == "16: b depends on a=z, but a has no such alternative"
+}
+
+test "a condition can't look ahead" {
+  tree = each(
+    "choice b when a = x [y: 1] choice a [x: 1]",
+    "choice b when a = x [y: 1 [choice a [x: 1]]]",
+    "choice a when not a = x [x: 1]",
+  )
+
+  expect refusal(tree) == "0: this choice depends on a, which isn't chosen yet"
+}
+
+test "a subtree's condition is checked at each use" {
+  expect refusal("""
+    define s [choice b when a = x [y: 1]]
+    choice top [p: 0.5 [choice a [x: 1] use s] q: 0.5 [use s choice a [x: 1]]]
+    """)
+    == "10: this choice depends on a, which isn't chosen yet"
+}
+
+test "under a label, a name is local unless it starts with a slash" {
+  expect refusal("define s [choice b when /a = x [y: 1]] choice a [x: 1] use s as n") == "accepted"
+  expect refusal("{fault} use fault as n choice b when n/mmax = low [y: 1]") == "accepted"
+  expect refusal("define s [choice b when a = x [y: 1]] choice a [x: 1] use s use s as n")
+    == "10: n/b depends on n/a=x, but there's no such choice (for the one outside, write /a)"
+}

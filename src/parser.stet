@@ -2,6 +2,7 @@
 
 import scan
 import unicode
+import ./condition { Condition, Pick, constant }
 import ./fraction { Fraction }
 import ./tree { Alternative, Choice, Item, Mistake, Subtree, Tree, Use }
 import ./weights { Weights }
@@ -75,6 +76,7 @@ fn Parser.use(edit self, offset: Size) -> Use {
 
 fn Parser.choice(edit self, offset: Size) -> Choice {
   name = @name("the choice's name")
+  condition = if @eat_keyword("when") { @condition() } else { constant(true) }
   @expect_token("[")
   var alternatives = List<Alternative>(), written = List<Fraction>(), seen = Set<Text>()
   while not @input.eat_token("]") {
@@ -101,7 +103,39 @@ fn Parser.choice(edit self, offset: Size) -> Choice {
     fail Mistake { offset, message }
   }
 
-  Choice { offset, name, alternatives, weights }
+  Choice { offset, name, condition, alternatives, weights }
+}
+
+// `not` binds most tightly, then `and`, and then `or`.
+fn Parser.condition(edit self) -> Condition {
+  var terms: List<Condition> = [@conjunction()]
+  while @eat_keyword("or") { terms.push(@conjunction()) }
+  if terms.size == 1 { terms.remove(0) } else { :any_of(terms) }
+}
+
+fn Parser.conjunction(edit self) -> Condition {
+  var terms: List<Condition> = [@term()]
+  while @eat_keyword("and") { terms.push(@term()) }
+  if terms.size == 1 { terms.remove(0) } else { :all_of(terms) }
+}
+
+fn Parser.term(edit self) -> Condition {
+  max_depth max_nesting + 1  // The innermost term has no parentheses.
+
+  if @input.eat_token("(") {
+    inner = @condition()
+    @expect_token(")")
+    return inner
+  }
+
+  word = eat_word(edit @input)
+  if word.is_empty() { fail @unexpected("a condition such as source = faults") }
+  if @input.eat_token("=") {
+    return :picked(Pick { choice: word, alternative: @name("an alternative") })
+  }
+
+  if word != "not" { fail @unexpected("'='") }
+  :negation(@term())
 }
 
 fn Parser.weight(edit self) -> Fraction {

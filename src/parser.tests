@@ -57,3 +57,22 @@ test "a subtree is defined once, before it's used" {
   expect refusal("define s []") == "0: the subtree s has no choices"
   expect refusal("define s [choice a [x: 1]] define s []") == "27: the subtree s is defined twice"
 }
+
+fn when(condition: Str) -> Text { "choice c when {condition} [x: 1]" }
+
+fn reprinted(condition: Str) -> Text {
+  parse(when(condition)).notation().lines()[0].trim_prefix("choice c when ").trim_suffix(" [")
+}
+
+test "conditions keep their grouping" {
+  expect reprinted("a=x or not b=y and /n/c=z") == "a = x or (not b = y and /n/c = z)"
+  expect reprinted("not(a=x or b=y)and((c=z))") == "not (a = x or b = y) and c = z"
+  expect reprinted("not not = and and or = or") == "not not = and and or = or"
+}
+
+test "bad conditions are refused" {
+  expect refusal(when("")) == "15: expected a condition such as source = faults, but found '['"
+  expect refusal(when("a != x")) == "16: expected '=', but found '!'"
+  expect refusal(when("(a = x")) == "21: expected ')', but found '['"
+  expect refusal(when(each("(", "not ").repeat(5000))).ends_with("more than 2000 levels deep")
+}

@@ -1,5 +1,6 @@
 // A logic tree as it's written, and how to print it.
 
+import ./condition { Condition }
 import ./weights { Weights }
 
 // Something that's wrong with a tree, at a byte offset in its text.
@@ -21,8 +22,13 @@ pub fn Use.prefix_inside(self, outside: Str) -> Text {
   if @label is some(label) { "{outside}{label}/" } else { outside }
 }
 
-pub data Choice { offset: Size, name: Text, alternatives: List<Alternative>, weights: Weights }
-  where alternatives.size == weights.shares.size
+pub data Choice {
+  offset: Size,
+  name: Text,
+  condition: Condition,
+  alternatives: List<Alternative>,
+  weights: Weights,
+} where alternatives.size == weights.shares.size
 
 // `items` follow only on the paths that take this alternative.
 pub data Alternative { name: Text, items: List<Item> }
@@ -54,7 +60,9 @@ fn Tree.add_items(self, edit out: Text, items: [Item], indent: Str) {
 }
 
 fn Tree.add_choice(self, edit out: Text, choice: Choice, indent: Str) {
-  out.add("{indent}choice {choice.name} [\n")
+  out.add("{indent}choice {choice.name}")
+  if not choice.condition.is_constant(true) { out.add(" when {choice.condition.notation()}") }
+  out.add(" [\n")
   for at, alternative in choice.alternatives {
     out.add("{indent}  {alternative.name}: {choice.weights.at(at)}")
     if not alternative.items.is_empty() {
