@@ -57,3 +57,70 @@ pub fn Condition.notation(self) -> Text {
 fn Condition.operand(self) -> Text {
   if self is :all_of(_) | :any_of(_) { "({@notation()})" } else { @notation() }
 }
+
+// What a condition means, on a path that took just these alternatives.
+pub spec fn Condition.holds(self, taken: Set<Pick>) -> Bool {
+  match self {
+    :picked(pick) => taken.has(pick)
+    :negation(inner) => not inner.holds(taken)
+    :all_of(terms) => every term in terms { term.holds(taken) }
+    :any_of(terms) => any term in terms { term.holds(taken) }
+  }
+}
+
+pub spec fn agrees(known: Map<Pick, Bool>, taken: Set<Pick>) -> Bool {
+  every pick, is_taken in known { taken.has(pick) == is_taken }
+}
+
+// Fills in the answers that are known, and returns what's left to ask.
+pub fn Condition.given(self, known: Map<Pick, Bool>) -> Condition {
+  claim every taken: Set<Pick> {
+    if agrees(known, taken) { result.holds(taken) == @holds(taken) }
+  }
+
+  match self {
+    :picked(pick) => if known.get(pick) is some(is_taken) { constant(is_taken) } else { self }
+    :negation(inner) => negated(inner.given(known))
+    :all_of(terms) => conjunction(each_given(terms, known))
+    :any_of(terms) => disjunction(each_given(terms, known))
+  }
+}
+
+fn each_given(terms: [Condition], known: Map<Pick, Bool>) -> List<Condition> {
+  claim result.size == terms.size
+  claim every taken: Set<Pick> {
+    if agrees(known, taken) {
+      every at, term in terms { result[at].holds(taken) == term.holds(taken) }
+    }
+  }
+
+  terms.map(term => term.given(known))
+}
+
+fn negated(take inner: Condition) -> Condition {
+  claim every taken: Set<Pick> { result.holds(taken) == not inner.holds(taken) }
+
+  if inner.is_constant(true) { return constant(false) }
+  if inner.is_constant(false) { return constant(true) }
+  :negation(inner)
+}
+
+pub fn conjunction(terms: [Condition]) -> Condition {
+  claim every taken: Set<Pick> {
+    result.holds(taken) == every term in terms { term.holds(taken) }
+  }
+
+  if terms.has(constant(false)) { return constant(false) }
+  open = terms.filter(term => not term.is_constant(true))
+  if open is [only] { only } else { :all_of(open) }
+}
+
+pub fn disjunction(terms: [Condition]) -> Condition {
+  claim every taken: Set<Pick> {
+    result.holds(taken) == any term in terms { term.holds(taken) }
+  }
+
+  if terms.has(constant(true)) { return constant(true) }
+  open = terms.filter(term => not term.is_constant(false))
+  if open is [only] { only } else { :any_of(open) }
+}

@@ -2,7 +2,7 @@
 
 import scan
 import unicode
-import ./condition { Condition, Pick, constant }
+import ./condition { Condition, Pick, conjunction, constant, disjunction }
 import ./fraction { Fraction }
 import ./tree { Alternative, Choice, Item, Mistake, Subtree, Tree, Use }
 import ./weights { Weights }
@@ -110,13 +110,13 @@ fn Parser.choice(edit self, offset: Size) -> Choice {
 fn Parser.condition(edit self) -> Condition {
   var terms: List<Condition> = [@conjunction()]
   while @eat_keyword("or") { terms.push(@conjunction()) }
-  if terms.size == 1 { terms.remove(0) } else { :any_of(terms) }
+  disjunction(terms)
 }
 
 fn Parser.conjunction(edit self) -> Condition {
   var terms: List<Condition> = [@term()]
   while @eat_keyword("and") { terms.push(@term()) }
-  if terms.size == 1 { terms.remove(0) } else { :all_of(terms) }
+  conjunction(terms)
 }
 
 fn Parser.term(edit self) -> Condition {
