@@ -1,12 +1,13 @@
 // Puts subtrees where they're used, gives each choice its full name, and checks the names
 // in its condition.
 
-import ./condition { Condition }
+import ./condition { Condition, Pick }
 import ./parser { max_nesting }
 import ./tree { Choice, Item, Mistake, Tree, Use }
 import ./weights { Weights }
 
 // The uses of a subtree under one prefix share their sites, so a tree with 2^100 paths stays small.
+// A site comes after those that are nested in it.
 pub data Expansion { sites: List<Site>, top: List<SiteId> }
 
 pub type SiteId = index of Expansion.sites
@@ -19,6 +20,10 @@ pub data Site {
   alternatives: List<Text>,
   weights: Weights,
   bodies: List<List<SiteId>>,  // what's nested under each alternative
+}
+
+pub fn Site.pick(self, position: Size) -> Pick {
+  Pick { choice: @name, alternative: @alternatives[position] }
 }
 
 // A prefix is empty, or has the label of each enclosing `use … as`, as in "north/".

@@ -3,7 +3,7 @@
 import cli
 import io
 import scan
-import ./expansion
+import ./diagram { Diagram }
 import ./parser
 import ./tree { Mistake }
 
@@ -11,19 +11,21 @@ import ./tree { Mistake }
 // input.
 type Command =
   | check(file: cli.FileOrDash)  // check a tree's weights and conditions
+  | count(file: cli.FileOrDash)  // count the complete models
 
 Command is cli.Cli
 
 fn Command.file(self) -> cli.FileOrDash {
   match self {
-    :check(file) => file
+    :check(file) | :count(file) => file
   }
 }
 
 fn run(command: Command, text: Str, print: fn([u8]) fails io.Error) {
-  _ = expansion.expand(parser.parse(text))
+  diagram = Diagram(parser.parse(text))
   match command {
     :check(_) => print("ok\n")
+    :count(_) => print("{diagram.count()}\n")
   }
 }
 

@@ -35,3 +35,7 @@ test "a wrong command line or a missing file exits with 2" with scenarios {
     expect run_command(each("", "check", "grow small")).exit_code == 2
   })
 }
+
+test "count prints the number of models" with scenarios {
+  with_tool(() => { expect run_command("count small") == printed("3\n") })
+}

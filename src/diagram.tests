@@ -1,0 +1,46 @@
+import ./parser
+
+fn count(text: Str) -> Nat { Diagram(parser.parse(text)).count() }
+
+fn power(base: u64, exponent: Size) -> Nat { Nat.from_u64(base).pow(exponent) }
+
+fn repeated(times: Size, piece: fn(Int) -> Text, between: Str = " ") -> Text {
+  List.filled_by(times, piece).join(between)
+}
+
+const halves = "[x: 0.5, y: 0.5]"
+
+test "choices in a row multiply, and nested ones add" {
+  expect "{count("choice a {halves} choice b [p: 0.2, q: 0.3, r: 0.5]")}" == "6"
+  expect "{count("choice a [x: 0.5 [choice b {halves} choice c {halves}], y: 0.5]")}" == "5"
+}
+
+test "a choice that doesn't apply doesn't multiply the count" {
+  two = "choice a {halves} choice b when a = x {halves}"
+  expect "{count(two)}" == "3"
+
+  // Where b isn't made, b = x and b = y are both false.
+  expect "{count("{two} choice c when b = x or b = y {halves}")}" == "5"
+  expect "{count("{two} choice c when not b = x and not b = y {halves}")}" == "4"
+}
+
+test "subtrees that share subtrees aren't written out" {
+  levels = repeated(100, at => {
+    "define s{at + 1} [choice c{at} [x: 0.5 [use s{at}], y: 0.5 [use s{at}]]]"
+  })
+
+  last = "define s0 [choice last when top = x and c50 = x {halves}]"
+  expect count("{last} {levels} choice top {halves} use s100") == power(2, 99).mul(Nat.from_u64(5))
+}
+
+test "conditions far from their choices are counted separately" {
+  faults = repeated(100, at => "choice f{at} {halves}")
+  slips = repeated(100, at => "choice s{at} when f{at} = x {halves}")
+  expect count("choice top [x: 1 [{faults} {slips}]]") == power(3, 100)
+}
+
+test "one condition can ask about many choices" {
+  faults = repeated(100, at => "choice f{at} {halves}")
+  all = repeated(100, at => "f{at} = x", " and ")
+  expect count("{faults} choice last when {all} {halves}") == power(2, 100).add(Nat.from_u64(1))
+}
