@@ -1,4 +1,5 @@
 import ./parser
+import ./reference
 
 fn count(text: Str) -> Nat { Diagram(parser.parse(text)).count() }
 
@@ -43,4 +44,9 @@ test "one condition can ask about many choices" {
   faults = repeated(100, at => "choice f{at} {halves}")
   all = repeated(100, at => "f{at} = x", " and ")
   expect count("{faults} choice last when {all} {halves}") == power(2, 100).add(Nat.from_u64(1))
+}
+
+test "the count is that of following every path" (seed: u32) {
+  sample = reference.valid_sample(seed)
+  expect "{count(sample.text())}" == "{sample.outcomes().size}"
 }
