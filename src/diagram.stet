@@ -5,7 +5,7 @@ import big { Nat }
 import graph
 import ./expansion { Expansion, SiteId, expand }
 import ./pending { Group, Pool }
-import ./tree { Tree }
+import ./tree { Mistake, Tree }
 
 pub type Diagram {
   pub readonly expansion: Expansion,
@@ -45,6 +45,7 @@ pub fn Diagram.new(tree: Tree) -> Diagram {
     nodes.push(Node { site, branches })
   }
 
+  check_choices_apply(expansion, nodes)
   bottom_up = sort_bottom_up(nodes)
   var counts = SideTable<NodeId, Nat>.filled(nodes, Nat.zero())
   for id in bottom_up {
@@ -52,6 +53,16 @@ pub fn Diagram.new(tree: Tree) -> Diagram {
   }
 
   Diagram { expansion, nodes, roots, bottom_up, counts }
+}
+
+// A choice in a subtree only has to apply in one of the places where that's used.
+fn check_choices_apply(expansion: Expansion, nodes: [Node]) {
+  applied = Set.of(nodes.map(node => expansion.sites[node.site].origin.offset))
+  idle = expansion.sites.filter(site => not applied.has(site.origin.offset))
+  if idle.min_by(site => site.origin.offset) is some(site) {
+    message = "{site.name} never applies, since no path to it meets its condition"
+    fail Mistake { offset: site.origin.offset, message }
+  }
 }
 
 fn sort_bottom_up(nodes: [Node]) -> List<NodeId> {

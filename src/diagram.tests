@@ -50,3 +50,28 @@ test "the count is that of following every path" (seed: u32) {
   sample = reference.valid_sample(seed)
   expect "{count(sample.text())}" == "{sample.outcomes().size}"
 }
+
+test "a choice that no path reaches is refused" {
+  start = "choice a [x: 0.5 [choice b {halves}], y: 0.5] "
+  condition = each("a = x and a = y", "a = y and b = x", "not (a = x or a = y)")
+  expect count("{start}choice c when {condition} [x: 1 [choice d [x: 1]]]") fails Mistake {
+    offset,
+    message,
+  }
+    and offset == start.size
+    and message == "c never applies, since no path to it meets its condition"
+}
+
+test "a subtree's choice needn't apply at every use" {
+  subtree = "define s [choice b when /a = x {halves}]"
+  expect "{count("{subtree} choice a [x: 0.5 [use s as p], y: 0.5 [use s as q]]")}" == "3"
+}
+
+test "a random tree is refused just if it has a choice that never applies" (seed: u32) {
+  sample = reference.any_sample(seed)
+  if sample.has_idle_choice() {
+    expect count(sample.text()) fails Mistake { message, .. } and message.contains("never applies")
+  } else {
+    expect count(sample.text()) succeeds
+  }
+}
