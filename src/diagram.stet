@@ -81,4 +81,6 @@ fn product(counts: SideTable<NodeId, Nat>, independent: [NodeId]) -> Nat {
 }
 
 // Returns the number of complete models.
-pub fn Diagram.count(self) -> Nat { product(@counts, @roots) }
+pub fn Diagram.count(self) -> Nat { @count_of(@roots) }
+
+pub fn Diagram.count_of(self, independent: [NodeId]) -> Nat { product(@counts, independent) }

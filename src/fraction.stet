@@ -94,3 +94,25 @@ fn Fraction.decimal(self) -> Text? {
   point = digits.size - places
   "{digits[..point]}.{digits[point..]}".without_trailing_zeros()
 }
+
+const significant_digits = 6
+
+// Rounds a weight for people to read, as in 0.0333333 or 1.5e-12.
+pub fn Fraction.rounded(self) -> Text {
+  require not @numerator.is_zero() and @numerator.compare(@denominator) <= 0
+
+  var zeros = @denominator.decimal().size - @numerator.decimal().size
+  if @numerator.mul(power_of_ten(zeros)).compare(@denominator) < 0 { zeros += 1 }
+  places = zeros + significant_digits - 1
+  scaled = @numerator.mul(power_of_ten(places)).to_integer()
+  quotient = scaled.div_rounded(@denominator.to_integer(), :half_even) else panic("it isn't over 0")
+
+  // Rounding up can add a digit.
+  mantissa_places = quotient.decimal().size - 1
+  exponent = mantissa_places - places
+  if exponent >= -4 {
+    return "{Fraction(quotient.magnitude, power_of_ten(places))}"
+  }
+
+  "{Fraction(quotient.magnitude, power_of_ten(mantissa_places))}e{exponent}"
+}

@@ -29,3 +29,13 @@ test "arithmetic agrees with small integers" (a: u16, b: Positive, c: Positive, 
   expect ratio(a, b).over(ratio(c, d)) == ratio(u64(a) * d, u64(b) * c)
   expect ratio(a, b).compare(ratio(c, d)) == (Int(a) * d - Int(c) * b).sign()
 }
+
+test "a weight is rounded to six digits, however small it is" {
+  expect ratio(1, 1).rounded() == "1"
+  expect ratio(2, 3).rounded() == "0.666667"
+  expect ratio(1, 3000).rounded() == "0.000333333"
+  expect ratio(3, 200_000).rounded() == "1.5e-5"
+  expect ratio(9_999_999, 10_000_000).rounded() == "1"
+  expect ratio(9_999_999, 1_000_000_000_000).rounded() == "1e-5"
+  expect Fraction(Nat.from_u64(1), Nat.from_u64(2).pow(2000)).rounded() == "8.70981e-603"
+}

@@ -4,21 +4,38 @@ import cli
 import io
 import scan
 import ./diagram { Diagram }
+import ./fraction
+import ./models
 import ./parser
+import ./report
 import ./tree { Mistake }
 
 // Counts, lists and prunes the models of an earthquake logic tree. FILE may be - for standard
 // input.
 type Command =
-  | check(file: cli.FileOrDash)  // check a tree's weights and conditions
-  | count(file: cli.FileOrDash)  // count the complete models
+  | check(file: cli.FileOrDash)               // check a tree's weights and conditions
+  | count(file: cli.FileOrDash)               // count the complete models
+  | show(file: cli.FileOrDash, number: Text)  // print one model, by its number from 1
 
 Command is cli.Cli
 
 fn Command.file(self) -> cli.FileOrDash {
   match self {
-    :check(file) | :count(file) => file
+    :check(file) | :count(file) | :show(file, _) => file
   }
+}
+
+// The tree is sound, but it doesn't have what the command line asks for.
+type BadRequest { message: Text }
+
+// A model's number may have any number of digits.
+fn find_model(diagram: Diagram, number: Str) -> models.Model {
+  if fraction.parse_whole(number) is some(whole)
+      and models.numbered(diagram, whole) is some(model) {
+    return model
+  }
+
+  fail BadRequest { message: "there's no model {number}: the numbers are 1 to {diagram.count()}" }
 }
 
 fn run(command: Command, text: Str, print: fn([u8]) fails io.Error) {
@@ -26,6 +43,7 @@ fn run(command: Command, text: Str, print: fn([u8]) fails io.Error) {
   match command {
     :check(_) => print("ok\n")
     :count(_) => print("{diagram.count()}\n")
+    :show(_, number) => print(report.details(find_model(diagram, number), diagram.count()))
   }
 }
 
@@ -45,6 +63,7 @@ fn main() -> u8 {
         position = scan.position(text, mistake.offset)
         complain(1, "{source}:{position.line}:{position.column}: {mistake.message}")
       }
+      BadRequest(request) => complain(2, "logictree: {request.message}")
       io.Error(cause) => complain(101, "logictree: output was lost: {cause.reason}")
     }
   }

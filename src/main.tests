@@ -39,3 +39,17 @@ test "a wrong command line or a missing file exits with 2" with scenarios {
 test "count prints the number of models" with scenarios {
   with_tool(() => { expect run_command("count small") == printed("3\n") })
 }
+
+test "show prints a model by its number" with scenarios {
+  with_tool(() => {
+    expect run_command("show small 1")
+      == printed("model 1 of 3, weight 0.2\n  source=faults: 0.6\n  mmax=7.0: 1/3\n")
+    expect run_command("show small 3") == printed("model 3 of 3, weight 0.4\n  source=grid: 0.4\n")
+    expect run_command("show - 2", input: "choice a [x: 1/3, y: 2/3]")
+      == printed("model 2 of 2, weight 2/3 (0.666667)\n  a=y: 2/3\n")
+
+    number = each("0", "4", "-1", "1.5", "first", "18446744073709551617")
+    expect run_command("show small {number}")
+      == refused(2, "logictree: there's no model {number}: the numbers are 1 to 3")
+  })
+}
