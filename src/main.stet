@@ -1,5 +1,6 @@
 // The command line. Only this module reads or prints.
 
+import big { Nat }
 import cli
 import io
 import scan
@@ -16,12 +17,21 @@ type Command =
   | check(file: cli.FileOrDash)               // check a tree's weights and conditions
   | count(file: cli.FileOrDash)               // count the complete models
   | show(file: cli.FileOrDash, number: Text)  // print one model, by its number from 1
+  | list(file: cli.FileOrDash, Listing)       // print the models in order
+
+data Listing {
+  from: Text = "1",  // the number of the first model to print
+  limit: Limit?,     // print at most this many
+}
+
+type Limit = Int where it >= 1, "has to be 1 or more"
 
 Command is cli.Cli
+Listing is cli.Cli { from as "--from NUMBER", limit as "-n --limit N" }
 
 fn Command.file(self) -> cli.FileOrDash {
   match self {
-    :check(file) | :count(file) | :show(file, _) => file
+    :check(file) | :count(file) | :show(file, _) | :list(file, _) => file
   }
 }
 
@@ -38,12 +48,25 @@ fn find_model(diagram: Diagram, number: Str) -> models.Model {
   fail BadRequest { message: "there's no model {number}: the numbers are 1 to {diagram.count()}" }
 }
 
+// Prints each model as it's found, since there may be too many to hold.
+fn list_models(diagram: Diagram, listing: Listing, print: fn([u8]) fails io.Error) {
+  var model = find_model(diagram, listing.from), printed = 0
+  print(report.table_heading)
+  loop {
+    print(report.table_row(model))
+    printed += 1
+    if listing.limit == printed { return }
+    model = models.numbered(diagram, model.number.add(Nat.from_u64(1))) else return
+  }
+}
+
 fn run(command: Command, text: Str, print: fn([u8]) fails io.Error) {
   diagram = Diagram(parser.parse(text))
   match command {
     :check(_) => print("ok\n")
     :count(_) => print("{diagram.count()}\n")
     :show(_, number) => print(report.details(find_model(diagram, number), diagram.count()))
+    :list(_, listing) => list_models(diagram, listing, print)
   }
 }
 

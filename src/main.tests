@@ -53,3 +53,21 @@ test "show prints a model by its number" with scenarios {
       == refused(2, "logictree: there's no model {number}: the numbers are 1 to 3")
   })
 }
+
+const heading = "model\tweight\texact\tchoices\n"
+const first = "1\t0.2\t0.2\tsource=faults mmax=7.0\n"
+const second = "2\t0.4\t0.4\tsource=faults mmax=7.5\n"
+const third = "3\t0.4\t0.4\tsource=grid\n"
+
+test "list prints the models in order" with scenarios {
+  with_tool(() => {
+    expect run_command("list small") == printed("{heading}{first}{second}{third}")
+    expect run_command("list small --from 2 -n 9") == printed("{heading}{second}{third}")
+    expect run_command("list small --from 2 -n 1") == printed("{heading}{second}")
+    expect run_command("list -", input: "choice a [x: 1/3, y: 2/3]")
+      == printed("{heading}1\t0.333333\t1/3\ta=x\n2\t0.666667\t2/3\ta=y\n")
+    expect run_command("list small --from 4")
+      == refused(2, "logictree: there's no model 4: the numbers are 1 to 3")
+    expect run_command("list small -n 0").exit_code == 2
+  })
+}

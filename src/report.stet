@@ -12,3 +12,11 @@ pub fn details(model: Model, count: Nat) -> Text {
   for decision in model.decisions { out.add("  {decision.pick}: {decision.weight}\n") }
   out
 }
+
+pub const table_heading = "model\tweight\texact\tchoices\n"
+
+pub fn table_row(model: Model) -> Text {
+  weight = model.weight()
+  picks = model.decisions.map(decision => "{decision.pick}").join(" ")
+  "{model.number}\t{weight.rounded()}\t{weight}\t{picks}\n"
+}
