@@ -6,6 +6,7 @@ import io
 import scan
 import ./diagram { Diagram }
 import ./fraction
+import ./heaviest
 import ./models
 import ./parser
 import ./report
@@ -18,20 +19,26 @@ type Command =
   | count(file: cli.FileOrDash)               // count the complete models
   | show(file: cli.FileOrDash, number: Text)  // print one model, by its number from 1
   | list(file: cli.FileOrDash, Listing)       // print the models in order
+  | top(file: cli.FileOrDash, Ranking)        // print the heaviest models
 
 data Listing {
   from: Text = "1",  // the number of the first model to print
   limit: Limit?,     // print at most this many
 }
 
+data Ranking {
+  limit: Limit = 10,  // how many to print
+}
+
 type Limit = Int where it >= 1, "has to be 1 or more"
 
 Command is cli.Cli
 Listing is cli.Cli { from as "--from NUMBER", limit as "-n --limit N" }
+Ranking is cli.Cli { limit as "-n --limit N" }
 
 fn Command.file(self) -> cli.FileOrDash {
   match self {
-    :check(file) | :count(file) | :show(file, _) | :list(file, _) => file
+    :check(file) | :count(file) | :show(file, _) | :list(file, _) | :top(file, _) => file
   }
 }
 
@@ -67,6 +74,10 @@ fn run(command: Command, text: Str, print: fn([u8]) fails io.Error) {
     :count(_) => print("{diagram.count()}\n")
     :show(_, number) => print(report.details(find_model(diagram, number), diagram.count()))
     :list(_, listing) => list_models(diagram, listing, print)
+    :top(_, ranking) => {
+      print(report.table_heading)
+      heaviest.each_heaviest(diagram, ranking.limit, model => print(report.table_row(model)))
+    }
   }
 }
 

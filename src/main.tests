@@ -71,3 +71,11 @@ test "list prints the models in order" with scenarios {
     expect run_command("list small -n 0").exit_code == 2
   })
 }
+
+test "top prints the heaviest models first" with scenarios {
+  with_tool(() => {
+    expect run_command("top small") == printed("{heading}{second}{third}{first}")
+    expect run_command("top small -n 1") == printed("{heading}{second}")
+    expect run_command("top small -n 0").exit_code == 2
+  })
+}

@@ -1,0 +1,37 @@
+import ./parser
+import ./reference
+
+fn heaviest(text: Str, limit: Int) -> List<Text> {
+  var numbers = List<Text>()
+  each_heaviest(Diagram(parser.parse(text)), limit, model => numbers.push("{model.number}"))
+  numbers
+}
+
+test "the heaviest model needn't take the heaviest alternative" {
+  tree = "choice a [x: 0.6, y: 0.4] choice b when a = x [p: 0.45, q: 0.55]"
+  expect heaviest(tree, Int.max_value()) == ["3", "2", "1"]
+}
+
+test "weights too close for a float are told apart" {
+  tree = "choice a [x: 0.499999999999999999999999, y: 0.500000000000000000000001]"
+  expect heaviest(tree, 1) == ["2"]
+}
+
+test "ties among 2^200 models go to the lowest numbers" {
+  tree = List.filled_by(200, at => "choice c{at} [x: 0.5, y: 0.5]").join(" ")
+  expect heaviest(tree, 4) == ["1", "2", "3", "4"]
+}
+
+test "the heaviest are those of sorting every model" (seed: u32) {
+  sample = reference.valid_sample(seed)
+  outcomes = sample.outcomes()
+  var order = List.filled_by(outcomes.size, at => at)
+  order.sort_with((a, b) => {
+    i128(outcomes[a].numerator) * outcomes[b].denominator
+      > i128(outcomes[b].numerator) * outcomes[a].denominator
+  })
+
+  for limit in [1, 2, 5, outcomes.size + 1] {
+    expect heaviest(sample.text(), limit) == order.first_items(limit).map(at => "{at + 1}")
+  }
+}
