@@ -48,3 +48,84 @@ pub fn Weights.at(self, position: Size) -> Fraction {
 
   Fraction(@shares[position], @total)
 }
+
+// Removes one weight, and scales the others up to add up to one again.
+pub fn Weights.without(self, position: Size) -> Weights {
+  require position < @shares.size and @shares.size >= 2
+
+  // Every other share is as it was, and so is the ratio of any two.
+  claim result.shares == @shares[..position] + @shares[position + 1..]
+
+  var shares = @shares
+  removed = shares.remove(position)
+  total = @total.checked_sub(removed) else panic("a share is part of the total")
+  Weights { shares, total }
+}
+
+// The harm to rule out, in terms of the weights that are printed: a modeler who trusted one
+// alternative three times as much as another still does after a third is removed.
+pub proof fn removal_preserves_ratios(before: Weights, removed: Size, a: Size, b: Size) {
+  require removed < before.shares.size and a < before.shares.size and b < before.shares.size
+  require a != removed and b != removed
+
+  claim if before.without(removed) returns after
+      and before.at(a) returns old_a
+      and before.at(b) returns old_b
+      and after.at(if a < removed { a } else { a - 1 }) returns new_a
+      and after.at(if b < removed { b } else { b - 1 }) returns new_b {
+    are_in_proportion(old_a, old_b, new_a, new_b)
+  }
+
+  if before.without(removed) returns after
+      and before.at(a) returns old_a
+      and before.at(b) returns old_b
+      and after.at(if a < removed { a } else { a - 1 }) returns new_a
+      and after.at(if b < removed { b } else { b - 1 }) returns new_b {
+    totals_cancel(
+      old_a,
+      old_b,
+      new_a,
+      new_b,
+      before.shares[a].value(),
+      before.shares[b].value(),
+      before.total.value(),
+      after.total.value(),
+    )
+  }
+}
+
+// a / b == c / d, with the denominators cleared.
+spec fn are_in_proportion(a: Fraction, b: Fraction, c: Fraction, d: Fraction) -> Bool {
+  a.numerator.value() * b.denominator.value() * c.denominator.value() * d.numerator.value()
+    == a.denominator.value() * b.numerator.value() * c.numerator.value() * d.denominator.value()
+}
+
+// (x / s) / (y / s) == (x / t) / (y / t)
+proof fn totals_cancel(
+  a: Fraction,
+  b: Fraction,
+  c: Fraction,
+  d: Fraction,
+  x: Int,
+  y: Int,
+  s: Int,
+  t: Int,
+) {
+  require s > 0 and t > 0
+  require a.is_ratio(x, s) and b.is_ratio(y, s) and c.is_ratio(x, t) and d.is_ratio(y, t)
+  claim are_in_proportion(a, b, c, d)
+
+  spec left =
+    a.numerator.value() * b.denominator.value() * c.denominator.value() * d.numerator.value()
+  spec right =
+    a.denominator.value() * b.numerator.value() * c.numerator.value() * d.denominator.value()
+  spec below =
+    a.denominator.value() * b.denominator.value() * c.denominator.value() * d.denominator.value()
+  prove a.numerator.value() * s * d.numerator.value() * t
+    == x * a.denominator.value() * y * d.denominator.value()
+  prove b.numerator.value() * s * c.numerator.value() * t
+    == y * b.denominator.value() * x * c.denominator.value()
+  prove left * s * t == x * y * below
+  prove right * s * t == x * y * below
+  prove left * s == right * s
+}

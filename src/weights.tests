@@ -17,3 +17,9 @@ test "weights that are nearly right are refused, with their sum" {
 }
 
 test "a weight of zero is refused" { expect weights("1 0") fails :zero(1) }
+
+test "removing a weight keeps the ratios of the others" {
+  expect shown(weights("0.2 0.6 0.2").without(0)) == "0.75 0.25"
+  expect shown(weights("0.1 0.7 0.2").without(1)) == "1/3 2/3"
+  expect shown(weights("0.001 0.999").without(1)) == "1"
+}
