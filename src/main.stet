@@ -4,22 +4,25 @@ import big { Nat }
 import cli
 import io
 import scan
+import ./condition { Pick }
 import ./diagram { Diagram }
 import ./fraction
 import ./heaviest
 import ./models
 import ./parser
+import ./prune
 import ./report
-import ./tree { Mistake }
+import ./tree { Mistake, Tree }
 
 // Counts, lists and prunes the models of an earthquake logic tree. FILE may be - for standard
 // input.
 type Command =
-  | check(file: cli.FileOrDash)               // check a tree's weights and conditions
-  | count(file: cli.FileOrDash)               // count the complete models
-  | show(file: cli.FileOrDash, number: Text)  // print one model, by its number from 1
-  | list(file: cli.FileOrDash, Listing)       // print the models in order
-  | top(file: cli.FileOrDash, Ranking)        // print the heaviest models
+  | check(file: cli.FileOrDash)                     // check a tree's weights and conditions
+  | count(file: cli.FileOrDash)                     // count the complete models
+  | show(file: cli.FileOrDash, number: Text)        // print one model, by its number from 1
+  | list(file: cli.FileOrDash, Listing)             // print the models in order
+  | top(file: cli.FileOrDash, Ranking)              // print the heaviest models
+  | prune(file: cli.FileOrDash, alternative: Text)  // print the tree without CHOICE=ALTERNATIVE
 
 data Listing {
   from: Text = "1",  // the number of the first model to print
@@ -38,7 +41,12 @@ Ranking is cli.Cli { limit as "-n --limit N" }
 
 fn Command.file(self) -> cli.FileOrDash {
   match self {
-    :check(file) | :count(file) | :show(file, _) | :list(file, _) | :top(file, _) => file
+    :check(file)
+      | :count(file)
+      | :show(file, _)
+      | :list(file, _)
+      | :top(file, _)
+      | :prune(file, _) => file
   }
 }
 
@@ -67,8 +75,25 @@ fn list_models(diagram: Diagram, listing: Listing, print: fn([u8]) fails io.Erro
   }
 }
 
+fn pruned(tree: Tree, diagram: Diagram, argument: Str) -> Tree {
+  (choice, some(alternative)) = argument.cut('=')
+    else fail BadRequest { message: "name what to remove as CHOICE=ALTERNATIVE" }
+
+  removed = Pick { choice: choice.trim(), alternative: alternative.trim() }.in_full("")
+  prune.prune(tree, diagram, removed) catch refusal {
+    reason = match refusal {
+      :no_such_choice => "no choice has the full name {removed.choice}"
+      :no_such_alternative => "{removed.choice} has no such alternative"
+      :only_alternative => "that would leave {removed.choice} with no alternative"
+    }
+
+    fail BadRequest { message: "can't remove {removed}: {reason}" }
+  }
+}
+
 fn run(command: Command, text: Str, print: fn([u8]) fails io.Error) {
-  diagram = Diagram(parser.parse(text))
+  tree = parser.parse(text)
+  diagram = Diagram(tree)
   match command {
     :check(_) => print("ok\n")
     :count(_) => print("{diagram.count()}\n")
@@ -78,6 +103,7 @@ fn run(command: Command, text: Str, print: fn([u8]) fails io.Error) {
       print(report.table_heading)
       heaviest.each_heaviest(diagram, ranking.limit, model => print(report.table_row(model)))
     }
+    :prune(_, alternative) => print(pruned(tree, diagram, alternative).notation())
   }
 }
 

@@ -79,3 +79,24 @@ test "top prints the heaviest models first" with scenarios {
     expect run_command("top small -n 0").exit_code == 2
   })
 }
+
+test "prune prints a tree that the other commands read" with scenarios {
+  with_tool(() => {
+    expect run_command("prune small source=faults") == printed("choice source [\n  grid: 1\n]\n")
+    expect run_command("list -", input: run_command("prune small 'mmax = 7.5'").stdout)
+      == printed("{heading}1\t0.6\t0.6\tsource=faults mmax=7.0\n2\t0.4\t0.4\tsource=grid\n")
+  })
+}
+
+test "prune says why it can't remove something" with scenarios {
+  with_tool(() => {
+    expect run_command("prune small grid")
+      == refused(2, "logictree: name what to remove as CHOICE=ALTERNATIVE")
+    expect run_command("prune small a=x")
+      == refused(2, "logictree: can't remove a=x: no choice has the full name a")
+    expect run_command("prune small mmax=9")
+      == refused(2, "logictree: can't remove mmax=9: mmax has no such alternative")
+    expect run_command("prune - a=x", input: "choice a [x: 1]")
+      == refused(2, "logictree: can't remove a=x: that would leave a with no alternative")
+  })
+}

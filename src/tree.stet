@@ -33,10 +33,10 @@ pub data Choice {
 // `items` follow only on the paths that take this alternative.
 pub data Alternative { name: Text, items: List<Item> }
 
-// Prints the notation that the parser reads.
+// Prints the notation that the parser reads, with the subtrees in the order that they were written.
 pub fn Tree.notation(self) -> Text {
   var out = ""
-  for subtree in @subtrees {
+  for subtree in @subtrees.sorted_by(subtree => subtree.offset) {
     out.add("define {subtree.name} [\n")
     @add_items(edit out, subtree.items, "  ")
     out.add("]\n\n")

@@ -1,0 +1,83 @@
+import big { Nat }
+import ./fraction { Fraction }
+import ./models
+import ./parser
+import ./reference
+import ./weights { Weights }
+
+// Returns the printed tree on one line.
+fn pruned(text: Str, removed: Str) -> Text {
+  tree = parser.parse(text)
+  (choice, some(alternative)) = removed.cut('=') else panic("not a pick")
+  prune(tree, Diagram(tree), Pick { choice, alternative }).notation().words().list().join(" ")
+}
+
+test "the siblings keep their ratios, in every branch that has the alternative" {
+  expect pruned(
+    "choice a [x: 0.5 [choice b [p: 0.1, q: 0.2, r: 0.7]], y: 0.5 [choice b [p: 1]]]",
+    "b=r",
+  ) == "choice a [ x: 0.5 [ choice b [ p: 1/3 q: 2/3 ] ] y: 0.5 [ choice b [ p: 1 ] ] ]"
+}
+
+test "what only applied under the alternative goes too" {
+  tree = """
+    define s [choice b [p: 1]]
+    choice a [x: 0.2 [use s], y: 0.2, z: 0.6]
+    choice c when b = p [q: 1]
+    choice d when not a = y and not a = z [q: 1]
+    choice e when c = q or a = y [q: 1]
+    choice f when not d = q [q: 1]
+    """
+
+  expect pruned(tree, "a=x")
+    == "choice a [ y: 0.25 z: 0.75 ] choice e when a = y [ q: 1 ] choice f [ q: 1 ]"
+}
+
+test "a subtree is only copied if its uses come to differ" {
+  subtree = "define s [ choice m [ p: 0.5 q: 0.5 ] ]"
+  expect pruned("{subtree} choice a [x: 0.5 [use s], y: 0.5 [use s]]", "m=p")
+    == "define s [ choice m [ q: 1 ] ] choice a [ x: 0.5 [ use s ] y: 0.5 [ use s ] ]"
+  expect pruned("{subtree} use s as n use s as e use s as w", "n/m=p")
+    == "define s_2 [ choice m [ q: 1 ] ] {subtree} use s_2 as n use s as e use s as w"
+}
+
+test "a copy doesn't take another subtree's name, and the subtrees stay in order" {
+  tree =
+    "define s_2 [choice k [x: 1]] define s [choice m [p: 0.5, q: 0.5]] use s use s as n use s_2"
+  expect pruned(tree, "n/m=p")
+    == "define s_2 [ choice k [ x: 1 ] ] define s [ choice m [ p: 0.5 q: 0.5 ] ] "
+      + "define s_3 [ choice m [ q: 1 ] ] use s use s_3 as n use s_2"
+}
+
+test "an alternative has to exist, and to have a sibling wherever it's offered" {
+  tree = "choice a [x: 0.5 [choice b [p: 0.5, q: 0.5]], y: 0.5 [choice b [p: 1]]]"
+  expect pruned(tree, "c=p") fails :no_such_choice
+  expect pruned(tree, "a=p") fails :no_such_alternative
+  expect pruned(tree, "b=p") fails :only_alternative
+}
+
+fn nat(number: Int) -> Nat { Nat.from_u64(u64(number)) }
+
+test "the printed tree has just the other models, reweighted" (seed: u32, which: u16) {
+  sample = reference.valid_sample(seed)
+  before = sample.outcomes()
+  picks = Set.of(before.flat_map(outcome => outcome.picks)).keys()
+  removed = picks[which % picks.size]
+  after = sample.outcomes(removed)
+
+  // If a choice is left with no alternative, the paths to it are lost along with their weight.
+  weights = after.map(outcome => Fraction(nat(outcome.numerator), nat(outcome.denominator)))
+  text = pruned(sample.text(), removed) catch Refusal(refusal) {
+    expect refusal == :only_alternative
+    expect Weights(weights) fails :wrong_sum(_)
+    return
+  }
+
+  diagram = Diagram(parser.parse(text))
+  expect diagram.count() == nat(before.count(outcome => not outcome.picks.has(removed)))
+  for at, outcome in after {
+    model = try models.numbered(diagram, nat(at + 1))
+    expect model.decisions.map(decision => "{decision.pick}") == outcome.picks
+    expect model.weight() == weights[at]
+  }
+}
