@@ -42,7 +42,7 @@ type Expander {
 pub fn expand(tree: Tree) -> Expansion {
   var expander = Expander { tree }
   top = expander.block(tree.items, "") catch TooDeep(_) {
-    fail Mistake { offset: 0, message: "subtrees nest this more than {max_nesting} levels deep" }
+    panic("outside subtrees, the parser limits the nesting")
   }
 
   used = Set.of(expander.used.map((key, _) => key.0))
@@ -80,7 +80,8 @@ fn check_picks_exist(sites: [Site]) {
 }
 
 fn Expander.block(edit self, items: [Item], prefix: Str) -> Block {
-  max_depth max_nesting + 1  // The top level has no brackets.
+  // The top level has no brackets, and nor has an alternative with nothing under it.
+  max_depth max_nesting + 2
 
   var block = Block {}
   for item in items {
@@ -126,7 +127,13 @@ fn Expander.use(edit self, use: Use, prefix: Str) -> Block {
   key = (use.subtree, use.prefix_inside(prefix))
   if @used.get(key) is some(block) { return block }
 
-  block = @block(@tree.subtrees[use.subtree].items, key.1)
+  block = @block(@tree.subtrees[use.subtree].items, key.1) catch TooDeep(_) {
+    fail Mistake {
+      offset: use.offset,
+      message: "this is nested more than {max_nesting} levels deep",
+    }
+  }
+
   @used[key] = block
   block
 }

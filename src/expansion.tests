@@ -34,7 +34,13 @@ test "a subtree has to be used" {
 test "subtrees that would overflow the stack are refused" {
   var text = "define s0 [choice a [x: 1]]"
   for level in 1..=5000 { text.add(" define s{level} [use s{level - 1}]") }
-  expect refusal("{text} use s5000") == "0: subtrees nest this more than 2000 levels deep"
+  expect refusal("{text} use s5000")
+    == "{try text.find_bytes("use s2999]")}: this is nested more than 2000 levels deep"
+}
+
+test "the deepest nesting that the parser allows is accepted" {
+  opening = List.filled_by(max_nesting, level => "choice c{level} [x: 1 [").join("")
+  expect refusal("{opening} choice last [x: 1] {"]]".repeat(max_nesting)}") == "accepted"
 }
 
 test "a condition has to name a choice and an alternative that exist" {
