@@ -44,13 +44,14 @@ pub fn Condition.in_full(self, prefix: Str) -> Condition {
   }
 }
 
-// A constant has no notation, so leave it out or drop what it guards.
+// Adds no parentheses that the source didn't need, so it stays within the parser's limit on
+// nesting. A constant has no notation, so leave it out or drop what it guards.
 pub fn Condition.notation(self) -> Text {
   match self {
     :picked(pick) => "{pick.choice} = {pick.alternative}"
     :negation(inner) => "not {inner.operand()}"
     :all_of(terms) => terms.map(term => term.operand()).join(" and ")
-    :any_of(terms) => terms.map(term => term.operand()).join(" or ")
+    :any_of(terms) => terms.map(term => term.notation()).join(" or ")
   }
 }
 

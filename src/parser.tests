@@ -65,9 +65,14 @@ fn reprinted(condition: Str) -> Text {
 }
 
 test "conditions keep their grouping" {
-  expect reprinted("a=x or not b=y and /n/c=z") == "a = x or (not b = y and /n/c = z)"
+  expect reprinted("a=x or not b=y and /n/c=z") == "a = x or not b = y and /n/c = z"
   expect reprinted("not(a=x or b=y)and((c=z))") == "not (a = x or b = y) and c = z"
   expect reprinted("not not = and and or = or") == "not not = and and or = or"
+}
+
+test "the deepest condition is printed no deeper" {
+  deepest = "{"a = x and (a = y or ".repeat(max_nesting)}a = x and a = y{")".repeat(max_nesting)}"
+  expect reprinted(deepest) == deepest
 }
 
 test "bad conditions are refused" {
