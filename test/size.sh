@@ -1,0 +1,59 @@
+#!/bin/sh
+# Runs every command of the built program, $PROGRAM, on large trees of several shapes.
+set -eu
+
+# Checks a tree's count, and its count without c0=x. The last model has to be found too.
+try_tree() {
+  [ "$("$PROGRAM" check "$1")" = ok ]
+  [ "$("$PROGRAM" count "$1")" = "$2" ]
+  "$PROGRAM" show "$1" "$2" > out
+  grep -q "^model $2 of $2," out
+  "$PROGRAM" list "$1" --from "$2" > out
+  [ "$(cut -f 1 out | tail -n +2)" = "$2" ]
+  "$PROGRAM" top "$1" > out
+  [ "$(wc -l < out)" -eq 11 ]
+  "$PROGRAM" prune "$1" c0=x > pruned
+  [ "$("$PROGRAM" count pruned)" = "$3" ]
+}
+
+# Prints a piece of text for each number from FIRST to LAST, with N for it and M for the one before.
+repeat() {
+  awk -v first="$1" -v last="$2" -v piece="$3" 'BEGIN {
+    for (n = first; n <= last; n++) {
+      line = piece; gsub(/N/, n, line); gsub(/M/, n - 1, line); print line
+    }
+  }'
+}
+
+zeros() { repeat 1 "$1" 0 | tr -d '\n'; }
+
+halves='[x: 0.5, y: 0.5]'
+fifths='[a: 0.1, b: 0.1, c: 0.2, d: 0.2, e: 0.4]'
+
+echo "10,000 independent choices"
+{ repeat 0 4999 "choice cN $halves"; repeat 0 4999 "choice dN $fifths"; } > flat
+try_tree flat "1$(zeros 5000)" "5$(zeros 4999)"
+
+echo "a chain of 1,000 conditions"
+{ echo "choice c0 $halves"; repeat 1 1000 "choice cN when cM = x $halves"; } > chain
+try_tree chain 1002 1
+
+echo "100,000 alternatives"
+{ echo 'choice c0 [x: 0.00001'; repeat 2 100000 'xN: 0.00001'; echo ']'; } > wide
+try_tree wide 100000 99999
+
+echo "the deepest nesting, around the deepest condition"
+{
+  echo "choice c0 $halves"
+  repeat 1 2000 'choice cN [x: 0.5, y: 0.5 ['
+  echo 'choice last when'
+  repeat 1 2000 'c0 = y and (c0 = x or'
+  echo 'c0 = y'
+  repeat 1 2000 ')'
+  echo "$halves"
+  repeat 1 2000 ']]'
+} > deep
+try_tree deep 4003 2002
+
+echo "a list that could never finish starts at once, and stops when its reader does"
+[ "$("$PROGRAM" list flat | head -n 3 | cut -f 1 | tr '\n' ' ')" = 'model 1 2 ' ]
