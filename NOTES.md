@@ -13,3 +13,14 @@ SPEC.md is a brief, so the notation and the commands are ours. The owner may wan
 4. No model that's left out of the heaviest few is heavier than one that's shown.
 5. Removing an alternative removes just the models that took it, and preserves the ratios among its remaining siblings. The printed tree can be read again.
 6. A condition that names something missing, or a choice that's made later, is refused, and never silently taken as false.
+
+## Other rules
+- Only a tree's first mistake is reported. One in a condition's meaning is placed at the start of its choice.
+- Conditions aren't used to tell two choices of one name apart, so `choice a when …` twice in a row is refused, even if both can't apply.
+- A choice in a subtree has to apply in at least one use. The names in its condition have to exist in every use.
+- A condition may test a choice in another branch. That test is false on the paths that don't make the choice.
+- A tree and a subtree need at least one choice, and `define` is only allowed at the top level.
+- Pruning changes no weights but the siblings'. It's refused if any choice that applies would be left with no alternative.
+- Pruning also drops a subtree's choice from a labeled use where it never applied, which may copy the subtree.
+- Models are numbered afresh in a pruned tree.
+- Names are case-sensitive, and compared byte for byte. The input is UTF-8, and may start with a byte-order mark.

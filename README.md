@@ -1,3 +1,101 @@
 # logictree
 
-Reads an earthquake logic tree, and counts, lists and prunes the complete models that it describes.
+Reads an earthquake logic tree, and counts, lists and prunes the complete models that it describes. All its arithmetic is exact, and counts may be of any size.
+
+Build it with `stet build`, which writes `tmp/main`. The examples call it `logictree`:
+
+    alias logictree="$PWD/tmp/main"
+
+## The notation
+
+This is examples/basin.tree:
+
+    # Two faults under a sedimentary basin. The weights are made up.
+
+    define fault [
+      choice rupture [
+        segmented: 0.7
+        cascade: 0.3
+      ]
+      choice mmax when rupture = cascade [7.5: 0.2, 7.8: 0.6, 8.1: 0.2]
+    ]
+
+    choice source [
+      faults: 0.6 [
+        use fault as north
+        use fault as south
+      ]
+      smoothed: 0.4 [
+        choice kernel [fixed: 0.5, adaptive: 0.5]
+      ]
+    ]
+
+    choice ground_motion [ASK14: 1/3, BSSA14: 1/3, CB14: 1/3]
+
+    choice basin when source = faults and not ground_motion = BSSA14 [
+      shallow: 0.25
+      deep: 0.75
+    ]
+
+- **A choice** has alternatives, whose weights are decimals or ratios above 0 that add up to exactly 1. Brackets after a weight hold what follows only under that alternative. Commas and line breaks are optional.
+- **A model** takes one alternative of each choice that applies to it, from the top of the file down. Its weight is the product of theirs.
+- **`when`** makes a choice apply only under earlier ones. Combine tests with `not`, `and`, `or`, which bind in that order, and parentheses. `a = x` is false on a path where `a` isn't chosen at all, so `not a = x` is true there.
+- **`define`** names a subtree, and a later **`use`** stands for its contents. `use fault as north` puts `north/` in front of its names, so one path can use it several times. That goes for the names in its conditions too, unless they start from the top with a slash, as in `when /source = faults`.
+- **Names** are made of letters, digits and `_ . - +`. Two choices may have the same full name only if they're nested under different alternatives of one choice.
+
+Every command checks the tree first. It refuses a condition that names a missing choice or alternative, that looks ahead to a later choice, or that no path can meet.
+
+## The commands
+
+`FILE` may be `-` for standard input.
+
+| Command | Prints |
+|-|-|
+| `check FILE` | `ok`, if the tree has no mistake |
+| `count FILE` | the number of complete models |
+| `show FILE NUMBER` | one model. They're numbered from 1, with the first choice changing most slowly |
+| `list FILE [--from NUMBER] [-n N]` | the models in order, as tab-separated rows |
+| `top FILE [-n N]` | the 10 heaviest, or N. A tie goes to the lower number |
+| `prune FILE CHOICE=ALTERNATIVE` | the tree without that alternative, with its siblings scaled up |
+
+    $ logictree count examples/basin.tree
+    86
+    $ logictree show examples/basin.tree 20
+    model 20 of 86, weight 0.0063
+      source=faults: 0.6
+      north/rupture=segmented: 0.7
+      south/rupture=cascade: 0.3
+      south/mmax=8.1: 0.2
+      ground_motion=CB14: 1/3
+      basin=deep: 0.75
+    $ logictree list examples/basin.tree --from 81 -n 2
+    model	weight	exact	choices
+    81	0.0666667	1/15	source=smoothed kernel=fixed ground_motion=ASK14
+    82	0.0666667	1/15	source=smoothed kernel=fixed ground_motion=BSSA14
+    $ logictree top examples/basin.tree -n 1
+    model	weight	exact	choices
+    3	0.098	0.098	source=faults north/rupture=segmented south/rupture=segmented ground_motion=BSSA14
+    $ logictree prune examples/basin.tree north/rupture=cascade | logictree count -
+    26
+
+`prune` takes a choice's full name, and removes the alternative in every branch that has it. It also drops the choices that no longer apply. If the uses of a subtree come to differ, it prints a copy, such as `fault_2`. It never changes FILE, and its output has no comments.
+
+The exit code is 1 for a mistake in the tree, which is reported as `FILE:LINE:COLUMN: what's wrong`. It's 2 for a wrong command line, a file that can't be read, or a model or alternative that can't be shown or removed.
+
+## Size
+
+Ten thousand independent choices, or a chain of a thousand conditions, take under a second. Brackets may nest 2,000 deep, and so may a condition.
+
+Time and memory don't depend on the number of models, but they can double with each choice whose answer has to be remembered together with the others. That happens if some 20 or more choices come before a shared one, and later conditions test each of them along with it. Write the shared choice first, and they're counted separately.
+
+## What's proved, and what's tested
+
+Proved, for all inputs:
+- The weights that the program holds for a choice are above 0 and add up to exactly 1, both before and after a removal. Fractions that are accepted as weights keep their values.
+- Removing a weight leaves the ratio of any two others as it was.
+- Reducing and multiplying fractions loses nothing. Part of that is checked on every call: that a common factor really divides both numbers.
+- Filling known answers into a condition doesn't change its meaning on any path that has those answers.
+
+Only tested:
+- Counting, numbering, the models' weights, the heaviest few and the pruned tree. Each is compared, on random trees, with a separate version that follows every path. So is the refusal of a choice that never applies.
+- Reading and printing the notation, rounding to six digits, the other refusals and the command line.
