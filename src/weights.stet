@@ -115,17 +115,6 @@ proof fn totals_cancel(
   require a.is_ratio(x, s) and b.is_ratio(y, s) and c.is_ratio(x, t) and d.is_ratio(y, t)
   claim are_in_proportion(a, b, c, d)
 
-  spec left =
-    a.numerator.value() * b.denominator.value() * c.denominator.value() * d.numerator.value()
-  spec right =
-    a.denominator.value() * b.numerator.value() * c.numerator.value() * d.denominator.value()
-  spec below =
-    a.denominator.value() * b.denominator.value() * c.denominator.value() * d.denominator.value()
   prove a.numerator.value() * s * d.numerator.value() * t
     == x * a.denominator.value() * y * d.denominator.value()
-  prove b.numerator.value() * s * c.numerator.value() * t
-    == y * b.denominator.value() * x * c.denominator.value()
-  prove left * s * t == x * y * below
-  prove right * s * t == x * y * below
-  prove left * s == right * s
 }
