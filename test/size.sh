@@ -16,14 +16,8 @@ try_tree() {
   [ "$("$PROGRAM" count pruned)" = "$3" ]
 }
 
-# Prints a piece of text for each number from FIRST to LAST, with N for it and M for the one before.
-repeat() {
-  awk -v first="$1" -v last="$2" -v piece="$3" 'BEGIN {
-    for (n = first; n <= last; n++) {
-      line = piece; gsub(/N/, n, line); gsub(/M/, n - 1, line); print line
-    }
-  }'
-}
+# Prints a line of text for each number from FIRST to LAST, with that number in place of &.
+repeat() { seq "$1" "$2" | sed "s/.*/$3/"; }
 
 zeros() { repeat 1 "$1" 0 | tr -d '\n'; }
 
@@ -31,21 +25,24 @@ halves='[x: 0.5, y: 0.5]'
 fifths='[a: 0.1, b: 0.1, c: 0.2, d: 0.2, e: 0.4]'
 
 echo "10,000 independent choices"
-{ repeat 0 4999 "choice cN $halves"; repeat 0 4999 "choice dN $fifths"; } > flat
+{ repeat 0 4999 "choice c& $halves"; repeat 0 4999 "choice d& $fifths"; } > flat
 try_tree flat "1$(zeros 5000)" "5$(zeros 4999)"
 
 echo "a chain of 1,000 conditions"
-{ echo "choice c0 $halves"; repeat 1 1000 "choice cN when cM = x $halves"; } > chain
+{
+  echo "choice c0 $halves"
+  for n in $(seq 1000); do echo "choice c$n when c$((n - 1)) = x $halves"; done
+} > chain
 try_tree chain 1002 1
 
 echo "100,000 alternatives"
-{ echo 'choice c0 [x: 0.00001'; repeat 2 100000 'xN: 0.00001'; echo ']'; } > wide
+{ echo 'choice c0 [x: 0.00001'; repeat 2 100000 'x&: 0.00001'; echo ']'; } > wide
 try_tree wide 100000 99999
 
 echo "the deepest nesting, around the deepest condition"
 {
   echo "choice c0 $halves"
-  repeat 1 2000 'choice cN [x: 0.5, y: 0.5 ['
+  repeat 1 2000 'choice c& [x: 0.5, y: 0.5 ['
   echo 'choice last when'
   repeat 1 2000 'c0 = y and (c0 = x or'
   echo 'c0 = y'
