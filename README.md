@@ -86,7 +86,7 @@ The exit code is 1 for a mistake in the tree, which is reported as `FILE:LINE:CO
 
 Ten thousand independent choices, or a chain of a thousand conditions, take under a second. Brackets may nest 2,000 deep, and so may a condition.
 
-Time and memory don't depend on the number of models, but they can double with each choice whose answer has to be remembered together with the others. That happens if some 20 or more choices come before a shared one, and later conditions test each of them along with it. Write the shared choice first, and they're counted separately.
+Time and memory follow the number of choices, counting each labeled use of a subtree, and not the number of models. But they can double with each choice whose answer has to be remembered together with the others. That happens if some 20 or more choices come before a shared one, and later conditions test each of them along with it. Write the shared choice first, and they're counted separately.
 
 ## What's proved, and what's tested
 
