@@ -19,6 +19,7 @@ SPEC.md is a brief, so the notation and the commands are ours. The owner may wan
 - Conditions aren't used to tell two choices of one name apart, so `choice a when …` twice in a row is refused, even if both can't apply.
 - A choice in a subtree has to apply in at least one use. The names in its condition have to exist in every use.
 - A condition may test a choice in another branch. That test is false on the paths that don't make the choice.
+- The limit of 2,000 levels counts each bracket and each `use` around a choice, at every use of its subtree.
 - A tree and a subtree need at least one choice, and `define` is only allowed at the top level.
 - Pruning changes no weights but the siblings'. It's refused if any choice that applies would be left with no alternative.
 - Pruning also drops a subtree's choice from a labeled use where it never applied, which may copy the subtree.

@@ -31,7 +31,12 @@ pub data Origin { prefix: Text, offset: Size }
 
 // Some sites in a row, and the full names of the choices that are made or asked about in or under
 // them. `asked` has the offset of a choice that asks.
-type Block { sites: List<SiteId> = [], chosen: Set<Text> = Set(), asked: Map<Text, Size> = Map() }
+type Block {
+  sites: List<SiteId> = [],
+  chosen: Set<Text> = Set(),
+  asked: Map<Text, Size> = Map(),
+  levels: Int = 0,  // of brackets and uses, around its deepest choice
+}
 
 type Expander {
   tree: read Tree,
@@ -41,7 +46,7 @@ type Expander {
 
 pub fn expand(tree: Tree) -> Expansion {
   var expander = Expander { tree }
-  top = expander.block(tree.items, "") catch TooDeep(_) {
+  top = expander.block(tree.items, "", 0) catch TooDeep(_) {
     panic("outside subtrees, the parser limits the nesting")
   }
 
@@ -79,15 +84,16 @@ fn check_picks_exist(sites: [Site]) {
   }
 }
 
-fn Expander.block(edit self, items: [Item], prefix: Str) -> Block {
+// `level` is the number of brackets and uses around the items.
+fn Expander.block(edit self, items: [Item], prefix: Str, level: Int) -> Block {
   // The top level has no brackets, and nor has an alternative with nothing under it.
   max_depth max_nesting + 2
 
   var block = Block {}
   for item in items {
     (next, offset) = match item {
-      :choice(choice) => (@choice(choice, prefix), choice.offset)
-      :use(use) => (@use(use, prefix), use.offset)
+      :choice(choice) => (@choice(choice, prefix, level), choice.offset)
+      :use(use) => (@use(use, prefix, level), use.offset)
     }
 
     block.add_next(next, offset)
@@ -96,12 +102,13 @@ fn Expander.block(edit self, items: [Item], prefix: Str) -> Block {
   block
 }
 
-fn Expander.choice(edit self, choice: Choice, prefix: Str) -> Block {
+fn Expander.choice(edit self, choice: Choice, prefix: Str, level: Int) -> Block {
   name = "{prefix}{choice.name}"
   var nested = Block {}, bodies = List<List<SiteId>>()
   for alternative in choice.alternatives {
-    body = @block(alternative.items, prefix)
+    body = @block(alternative.items, prefix, level + 1)
     nested.add_names(body)
+    if not body.sites.is_empty() { nested.levels = max(nested.levels, body.levels + 1) }
     bodies.push(body.sites)
   }
 
@@ -123,17 +130,21 @@ fn Expander.choice(edit self, choice: Choice, prefix: Str) -> Block {
   block
 }
 
-fn Expander.use(edit self, use: Use, prefix: Str) -> Block {
+fn Expander.use(edit self, use: Use, prefix: Str, level: Int) -> Block {
   key = (use.subtree, use.prefix_inside(prefix))
-  if @used.get(key) is some(block) { return block }
 
-  block = @block(@tree.subtrees[use.subtree].items, key.1) catch TooDeep(_) {
+  // A subtree that fitted at an earlier use may be too deep for this one. Then it's expanded again,
+  // and refused just as if this use had come first.
+  if @used.get(key) is some(block) and level + block.levels <= max_nesting { return block }
+
+  var block = @block(@tree.subtrees[use.subtree].items, key.1, level + 1) catch TooDeep(_) {
     fail Mistake {
       offset: use.offset,
       message: "this is nested more than {max_nesting} levels deep",
     }
   }
 
+  block.levels += 1
   @used[key] = block
   block
 }
@@ -155,6 +166,7 @@ fn Block.add_next(edit self, next: Block, offset: Size) {
 
   @sites.extend(next.sites)
   @add_names(next)
+  @levels = max(@levels, next.levels)
 }
 
 fn Block.add_names(edit self, other: Block) {

@@ -43,6 +43,17 @@ test "the deepest nesting that the parser allows is accepted" {
   expect refusal("{opening} choice last [x: 1] {"]]".repeat(max_nesting)}") == "accepted"
 }
 
+test "a subtree's depth counts at every use, whichever comes first" {
+  // Under q, b is inside 1,998 uses and two brackets.
+  (shallow, deep) = ("p: 0.5 [use s0]", "q: 0.5 [use s{max_nesting - 3}]")
+  alternatives = each("{shallow} {deep}", "{deep} {shallow}")
+  wrappers = List.filled_by(max_nesting - 3, at => "define s{at + 1} [use s{at}]").join(" ")
+  text = "define s0 [choice a [x: 1 [choice b [x: 1]]]] {wrappers}"
+  expect refusal("{text} choice r [{alternatives}]") == "accepted"
+  expect refusal("{text} choice outer [x: 1 [choice r [{alternatives}]]]")
+    == "{try text.find_bytes("use s0]")}: this is nested more than 2000 levels deep"
+}
+
 test "a condition has to name a choice and an alternative that exist" {
   expect refusal("choice a [x: 1] choice b when a = x [y: 1]") == "accepted"
   expect refusal("choice b when not a = x [y: 1]")

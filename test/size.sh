@@ -52,5 +52,29 @@ echo "the deepest nesting, around the deepest condition"
 } > deep
 try_tree deep 4003 2002
 
+# Prints three subtrees. s0 has one choice, and the others each nest $1 around the one before.
+layers() {
+  echo "define s0 [choice core $halves]"
+  for n in 1 2; do
+    echo "define s$n ["
+    repeat 1 "$1" "choice c$n.& [x: 1 ["
+    echo "use s$((n - 1))"
+    repeat 1 "$1" ']]'
+    echo ']'
+  done
+}
+
+echo "subtrees that are only too deep together are refused, and any that fit can be pruned"
+for top in 'a0: 1/3 [use s0], a1: 1/3 [use s1], a2: 1/3 [use s2]' \
+    'a2: 1/3 [use s2], a1: 1/3 [use s1], a0: 1/3 [use s0]'; do
+  { layers 1500; echo "choice r [$top]"; } > layered
+  "$PROGRAM" check layered 2> out && exit 1
+  [ "$(cat out)" = 'layered:4506:1: this is nested more than 2000 levels deep' ]
+
+  { layers 998; echo "choice r [$top]"; } > layered
+  "$PROGRAM" prune layered r=a1 > pruned
+  [ "$("$PROGRAM" count pruned)" = 4 ]
+done
+
 echo "a list that could never finish starts at once, and stops when its reader does"
 [ "$("$PROGRAM" list flat | head -n 3 | cut -f 1 | tr '\n' ' ')" = 'model 1 2 ' ]
