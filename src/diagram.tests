@@ -62,16 +62,37 @@ test "a choice that no path reaches is refused" {
     and message == "c never applies, since no path to it meets its condition"
 }
 
+test "a test of a choice under a sibling alternative is false" {
+  (asker, asked) = ("x: 0.5 [choice c when not b = x {halves}]", "y: 0.5 [choice b {halves}]")
+  tree = each("choice a [{asker} {asked}]", "choice a [{asked} {asker}]")
+  expect "{count(tree)}" == "4"
+  expect count(tree.replace("not ", "")) fails Mistake { message, .. }
+    and message == "c never applies, since no path to it meets its condition"
+}
+
 test "a subtree's choice needn't apply at every use" {
   subtree = "define s [choice b when /a = x {halves}]"
   expect "{count("{subtree} choice a [x: 0.5 [use s as p], y: 0.5 [use s as q]]")}" == "3"
 }
 
-test "a random tree is refused just if it has a choice that never applies" (seed: u32) {
-  sample = reference.any_sample(seed)
-  if sample.has_idle_choice() {
-    expect count(sample.text()) fails Mistake { message, .. } and message.contains("never applies")
+// A tree with several flaws may be refused for any of them.
+fn check_verdict(sample: reference.Sample) {
+  (text, flaws) = (sample.text(), sample.flaws())
+  if flaws.is_empty() {
+    expect "{count(text)}" == "{sample.outcomes().size}"
   } else {
-    expect count(sample.text()) succeeds
+    expect count(text) fails Mistake { offset, message } and flaws.any(flaw => {
+      message.cut_text(" (for the one outside").0 == flaw.message
+        and (flaw.fork.map(fork => text[..offset].ends_with(reference.id_line(fork))) else true)
+    })
   }
+}
+
+test "a random tree is refused just if it has a flaw, which is named and placed" (seed: u32) {
+  check_verdict(reference.any_sample(seed))
+}
+
+// These are known to have every kind of mistake.
+test "so is each of the first 400 samples" {
+  for seed in 0..400 { check_verdict(reference.any_sample(seed)) }
 }

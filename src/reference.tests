@@ -64,8 +64,109 @@ fn passes(when: Test, prefix: Str, picks: [Text]) -> Bool {
   }
 }
 
-pub fn Sample.has_idle_choice(self) -> Bool {
-  Set.of(@outcomes().flat_map(outcome => outcome.forks)).size < @text().count("choice ")
+// A written choice, at one use of its subtree. `route` has the spot and the alternative of each
+// choice that it's nested in.
+type Spot { id: Int, name: Text, arms: List<Text>, asks: Seen, route: List<(Int, Text)> }
+
+// Returns the tree with every subtree written out, from the top of the file down.
+fn Sample.spots(self) -> List<Spot> {
+  var spots = List<Spot>()
+  @add_spots(edit spots, @steps, "", [])
+  spots
+}
+
+fn Sample.add_spots(
+  self,
+  edit spots: List<Spot>,
+  steps: [Step],
+  prefix: Str,
+  route: [(Int, Text)],
+) {
+  for step in steps {
+    match step {
+      :use(at, none) => @add_spots(edit spots, @subtrees[at], prefix, route)
+      :use(at, some(label)) => @add_spots(edit spots, @subtrees[at], "{prefix}{label}/", route)
+      :choice(fork) => {
+        at = spots.size
+        spots.push(Spot {
+          id: fork.id,
+          name: "{prefix}{fork.name}",
+          arms: fork.arms.map(arm => arm.name),
+          asks: if fork.when is some(when) { asked(when, prefix) } else { [] },
+          route,
+        })
+
+        for arm in fork.arms {
+          @add_spots(edit spots, arm.steps, prefix, route + [(at, arm.name)])
+        }
+      }
+    }
+  }
+}
+
+fn asked(when: Test, prefix: Str) -> Seen {
+  match when {
+    :took(name, arm) if name.starts_with("/") => [(name[1..], arm)]
+    :took(name, arm) => [("{prefix}{name}", arm)]
+    :denial(a) => asked(a, prefix)
+    :both(a, b) | :either(a, b) => asked(a, prefix) + asked(b, prefix)
+  }
+}
+
+// No path has both, if they're under different alternatives of one choice.
+fn are_apart(a: Spot, b: Spot) -> Bool {
+  a.route.any(
+    ((fork, arm)) => b.route.any(((other, other_arm)) => fork == other and arm != other_arm)
+  )
+}
+
+// Something wrong with a tree. If it's in a condition, `fork` is the choice that has it.
+pub data Flaw { message: Text, fork: Int? = none }
+
+// Returns all that's wrong with the tree.
+pub fn Sample.flaws(self) -> List<Flaw> {
+  spots = @spots()
+  var flaws = List<Flaw>()
+  for at, spot in spots {
+    later = spots[at + 1..].filter(other => not are_apart(spot, other)).map(other => other.name)
+    if later.has(spot.name) {
+      flaws.push(Flaw { message: "{spot.name} is chosen twice on one path" })
+    }
+
+    for (name, arm) in spot.asks {
+      named = spots.filter(other => other.name == name)
+      asks = "{spot.name} depends on {name}={arm}"
+      if named.is_empty() {
+        flaws.push(Flaw { message: "{asks}, but there's no such choice", fork: spot.id })
+      } else if not named.any(other => other.arms.has(arm)) {
+        flaws.push(Flaw { message: "{asks}, but {name} has no such alternative", fork: spot.id })
+      }
+
+      if name == spot.name or later.has(name) {
+        message = "this choice depends on {name}, which isn't chosen yet"
+        flaws.push(Flaw { message, fork: spot.id })
+      }
+    }
+  }
+
+  // Until the names are right, the conditions mean nothing.
+  if not flaws.is_empty() { return flaws }
+
+  applied = Set.of(@outcomes().flat_map(outcome => outcome.forks))
+  spots.filter(spot => not applied.has(spot.id)).map(spot => Flaw {
+    message: "{spot.name} never applies, since no path to it meets its condition",
+    fork: spot.id,
+  })
+}
+
+// Whether the choices with this name are all under alternatives that `spot` isn't.
+fn is_across(spots: [Spot], spot: Spot, name: Str) -> Bool {
+  spots.all(other => other.name != name or are_apart(spot, other))
+}
+
+fn Sample.asks_across(self) -> Bool {
+  spots = @spots()
+  spots.any(spot => spot.asks.any(((name, _)) => is_across(spots, spot, name)))
 }
 
 // Leaves out the subtrees that aren't used.
@@ -92,8 +193,11 @@ fn fork_text(fork: Fork) -> Text {
   total = fork.arms.sum(arm => arm.share)
   arms = fork.arms.map(arm => "{arm.name}: {arm.share}/{total} [{steps_text(arm.steps)}]")
   when = if fork.when is some(a) { "when {test_text(a)}" } else { "" }
-  "choice {fork.name} {when} [{arms.join(" ")}]"
+  "{id_line(fork.id)}choice {fork.name} {when} [{arms.join(" ")}]"
 }
+
+// The comment that comes just before a choice, which shows where a mistake was placed.
+pub fn id_line(fork: Int) -> Text { "# {fork}\n" }
 
 fn test_text(when: Test) -> Text {
   match when {
@@ -109,7 +213,7 @@ type Seen = List<(Text, Text)>
 
 type Maker { rng: random.Rng, forks: Int = 0, offered: List<Seen> = [] }
 
-// A tree whose only possible mistake is a choice that never applies.
+// A tree that may have any mistake in its names and conditions.
 pub fn any_sample(seed: Int) -> Sample {
   var maker = Maker { rng: random.new(seed) }, sample = Sample {}
   for letter in ["a", "b"] {
@@ -121,12 +225,13 @@ pub fn any_sample(seed: Int) -> Sample {
   var seen = Seen()
   sample.steps.push(maker.choice("root", "c", edit seen, 2, 10))
   sample.steps.append(maker.steps("c", edit seen, maker.rng.below(5), 16))
+  for _ in 0..maker.rng.below(4) { maker.meddle(edit sample) }
   sample
 }
 
 pub fn valid_sample(seed: u32) -> Sample {
   var next = Int(seed)
-  while any_sample(next).has_idle_choice() { next += 1 << 32 }
+  while not any_sample(next).flaws().is_empty() { next += 1 << 32 }
   any_sample(next)
 }
 
@@ -191,9 +296,69 @@ fn Maker.condition(edit self, seen: Seen, depth: Int) -> Test {
   }
 }
 
+// Changes one choice or use, with no regard for what a path has seen.
+fn Maker.meddle(edit self, edit sample: Sample) {
+  spots = sample.spots()
+  var pairs = spots.flat_map(spot => spots.map(other => (spot, other)))
+  across = pairs.filter(((spot, other)) => is_across(spots, spot, other.name))
+  if not across.is_empty() and @rng.below(4) > 0 { pairs = across }
+  (spot, other) = pairs[@rng.below(pairs.size)]
+  arm = other.arms[@rng.below(other.arms.size)]
+  (before, after) = other.name.cut_last('/')
+  short_name = after else before
+
+  change: Change = match @rng.below(10) {
+    0 => :rename(spot.id, short_name)
+    1 => :relabel(@rng.below(sample.subtrees.size), if @rng.below(2) == 0 { "c0" } else { none })
+    2 => :ask(spot.id, :took(short_name, ["x", "y", "z"][@rng.below(3)]))
+    3..=5 => :ask(spot.id, :took("/{other.name}", arm))
+    else => :ask(spot.id, :denial(:took("/{other.name}", arm)))
+  }
+
+  for edit steps in sample.subtrees { @apply(change, edit steps) }
+  @apply(change, edit sample.steps)
+}
+
+// `relabel` changes the uses of a subtree, and the others change the choice with that id.
+type Change = rename(Int, Text) | ask(Int, Test) | relabel(Int, Text?)
+
+fn Maker.apply(edit self, change: Change, edit steps: List<Step>) {
+  for edit step in steps {
+    match edit step {
+      :use(at, label) => if change is :relabel(subtree, new) and subtree == at { label = new }
+      :choice(fork) => {
+        if change is :rename(id, name) and id == fork.id { fork.name = name }
+        if change is :ask(id, added) and id == fork.id {
+          fork.when = match fork.when {
+            none => added
+            some(when) => if @rng.below(2) == 0 { :both(when, added) } else { :either(added, when) }
+          }
+        }
+
+        for edit arm in fork.arms { @apply(change, edit arm.steps) }
+      }
+    }
+  }
+}
+
+test "the samples have every kind of mistake" {
+  first_flaws = List
+    .filled_by(400, seed => any_sample(seed))
+    .filter_map(sample => sample.flaws().first().map(flaw => copy flaw.message))
+  kind = each(
+    "chosen twice",
+    "isn't chosen yet",
+    "no such choice",
+    "no such alternative",
+    "never applies",
+  )
+  expect first_flaws.count(message => message.contains(kind)) >= 5
+}
+
 test "the samples vary" {
   samples = List.filled_by(100, seed => valid_sample(u32(seed)))
   expect samples.count(sample => sample.outcomes().size >= 20) >= 20
+  expect samples.count(sample => sample.asks_across()) >= 10
   for word in [" as ", "/root", " and ", " or ", "not "] {
     expect samples.count(sample => sample.text().contains(word)) >= 10
   }
