@@ -2,16 +2,41 @@
 
 import big { Nat }
 import system
+import ./factors { are_coprime, divide_exactly, greatest_common_factor }
 
 // Always in lowest terms, so that `==` compares values.
 pub type Fraction { pub readonly numerator: Nat, pub readonly denominator: Nat }
   claim @denominator.value() > 0
+  claim are_coprime(@numerator.value(), @denominator.value())
 
 pub spec fn Fraction.is_ratio(self, top: Int, bottom: Int) -> Bool {
   @numerator.value() * bottom == top * @denominator.value()
 }
 
+pub spec fn Fraction.is_below(self, other: Fraction) -> Bool {
+  @numerator.value() * other.denominator.value() < other.numerator.value() * @denominator.value()
+}
+
+// `top` finds the heaviest branch by looking for a ratio that's `==` to one.
+pub proof fn equal_just_if_same_value(a: Fraction, b: Fraction) {
+  claim (a == b) == a.is_ratio(b.numerator.value(), b.denominator.value())
+
+  if a.is_ratio(b.numerator.value(), b.denominator.value()) {
+    factors.lowest_terms_are_unique(
+      a.numerator.value(),
+      a.denominator.value(),
+      b.numerator.value(),
+      b.denominator.value(),
+    )
+    a.numerator.equals_by_value(b.numerator)
+    a.denominator.equals_by_value(b.denominator)
+  }
+}
+
 pub fn Fraction.one() -> Fraction {
+  claim result.is_ratio(1, 1)
+
+  proof factors.coprime_by(1, 1, 1, 0)
   Fraction { numerator: Nat.from_u64(1), denominator: Nat.from_u64(1) }
 }
 
@@ -19,20 +44,10 @@ pub fn Fraction.new(numerator: Nat, denominator: Nat) -> Fraction {
   require not denominator.is_zero()
   claim result.is_ratio(numerator.value(), denominator.value())
 
-  common = numerator.gcd(denominator)
-  Fraction {
-    numerator: divide_exactly(numerator, common),
-    denominator: divide_exactly(denominator, common),
-  }
-}
-
-// For a divisor that's known to be a factor.
-pub fn divide_exactly(number: Nat, factor: Nat) -> Nat {
-  claim factor.value() > 0 and result.value() * factor.value() == number.value()
-
-  division = number.div_rem(factor) else panic("a factor isn't zero")
-  if not division.remainder.is_zero() { panic("a factor leaves no remainder") }
-  division.quotient
+  common = greatest_common_factor(numerator, denominator)
+  (top, bottom) = (divide_exactly(numerator, common), divide_exactly(denominator, common))
+  proof factors.quotients_are_coprime(top.value(), bottom.value(), common.value())
+  Fraction { numerator: top, denominator: bottom }
 }
 
 // Reads a decimal such as 0.25, or a ratio such as 1/3.
@@ -61,20 +76,51 @@ pub fn Fraction.times(self, other: Fraction) -> Fraction {
 
   left = Fraction(@numerator, other.denominator)
   right = Fraction(other.numerator, @denominator)
+  proof product_is_in_lowest_terms(self, other, left, right)
   Fraction {
     numerator: left.numerator.mul(right.numerator),
     denominator: left.denominator.mul(right.denominator),
   }
 }
 
+proof fn product_is_in_lowest_terms(a: Fraction, b: Fraction, left: Fraction, right: Fraction) {
+  require left.is_ratio(a.numerator.value(), b.denominator.value())
+  require right.is_ratio(b.numerator.value(), a.denominator.value())
+  claim are_coprime(
+    left.numerator.value() * right.numerator.value(),
+    left.denominator.value() * right.denominator.value(),
+  )
+
+  (p, q) = (left.numerator.value(), left.denominator.value())
+  (r, s) = (right.numerator.value(), right.denominator.value())
+  left_factor = factors.canceled(p, q, a.numerator.value(), b.denominator.value())
+  right_factor = factors.canceled(r, s, b.numerator.value(), a.denominator.value())
+  factors.factors_are_coprime(p, left_factor, s, right_factor)
+  factors.factors_are_coprime(r, right_factor, q, left_factor)
+  factors.product_is_coprime(p, r, q)
+  factors.product_is_coprime(p, r, s)
+  factors.coprime_either_way(p * r, q)
+  factors.coprime_either_way(p * r, s)
+  factors.product_is_coprime(q, s, p * r)
+  factors.coprime_either_way(q * s, p * r)
+}
+
 pub fn Fraction.over(self, divisor: Fraction) -> Fraction {
   require not divisor.numerator.is_zero()
+  claim result.is_ratio(
+    @numerator.value() * divisor.denominator.value(),
+    @denominator.value() * divisor.numerator.value(),
+  )
 
+  proof factors.coprime_either_way(divisor.numerator.value(), divisor.denominator.value())
   @times(Fraction { numerator: divisor.denominator, denominator: divisor.numerator })
 }
 
 // Returns -1, 0 or 1, as this is less than, equal to or greater than `other`.
 pub fn Fraction.compare(self, other: Fraction) -> Int {
+  claim -1 <= result <= 1
+  claim (result < 0) == @is_below(other) and (result > 0) == other.is_below(self)
+
   @numerator.mul(other.denominator).compare(other.numerator.mul(@denominator))
 }
 

@@ -4,7 +4,8 @@
 import big { Nat }
 import ./condition { Pick }
 import ./diagram { Diagram, NodeId }
-import ./fraction { Fraction, divide_exactly }
+import ./factors { divide_exactly }
+import ./fraction { Fraction }
 
 // `decisions` has only the choices that apply.
 pub data Model { number: Nat, decisions: List<Decision> }

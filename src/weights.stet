@@ -1,7 +1,8 @@
 // The weights at one choice.
 
 import big { Nat }
-import ./fraction { Fraction, divide_exactly }
+import ./factors { divide_exactly }
+import ./fraction { Fraction }
 
 // Each weight is a whole share of the total, so removing one leaves the others' ratios alone.
 pub type Weights { pub readonly shares: List<Nat>, pub readonly total: Nat }
