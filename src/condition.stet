@@ -23,6 +23,8 @@ pub fn Condition.is_constant(self, value: Bool) -> Bool { self == constant(value
 
 // Returns all that the condition asks about.
 pub fn Condition.picks(self) -> List<Pick> {
+  claim every pick: Pick { result.has(pick) == @asks(pick) }
+
   match self {
     :picked(pick) => [pick]
     :negation(inner) => inner.picks()
@@ -60,7 +62,7 @@ fn Condition.operand(self) -> Text {
 }
 
 // What a condition means, on a path that took just these alternatives.
-pub spec fn Condition.holds(self, taken: Set<Pick>) -> Bool {
+pub spec fn Condition.holds(self, taken: SpecSet<Pick>) -> Bool {
   match self {
     :picked(pick) => taken.has(pick)
     :negation(inner) => not inner.holds(taken)
@@ -69,14 +71,44 @@ pub spec fn Condition.holds(self, taken: Set<Pick>) -> Bool {
   }
 }
 
-pub spec fn agrees(known: Map<Pick, Bool>, taken: Set<Pick>) -> Bool {
+pub spec fn Condition.asks(self, wanted: Pick) -> Bool {
+  match self {
+    :picked(pick) => pick == wanted
+    :negation(inner) => inner.asks(wanted)
+    :all_of(terms) | :any_of(terms) => any term in terms { term.asks(wanted) }
+  }
+}
+
+pub proof fn only_what_it_asks_matters(condition: Condition, a: SpecSet<Pick>, b: SpecSet<Pick>) {
+  require every pick: Pick {
+    if condition.asks(pick) { a.has(pick) == b.has(pick) }
+  }
+
+  claim condition.holds(a) == condition.holds(b)
+
+  match condition {
+    :picked(pick) => prove condition.asks(pick)
+    :negation(inner) => only_what_it_asks_matters(inner, a, b)
+    :all_of(terms) | :any_of(terms) => {
+      prove every term in terms { term.holds(a) == term.holds(b) } by {
+        only_what_it_asks_matters(term, a, b)
+      }
+    }
+  }
+}
+
+pub spec fn agrees(known: Map<Pick, Bool>, taken: SpecSet<Pick>) -> Bool {
   every pick, is_taken in known { taken.has(pick) == is_taken }
 }
 
 // Fills in the answers that are known, and returns what's left to ask.
 pub fn Condition.given(self, known: Map<Pick, Bool>) -> Condition {
-  claim every taken: Set<Pick> {
+  claim every taken: SpecSet<Pick> {
     if agrees(known, taken) { result.holds(taken) == @holds(taken) }
+  }
+
+  claim every pick: Pick {
+    if result.asks(pick) { @asks(pick) }
   }
 
   match self {
@@ -89,9 +121,15 @@ pub fn Condition.given(self, known: Map<Pick, Bool>) -> Condition {
 
 fn each_given(terms: [Condition], known: Map<Pick, Bool>) -> List<Condition> {
   claim result.size == terms.size
-  claim every taken: Set<Pick> {
+  claim every taken: SpecSet<Pick> {
     if agrees(known, taken) {
       every at, term in terms { result[at].holds(taken) == term.holds(taken) }
+    }
+  }
+
+  claim every at, term in terms {
+    every pick: Pick {
+      if result[at].asks(pick) { term.asks(pick) }
     }
   }
 
@@ -99,7 +137,10 @@ fn each_given(terms: [Condition], known: Map<Pick, Bool>) -> List<Condition> {
 }
 
 fn negated(take inner: Condition) -> Condition {
-  claim every taken: Set<Pick> { result.holds(taken) == not inner.holds(taken) }
+  claim every taken: SpecSet<Pick> { result.holds(taken) == not inner.holds(taken) }
+  claim every pick: Pick {
+    if result.asks(pick) { inner.asks(pick) }
+  }
 
   if inner.is_constant(true) { return constant(false) }
   if inner.is_constant(false) { return constant(true) }
@@ -107,8 +148,14 @@ fn negated(take inner: Condition) -> Condition {
 }
 
 pub fn conjunction(terms: [Condition]) -> Condition {
-  claim every taken: Set<Pick> {
+  claim every taken: SpecSet<Pick> {
     result.holds(taken) == every term in terms { term.holds(taken) }
+  }
+
+  claim every pick: Pick {
+    if result.asks(pick) {
+      any term in terms { term.asks(pick) }
+    }
   }
 
   if terms.has(constant(false)) { return constant(false) }
@@ -117,8 +164,14 @@ pub fn conjunction(terms: [Condition]) -> Condition {
 }
 
 pub fn disjunction(terms: [Condition]) -> Condition {
-  claim every taken: Set<Pick> {
+  claim every taken: SpecSet<Pick> {
     result.holds(taken) == any term in terms { term.holds(taken) }
+  }
+
+  claim every pick: Pick {
+    if result.asks(pick) {
+      any term in terms { term.asks(pick) }
+    }
   }
 
   if terms.has(constant(true)) { return constant(true) }

@@ -1,9 +1,12 @@
 // All the models of a tree, as a graph with one node for each group of choices that a path can
 // leave pending. It's usually about as large as the tree, however many models there are.
 
+part proofs/diagram
+
 import big { Nat }
 import graph
 import ./expansion { Expansion, SiteId, expand }
+import ./meaning { tree_count }
 import ./pending { Group, Pool }
 import ./tree { Mistake, Tree }
 
@@ -14,45 +17,110 @@ pub type Diagram {
   pub readonly bottom_up: List<NodeId>,  // every node, after all those that it leads to
   counts: SideTable<NodeId, Nat>,        // of each node's models
 }
+  claim @counts.items.size == @nodes.size
+  claim every at, node in @nodes { adds_up(node, values(@counts.items), at) }
+  claim value_of(@roots, values(@counts.items)) == tree_count(@expansion)
 
 pub type NodeId = index of Diagram.nodes
 
 // The choice at `site` is made, and each alternative leads to some independent nodes.
 pub data Node { site: SiteId, branches: List<List<NodeId>> }
 
-// Numbers each group when it's first seen, and keeps it until its node has been built.
-type Frontier { ids: Map<Group, NodeId> = Map(), waiting: Deque<Group> = Deque() }
-
-fn Frontier.id_of(edit self, group: Group) -> NodeId {
-  if @ids.get(group) is some(id) { return id }
-
-  id = NodeId(@ids.size)
-  @ids[group] = id
-  @waiting.push_back(group)
-  id
-}
-
 pub fn Diagram.new(tree: Tree) -> Diagram {
   expansion = expand(tree)
-  var pool = Pool(expansion), frontier = Frontier {}, nodes = List<Node>()
-  roots = pool.start().map(group => frontier.id_of(group))
-  while frontier.waiting.pop_front() is some(group) {
-    site = pool.first_site(group)
-    branches = List.filled_by(expansion.sites[site].alternatives.size, position => {
-      pool.after(group, position).map(rest => frontier.id_of(rest))
-    })
+  var frontier = Frontier { pool: Pool(expansion) }, nodes = List<Node>()
+  roots = frontier.roots()
+  while nodes.size < frontier.ids.size {
+    invariant identical(frontier.pool.tree(), expansion) and nodes.size <= frontier.ids.size
+    invariant stands_for(roots, frontier.counts(), tree_count(expansion))
+    invariant every at, node in nodes { adds_up(node, frontier.counts(), at) }
 
-    nodes.push(Node { site, branches })
+    spec before = frontier.counts()
+    node = frontier.node(nodes.size)
+    proof sums_are_kept(before, frontier.counts(), nodes)
+    proof value_is_kept(before, frontier.counts(), roots)
+    nodes.push(node)
   }
 
   check_choices_apply(expansion, nodes)
   bottom_up = sort_bottom_up(nodes)
-  var counts = SideTable<NodeId, Nat>.filled(nodes, Nat.zero())
-  for id in bottom_up {
-    for branch in nodes[Int(id)].branches { counts[id] = counts[id].add(product(counts, branch)) }
+  counts = count_nodes(nodes, bottom_up, proof_only(Expected { counts: frontier.counts() }))
+  Diagram { expansion, nodes, roots, bottom_up, counts }
+}
+
+// Numbers each group when it's first seen. The nodes are built in that order.
+type Frontier { pool: Pool, ids: Map<Group, NodeId> = Map() }
+  claim every group, id in @ids { @pool.has(group) and @ids.keys().get(Int(id)) == group }
+
+fn Frontier.roots(edit self) -> List<NodeId> {
+  proved require @ids.size == 0
+  claim identical(@pool.tree(), (old @pool).tree())
+  claim stands_for(result, @counts(), tree_count(@pool.tree()))
+
+  groups = @pool.start()
+  @ids_of(groups)
+}
+
+// Builds the node of the group with this number.
+fn Frontier.node(edit self, number: Size) -> Node {
+  claim @grew_from(old self) and adds_up(result, @counts(), number)
+
+  group = copy @ids.key_at(number)
+  site = @pool.first_site(group)
+  var branches = List<List<NodeId>>()
+  for position in 0..@pool.alternatives_at(site) {
+    invariant @grew_from(old self) and branches.size == position
+    invariant every at, branch in branches {
+      stands_for(branch, @counts(), (old @pool).count_after(group, at))
+    }
+
+    spec before = self
+    rest = @pool.after(group, position)
+    proof pending.counts_are_kept(before.pool, @pool, before.ids.keys())
+    proof pending.count_after_is_kept(old @pool, before.pool, group, position)
+    branch = @ids_of(rest)
+    prove every done in branches {
+      value_of(done, @counts()) == value_of(done, before.counts())
+    } by {
+      value_is_kept(before.counts(), @counts(), done)
+    }
+
+    branches.push(branch)
   }
 
-  Diagram { expansion, nodes, roots, bottom_up, counts }
+  Node { site, branches }
+}
+
+fn Frontier.ids_of(edit self, groups: [Group]) -> List<NodeId> {
+  proved require every group in groups { @pool.has(group) }
+  claim identical(@pool, old @pool) and (old @ids).keys().is_prefix_of(@ids.keys())
+  claim (old self).counts().is_prefix_of(@counts())
+  claim stands_for(result, @counts(), @pool.joint_count(groups))
+
+  var ids = List<NodeId>()
+  for at, group in groups {
+    invariant identical(@pool, old @pool)
+      and (old @ids).keys().is_prefix_of(@ids.keys())
+      and ids.size == at
+    invariant every k, id in ids { @ids.keys().get(Int(id)) == groups[k] }
+
+    ids.push(@id_of(group))
+  }
+
+  prove ids.map(id => @counts().get(Int(id)) else 0) == groups.map(group => @pool.count(group))
+  ids
+}
+
+fn Frontier.id_of(edit self, group: Group) -> NodeId {
+  proved require @pool.has(group)
+  claim identical(@pool, old @pool) and (old @ids).keys().is_prefix_of(@ids.keys())
+  claim @ids.keys().get(Int(result)) == group
+
+  if @ids.get(group) is some(id) { return id }
+
+  id = NodeId(@ids.size)
+  @ids[group] = id
+  id
 }
 
 // A choice in a subtree only has to apply in one of the places where that's used.
@@ -74,13 +142,67 @@ fn sort_bottom_up(nodes: [Node]) -> List<NodeId> {
   order.map(id => NodeId(id))
 }
 
+// `expected` is what following every path would give for each node.
+fn count_nodes(
+  nodes: [Node],
+  bottom_up: [NodeId],
+  expected: ProofOnly<Expected>,
+) -> SideTable<NodeId, Nat> {
+  proved require expected.counts.size == nodes.size
+    and every at, node in nodes { adds_up(node, expected.counts, at) }
+  claim values(result.items) == expected.counts
+
+  // Every node has a model, so 0 means that it hasn't been counted yet.
+  var counts = SideTable<NodeId, Nat>.filled(nodes, Nat.zero())
+  for id in bottom_up {
+    invariant are_right_so_far(counts.items, expected.counts)
+
+    branches = nodes[Int(id)].branches
+    var count = Nat.zero()
+    for at, branch in branches {
+      invariant count.value() == branches[..at].sum(done => value_of(done, expected.counts))
+
+      models = product(counts, branch)
+      if models.is_zero() { panic("a node comes after those that it leads to") }
+      proof nonzero_is_right(counts.items, expected.counts, branch)
+      count = count.add(models)
+    }
+
+    counts[id] = count
+  }
+
+  if counts.items.any(count => count.is_zero()) { panic("the order has every node") }
+  counts
+}
+
 fn product(counts: SideTable<NodeId, Nat>, independent: [NodeId]) -> Nat {
+  claim result.value() == value_of(independent, values(counts.items))
+
   var product = Nat.from_u64(1)
-  for id in independent { product = product.mul(counts[id]) }
+  for at, id in independent {
+    invariant product.value() == value_of(independent[..at], values(counts.items))
+
+    proof one_more_factor(independent[..at + 1], values(counts.items))
+    product = product.mul(counts[id])
+  }
+
   product
 }
 
 // Returns the number of complete models.
-pub fn Diagram.count(self) -> Nat { @count_of(@roots) }
+pub fn Diagram.count(self) -> Nat {
+  claim result.value() == tree_count(@expansion)
+  claim result.value() == @value_of(@roots)
 
-pub fn Diagram.count_of(self, independent: [NodeId]) -> Nat { product(@counts, independent) }
+  @count_of(@roots)
+}
+
+pub fn Diagram.count_of(self, independent: [NodeId]) -> Nat {
+  claim result.value() == @value_of(independent)
+
+  product(@counts, independent)
+}
+
+pub spec fn Diagram.value_of(self, independent: [NodeId]) -> Int {
+  value_of(independent, values(@counts.items))
+}

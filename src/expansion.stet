@@ -20,7 +20,7 @@ pub data Site {
   alternatives: List<Text>,
   weights: Weights,
   bodies: List<List<SiteId>>,  // what's nested under each alternative
-}
+} where bodies.size == alternatives.size
 
 pub fn Site.pick(self, position: Size) -> Pick {
   Pick { choice: @name, alternative: @alternatives[position] }

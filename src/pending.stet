@@ -2,9 +2,15 @@
 // answers so far filled in. Two paths that leave the same row have the same futures, so they're
 // counted once.
 
+part proofs/pending
+
 import graph
 import ./condition { Condition, Pick }
 import ./expansion { Expansion, SiteId }
+import ./meaning {
+  Member, Sequel, Shape, count_alike, in_groups, leaves_alone, model_count, product, shape_at,
+  written_out,
+}
 
 // Equal choices have equal ids, which makes rows quick to compare.
 pub type PendingId = index of Pool.entries
@@ -26,55 +32,234 @@ pub type Pool {
   asked: Set<Text>,  // the choices that any condition asks about
   entries: List<Entry> = [],
   ids: Map<Pending, PendingId> = Map(),
+  shapes: ProofOnly<List<Shape>> = proof_only([]),  // what each entry stands for
+}
+  claim @shapes.size == @entries.size
+  claim every site in @expansion.sites { is_covered(site.condition, @asked) }
+  claim every at, entry in @entries { is_made_of(@shapes[at], entry.pending, @expansion, @shapes) }
+  claim every at, entry in @entries { entry.describes(@shapes[at], @asked) }
+  claim every pending, id in @ids { Int(id) < @entries.size and @entries[id].pending == pending }
+
+// How many models a group has, by following every path.
+pub spec fn Pool.count(self, group: [PendingId]) -> Int {
+  model_count(row_of(@shapes, group), SpecSet<Pick>())
 }
 
+// How many of them take the alternative at `position` of its first choice.
+pub spec fn Pool.count_after(self, group: [PendingId], position: Int) -> Int {
+  row = row_of(@shapes, group)
+  first = row.first() else return 0
+  arm = first.arms.get(position) else return 0
+  model_count(arm.body + row[1..], SpecSet<Pick>().with_key(arm.pick))
+}
+
+pub spec fn Pool.joint_count(self, groups: [Group]) -> Int {
+  product(groups.map(group => @count(group)))
+}
+
+pub spec fn Pool.has(self, row: [PendingId]) -> Bool { are_within(row, @shapes) }
+
+// A pool only grows, so an id keeps its meaning.
+pub spec fn Pool.grew_from(self, before: Pool) -> Bool {
+  identical(@expansion, before.expansion)
+    and identical(@asked, before.asked)
+    and before.shapes.is_prefix_of(@shapes)
+}
+
+pub spec fn Pool.tree(self) -> Expansion { @expansion }
+
 pub fn Pool.new(expansion: Expansion) -> Pool {
+  claim identical(result.tree(), expansion)
+
   picks = expansion.sites.flat_map(site => site.condition.picks())
   Pool { expansion, asked: Set.of(picks.map(pick => pick.choice)) }
 }
 
 // Returns the groups of the whole tree, before any choice is made.
 pub fn Pool.start(edit self) -> List<Group> {
-  var by_site = SideTable<SiteId, PendingId>()
+  claim @grew_from(old self) and every group in result { @has(group) }
+  claim @joint_count(result) == meaning.tree_count(@tree())
+
+  var by_site = List<PendingId>()
   for site: SiteId, written in @expansion.sites {
-    bodies = written.bodies.map(body => body.map(nested => by_site[nested]))
-    by_site.push(@intern(Pending { site, condition: written.condition, bodies }))
+    invariant @grew_from(old self) and @has(by_site) and by_site.size == Int(site)
+    invariant row_of(@shapes, by_site) == written_out(@expansion.sites[..Int(site)])
+
+    spec before = self
+    bodies = written.bodies.map(body => looked_up(by_site, body))
+    proof one_more_site(@shapes, by_site, @expansion.sites, bodies)
+    id = @intern(Pending { site, condition: written.condition, bodies })
+    proof row_is_kept(before.shapes, @shapes, by_site)
+    by_site.push(id)
   }
 
-  @regroup(@expansion.top.map(site => by_site[site]), none)
+  top = looked_up(by_site, @expansion.top)
+  prove row_of(@shapes, top) == meaning.row_of(written_out(@expansion.sites), @expansion.top)
+  @regroup(top, none)
 }
 
-pub fn Pool.first_site(self, group: Group) -> SiteId { @entries[group[0]].pending.site }
+fn looked_up(by_site: [PendingId], sites: [SiteId]) -> List<PendingId> {
+  claim is_lookup(result, by_site, sites)
+
+  sites.map(site => by_site[Int(site)])
+}
+
+pub fn Pool.alternatives_at(self, site: SiteId) -> Size { @expansion.sites[site].alternatives.size }
+
+pub fn Pool.first_site(self, group: Group) -> SiteId {
+  proved require @has(group)
+  claim Int(result) < @tree().sites.size
+  claim @count(group)
+    == range_list(0, @tree().sites[result].alternatives.size).sum(at => @count_after(group, at))
+
+  first = @entries[group[0]].pending
+  if not first.condition.is_constant(true) { panic("no condition looks ahead") }
+  proof count_by_first_choice(self, group)
+  first.site
+}
 
 // Returns what's left of a group once its first choice has taken the alternative at `position`.
 pub fn Pool.after(edit self, group: Group, position: Size) -> List<Group> {
+  proved require @has(group)
+  claim @grew_from(old self) and every rest in result { @has(rest) }
+  claim @joint_count(result) == (old self).count_after(group, position)
+
   first = @entries[group[0]].pending
-  @regroup(first.bodies[position] + group[1..], @expansion.sites[first.site].pick(position))
+  row = first.bodies[position] + group[1..]
+  prove row_of(@shapes, row)
+    == @shapes[Int(group[0])].arms[position].body + row_of(@shapes, group)[1..]
+  @regroup(row, @expansion.sites[first.site].pick(position))
 }
 
 // Fills in what's now known, drops the choices that can't apply, and groups the others.
 fn Pool.regroup(edit self, row: [PendingId], taken: Pick?) -> List<Group> {
-  var kept = List<PendingId>(), links = graph.UnionFind.new()
-  var open = Map<Text, Size>()  // where in `kept` each choice may yet be made
-  for id in row {
-    // A choice that nothing earlier can make was either just made, or skipped.
-    var known = Map<Pick, Bool>(), done = Map<PendingId, PendingId?>()
-    for pick in @entries[id].asks {
-      if not open.has(pick.choice) { known[pick] = taken == pick }
+  proved require @has(row)
+  claim @grew_from(old self) and every group in result { @has(group) }
+  claim @joint_count(result) == model_count(row_of(old @shapes, row), just(taken))
+
+  spec whole = row_of(@shapes, row)
+  var kept = Kept { asked: proof_only(@asked) }
+  for at, id in row {
+    invariant @grew_from(old self) and identical(kept.asked, @asked)
+    invariant @has(kept.ids) and kept.shapes == row_of(@shapes, kept.ids)
+    invariant model_count(kept.shapes + whole[at..], just(taken)) == model_count(whole, just(taken))
+    invariant if taken is some(pick) {
+      every shape in kept.shapes { not shape.asks(pick) }
     }
 
-    settled = @settle(id, known, edit done) else continue
-    for pick in @entries[settled].asks {
-      if open.get(pick.choice) is some(earlier) { _ = links.union(earlier, kept.size) }
+    spec before = @shapes
+    known = kept.known(@entries[id].asks, taken)
+    var done = Map<PendingId, PendingId?>()
+    prove whole[at] == @shapes[Int(id)]
+    settled = @settle(id, known, edit done)
+    proof row_is_kept(before, @shapes, kept.ids)
+    proof settled_in_row(kept.shapes, whole, at, left_of(@shapes, settled), known, just(taken))
+    if settled is some(left) {
+      if taken is some(pick) and @entries[left].mentions(pick) { panic("no name is chosen twice") }
+      kept.add(left, @entries[left], proof_only(@shapes[Int(left)]))
     }
-
-    for name in @entries[settled].answers { open[name] = kept.size }
-    kept.push(settled)
   }
 
-  var groups = Map<Size, Group>()
-  for at, id in kept { groups.get_or_insert(links.find(at), []).push(id) }
-  groups.values()
+  proof meaning.only_what_is_asked_matters(kept.shapes, just(taken), SpecSet<Pick>())
+  prove kept.shapes + whole[row.size..] == kept.shapes
+  kept.groups(proof_only(@shapes))
+}
+
+fn Entry.mentions(self, pick: Pick) -> Bool { @asks.has(pick) or @answers.has(pick.choice) }
+
+// The choices of a row that may still apply, and which of them depend on each other.
+type Kept {
+  ids: List<PendingId> = [],
+  links: graph.UnionFind = graph.UnionFind.new(),
+  open: Map<Text, Size> = Map(),  // where in `ids` each choice may yet be made
+  shapes: ProofOnly<List<Shape>> = proof_only([]),
+  asked: ProofOnly<Set<Text>>,
+}
+  claim @shapes.size == @ids.size
+  claim are_indexed(@shapes, @open, @asked)
+  claim are_linked(@shapes, @links)
+
+// A choice that nothing earlier can make was either just made, or skipped.
+fn Kept.known(self, asks: [Pick], taken: Pick?) -> Map<Pick, Bool> {
+  claim every pick, is_taken in result {
+    asks.has(pick) and not @open.has(pick.choice) and is_taken == (taken == pick)
+  }
+
+  var known = Map<Pick, Bool>()
+  for pick in asks {
+    if not @open.has(pick.choice) { known[pick] = taken == pick }
+  }
+
+  known
+}
+
+fn Kept.add(edit self, id: PendingId, entry: Entry, shape: ProofOnly<Shape>) {
+  proved require entry.describes(shape, @asked)
+  claim @ids == old @ids + [id]
+    and @shapes == old @shapes + [shape]
+    and identical(@asked, old @asked)
+
+  position = @ids.size
+  link_to_earlier(edit @links, position, entry.asks, @open)
+  add_open(edit @open, entry.answers, position)
+  proof one_more_kept(@shapes, shape, entry, @asked, old @open, old @links, @links)
+  @ids.push(id)
+  @shapes = proof_only(@shapes + [shape])
+}
+
+fn link_to_earlier(
+  edit links: graph.UnionFind,
+  position: Size,
+  asks: [Pick],
+  open: Map<Text, Size>,
+) {
+  claim only_merged(old links, links)
+  claim every pick in asks { is_linked(links, open, pick, position) }
+
+  for at, pick in asks {
+    invariant only_merged(old links, links)
+    invariant every done in asks[..at] { is_linked(links, open, done, position) }
+
+    if open.get(pick.choice) is some(earlier) { _ = links.union(earlier, position) }
+  }
+}
+
+fn add_open(edit open: Map<Text, Size>, names: [Text], position: Size) {
+  claim every name in names { not (old open).has(name) and open.get(name) == position }
+  claim every name, earlier in old open { open.get(name) == earlier }
+
+  for name in names {
+    if open.has(name) { panic("no name is chosen twice") }
+    open[name] = position
+  }
+}
+
+// Returns the groups in the order of their first choices.
+fn Kept.groups(take self, pool: ProofOnly<List<Shape>>) -> List<Group> {
+  proved require are_within(@ids, pool) and @shapes == row_of(pool, @ids)
+  claim every group in result { are_within(group, pool) }
+  claim product(counts_of(pool, result)) == model_count(@shapes, SpecSet<Pick>())
+
+  labels = @links.labels(@ids.size)
+  spec members = members_of(@shapes, labels)
+  var groups = List.filled(@ids.size, Group())
+  for at, id in @ids {
+    invariant groups.size == @ids.size
+    invariant every label, group in groups {
+      are_within(group, pool) and row_of(pool, group) == in_groups(members[..at], label, label + 1)
+    }
+
+    proof one_more_member(members, at)
+    groups[labels[at]].push(id)
+  }
+
+  proof groups_multiply(pool, groups, members, groups.size)
+  proof all_are_in_groups(members, groups.size)
+  prove members[..members.size] == members and members.map(member => member.shape) == @shapes
+  prove groups[..groups.size] == groups
+  proof empty_groups_count_once(pool, groups)
+  groups.retain(group => not group.is_empty())
+  groups
 }
 
 // Returns a choice with `known` filled in, or none if it can't apply. `done` has the results so
@@ -85,35 +270,134 @@ fn Pool.settle(
   known: Map<Pick, Bool>,
   edit done: Map<PendingId, PendingId?>,
 ) -> PendingId? {
-  if not @entries[id].asks.any(pick => known.has(pick)) { return id }
+  proved require Int(id) < @shapes.size and leaves_alone(@shapes[Int(id)], known)
+  proved require are_settled(@shapes, done, known)
+  claim @grew_from(old self) and are_settled(@shapes, done, known)
+  claim is_settled(@shapes, id, result, known)
+
+  if not @entries[id].asks.any(pick => known.has(pick)) {
+    proof meaning.alike_itself([@shapes[Int(id)]], known)
+    return id
+  }
+
   if done.get(id) is some(settled) { return settled }
 
+  spec shape = @shapes[Int(id)]
   pending = @entries[id].pending
   condition = pending.condition.given(known)
-  if condition.is_constant(false) { return none }
+  if condition.is_constant(false) {
+    proof meaning.alike_if_dropped(shape, known)
+    return none
+  }
 
-  bodies = pending.bodies.map(body => body.filter_map(nested => @settle(nested, known, edit done)))
+  prove is_covered(condition, @asked)
+  var bodies = List<List<PendingId>>()
+  for at, body in pending.bodies {
+    invariant @grew_from(old self) and are_settled(@shapes, done, known) and bodies.size == at
+    invariant every k, left in bodies {
+      @has(left) and count_alike(shape.arms[k].body, row_of(@shapes, left), known)
+    }
+
+    spec before = @shapes
+    proof row_is_kept(old @shapes, @shapes, body)
+    prove row_of(@shapes, body) == shape.arms[at].body
+    left = @settle_row(body, known, edit done)
+    proof rows_are_kept(before, @shapes, bodies)
+    bodies.push(left)
+  }
+
+  spec before = @shapes
   settled = @intern(Pending { site: pending.site, condition, bodies })
+  proof meaning.alike_by_parts(shape, @shapes[Int(settled)], known)
+  proof settled_are_kept(before, @shapes, done, known)
   done[id] = settled
   settled
 }
 
+fn Pool.settle_row(
+  edit self,
+  row: [PendingId],
+  known: Map<Pick, Bool>,
+  edit done: Map<PendingId, PendingId?>,
+) -> List<PendingId> {
+  proved require @has(row) and every shape in row_of(@shapes, row) { leaves_alone(shape, known) }
+  proved require are_settled(@shapes, done, known)
+  claim @grew_from(old self) and are_settled(@shapes, done, known) and @has(result)
+  claim count_alike(row_of(old @shapes, row), row_of(@shapes, result), known)
+
+  spec whole = row_of(@shapes, row)
+  var kept = List<PendingId>()
+  proof meaning.alike_itself([], known)
+  for at, id in row {
+    invariant @grew_from(old self) and are_settled(@shapes, done, known) and @has(kept)
+    invariant count_alike(whole[..at], row_of(@shapes, kept), known)
+
+    spec before = @shapes
+    prove whole[at] == @shapes[Int(id)]
+    settled = @settle(id, known, edit done)
+    proof row_is_kept(before, @shapes, kept)
+    proof meaning.alike_joined(
+      whole[..at],
+      row_of(@shapes, kept),
+      [whole[at]],
+      left_of(@shapes, settled),
+      known,
+    )
+    spec grown = row_of(@shapes, kept) + left_of(@shapes, settled)
+    if settled is some(left) { kept.push(left) }
+    prove whole[..at + 1] == whole[..at] + [whole[at]] and row_of(@shapes, kept) == grown
+  }
+
+  prove whole[..row.size] == whole
+  kept
+}
+
 fn Pool.intern(edit self, take pending: Pending) -> PendingId {
+  proved require is_well_formed(pending, @expansion, @shapes)
+    and is_covered(pending.condition, @asked)
+  claim @grew_from(old self) and Int(result) < @shapes.size
+  claim @shapes[Int(result)] == pending.shape(@expansion, old @shapes)
+
   if @ids.get(pending) is some(id) { return id }
+
+  spec shape = pending.shape(@expansion, @shapes)
+  entry = @entry(pending)
+  proof shapes_are_kept(@shapes, @shapes + [shape], @expansion)
+  @entries.push(entry)
+  @shapes = proof_only(@shapes + [shape])
+  id = PendingId.at(@entries, @entries.size - 1)
+  @ids[pending] = id
+  id
+}
+
+fn Pool.entry(self, pending: Pending) -> Entry {
+  proved require is_well_formed(pending, @expansion, @shapes)
+    and is_covered(pending.condition, @asked)
+  claim result.pending == pending and result.describes(pending.shape(@expansion, @shapes), @asked)
 
   name = @expansion.sites[pending.site].name
   var asks = Set.of(pending.condition.picks()), answers = Set<Text>()
   if @asked.has(name) { answers.add(name) }
-  for body in pending.bodies {
-    for nested in body {
+  for at, body in pending.bodies {
+    invariant is_start(asks, answers, pending.condition, name, @asked)
+    invariant every done in pending.bodies[..at] {
+      every id in done { includes(asks, answers, @entries[id]) }
+    }
+
+    for k, nested in body {
+      invariant is_start(asks, answers, pending.condition, name, @asked)
+      invariant every done in pending.bodies[..at] {
+        every id in done { includes(asks, answers, @entries[id]) }
+      }
+
+      invariant every id in body[..k] { includes(asks, answers, @entries[id]) }
+
       asks.extend(@entries[nested].asks)
       answers.extend(@entries[nested].answers)
     }
   }
 
+  proof gathered_all(self, pending, asks, answers)
   outside = asks.filter(pick => not answers.has(pick.choice))
-  @entries.push(Entry { pending, asks: outside.keys(), answers: answers.keys() })
-  id = PendingId.at(@entries, @entries.size - 1)
-  @ids[pending] = id
-  id
+  Entry { pending, asks: outside.keys(), answers: answers.keys() }
 }

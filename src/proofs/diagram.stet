@@ -1,0 +1,74 @@
+// How the nodes' counts follow from their groups'.
+
+part of diagram
+
+spec fn values(counts: [Nat]) -> [Int] { counts.map(count => count.value()) }
+
+// The count of some independent nodes, given that of every node.
+spec fn value_of(ids: [NodeId], counts: [Int]) -> Int {
+  meaning.product(ids.map(id => counts.get(Int(id)) else 0))
+}
+
+spec fn are_within(ids: [NodeId], counts: [Int]) -> Bool {
+  every id in ids { Int(id) < counts.size }
+}
+
+spec fn stands_for(ids: [NodeId], counts: [Int], count: Int) -> Bool {
+  are_within(ids, counts) and value_of(ids, counts) == count
+}
+
+// The count at `at` is the sum of the node's branches'.
+spec fn adds_up(node: Node, counts: [Int], at: Int) -> Bool {
+  0 <= at < counts.size
+    and counts[at] == node.branches.sum(branch => value_of(branch, counts))
+    and every branch in node.branches { are_within(branch, counts) }
+}
+
+spec fn Frontier.counts(self) -> [Int] { @ids.keys().map(group => @pool.count(group)) }
+
+spec fn Frontier.grew_from(self, before: Frontier) -> Bool {
+  @pool.grew_from(before.pool) and before.counts().is_prefix_of(@counts())
+}
+
+proof fn value_is_kept(before: [Int], after: [Int], ids: [NodeId]) {
+  require before.is_prefix_of(after) and are_within(ids, before)
+  claim stands_for(ids, after, value_of(ids, before))
+
+  prove ids.map(id => after.get(Int(id)) else 0) == ids.map(id => before.get(Int(id)) else 0)
+}
+
+proof fn sums_are_kept(before: [Int], after: [Int], nodes: [Node]) {
+  require before.is_prefix_of(after) and every at, node in nodes { adds_up(node, before, at) }
+  claim every at, node in nodes { adds_up(node, after, at) } by {
+    prove every branch in node.branches { stands_for(branch, after, value_of(branch, before)) } by {
+      value_is_kept(before, after, branch)
+    }
+  }
+}
+
+proof fn one_more_factor(ids: [NodeId], counts: [Int]) {
+  require ids.size > 0
+  claim value_of(ids, counts)
+    == value_of(ids[..ids.size - 1], counts) * (counts.get(Int(ids[ids.size - 1])) else 0)
+
+  prove ids.map(id => counts.get(Int(id)) else 0)[..ids.size - 1]
+    == ids[..ids.size - 1].map(id => counts.get(Int(id)) else 0)
+}
+
+spec data Expected { counts: List<Int> }
+
+spec fn are_right_so_far(counts: [Nat], expected: [Int]) -> Bool {
+  counts.size == expected.size
+    and every at, count in counts { count.value() == 0 or count.value() == expected[at] }
+}
+
+proof fn nonzero_is_right(counts: [Nat], expected: [Int], ids: [NodeId]) {
+  require are_right_so_far(counts, expected) and value_of(ids, values(counts)) != 0
+  claim value_of(ids, values(counts)) == value_of(ids, expected)
+
+  if ids.size > 0 {
+    one_more_factor(ids, values(counts))
+    one_more_factor(ids, expected)
+    nonzero_is_right(counts, expected, ids[..ids.size - 1])
+  }
+}

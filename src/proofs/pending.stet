@@ -1,0 +1,348 @@
+// What the pool's entries stand for, and why that survives its growing and regrouping.
+
+part of pending
+
+spec fn row_of(shapes: [Shape], ids: [PendingId]) -> [Shape] {
+  ids.map(id => shape_at(shapes, Int(id)))
+}
+
+spec fn are_within(ids: [PendingId], shapes: [Shape]) -> Bool {
+  every id in ids { Int(id) < shapes.size }
+}
+
+spec fn just(taken: Pick?) -> SpecSet<Pick> {
+  if taken is some(pick) { SpecSet<Pick>().with_key(pick) } else { SpecSet<Pick>() }
+}
+
+spec fn is_covered(condition: Condition, asked: Set<Text>) -> Bool {
+  every pick: Pick {
+    if condition.asks(pick) { asked.has(pick.choice) }
+  }
+}
+
+spec fn is_well_formed(pending: Pending, expansion: Expansion, shapes: [Shape]) -> Bool {
+  Int(pending.site) < expansion.sites.size
+    and pending.bodies.size == expansion.sites[pending.site].alternatives.size
+    and every body in pending.bodies { are_within(body, shapes) }
+}
+
+spec fn Pending.shape(self, expansion: Expansion, shapes: [Shape]) -> Shape {
+  require Int(@site) < expansion.sites.size
+
+  meaning.shape_of(expansion.sites[@site], @condition, @bodies.map(body => row_of(shapes, body)))
+}
+
+spec fn is_made_of(shape: Shape, pending: Pending, expansion: Expansion, shapes: [Shape]) -> Bool {
+  is_well_formed(pending, expansion, shapes) and shape == pending.shape(expansion, shapes)
+}
+
+// An entry's lists leave out nothing that could tie it to another.
+spec fn Entry.describes(self, shape: Shape, asked: Set<Text>) -> Bool {
+  (every pick in @asks { asked.has(pick.choice) and not @answers.has(pick.choice) })
+    and is_summary(shape, @asks, @answers, asked)
+}
+
+spec fn is_summary(shape: Shape, asks: [Pick], answers: [Text], asked: Set<Text>) -> Bool {
+  (every pick: Pick {
+    if shape.asks(pick) {
+      asked.has(pick.choice) and (asks.has(pick) or answers.has(pick.choice))
+    }
+  })
+    and every pick: Pick {
+      if shape.offers(pick) and asked.has(pick.choice) { answers.has(pick.choice) }
+    }
+}
+
+spec fn is_start(
+  asks: Set<Pick>,
+  answers: Set<Text>,
+  condition: Condition,
+  name: Text,
+  asked: Set<Text>,
+) -> Bool {
+  (every pick in asks { asked.has(pick.choice) })
+    and (every pick: Pick {
+      if condition.asks(pick) { asks.has(pick) }
+    })
+    and (answers.has(name) or not asked.has(name))
+}
+
+spec fn includes(asks: Set<Pick>, answers: Set<Text>, entry: Entry) -> Bool {
+  (every pick in entry.asks { asks.has(pick) })
+    and every name in entry.answers { answers.has(name) }
+}
+
+proof fn gathered_all(pool: Pool, pending: Pending, asks: Set<Pick>, answers: Set<Text>) {
+  require is_well_formed(pending, pool.expansion, pool.shapes)
+  require is_start(
+    asks,
+    answers,
+    pending.condition,
+    pool.expansion.sites[pending.site].name,
+    pool.asked,
+  )
+  require every body in pending.bodies {
+    every id in body { includes(asks, answers, pool.entries[id]) }
+  }
+
+  claim is_summary(
+    pending.shape(pool.expansion, pool.shapes),
+    asks.keys(),
+    answers.keys(),
+    pool.asked,
+  )
+
+  prove every at, arm in pending.shape(pool.expansion, pool.shapes).arms {
+    every k, nested in arm.body { is_summary(nested, asks.keys(), answers.keys(), pool.asked) }
+  } by {
+    prove nested == pool.shapes[Int(pending.bodies[at][k])]
+  }
+}
+
+proof fn row_is_kept(before: [Shape], after: [Shape], row: [PendingId]) {
+  require before.is_prefix_of(after) and are_within(row, before)
+  claim row_of(after, row) == row_of(before, row) and are_within(row, after)
+}
+
+proof fn rows_are_kept(before: [Shape], after: [Shape], rows: [List<PendingId>]) {
+  require before.is_prefix_of(after) and every row in rows { are_within(row, before) }
+  claim every row in rows {
+    row_of(after, row) == row_of(before, row) and are_within(row, after)
+  } by {
+    row_is_kept(before, after, row)
+  }
+}
+
+pub proof fn counts_are_kept(before: Pool, after: Pool, groups: [Group]) {
+  require after.grew_from(before) and every group in groups { before.has(group) }
+  claim groups.map(group => after.count(group)) == groups.map(group => before.count(group))
+
+  rows_are_kept(before.shapes, after.shapes, groups)
+}
+
+pub proof fn count_after_is_kept(before: Pool, after: Pool, group: Group, position: Int) {
+  require after.grew_from(before) and before.has(group)
+  claim after.count_after(group, position) == before.count_after(group, position)
+
+  row_is_kept(before.shapes, after.shapes, group)
+}
+
+proof fn shapes_are_kept(before: [Shape], after: [Shape], expansion: Expansion) {
+  require before.is_prefix_of(after)
+  claim every pending: Pending {
+    if is_well_formed(pending, expansion, before) {
+      is_made_of(pending.shape(expansion, before), pending, expansion, after)
+    }
+  } by {
+    rows_are_kept(before, after, pending.bodies)
+    prove pending.bodies.map(body => row_of(after, body))
+      == pending.bodies.map(body => row_of(before, body))
+  }
+}
+
+spec fn is_lookup(found: [PendingId], by_site: [PendingId], sites: [SiteId]) -> Bool {
+  found.size == sites.size and every at, site in sites { by_site.get(Int(site)) == found[at] }
+}
+
+proof fn one_more_site(
+  shapes: [Shape],
+  by_site: [PendingId],
+  sites: [expansion.Site],
+  bodies: [List<PendingId>],
+) {
+  require by_site.size < sites.size and bodies.size == sites[by_site.size].bodies.size
+  require are_within(by_site, shapes)
+    and row_of(shapes, by_site) == written_out(sites[..by_site.size])
+  require every at, body in bodies { is_lookup(body, by_site, sites[by_site.size].bodies[at]) }
+  claim every body in bodies { are_within(body, shapes) }
+  claim written_out(sites[..by_site.size + 1])
+    == row_of(shapes, by_site) + [
+      meaning.shape_of(
+        sites[by_site.size],
+        sites[by_site.size].condition,
+        bodies.map(body => row_of(shapes, body)),
+      ),
+    ]
+
+  site = sites[by_site.size]
+  before = row_of(shapes, by_site)
+  prove sites[..by_site.size + 1][..by_site.size] == sites[..by_site.size]
+  prove every at, body in bodies {
+    row_of(shapes, body) == meaning.row_of(before, site.bodies[at])
+  }
+
+  prove bodies.map(body => row_of(shapes, body))
+    == site.bodies.map(body => meaning.row_of(before, body))
+}
+
+proof fn count_by_first_choice(pool: Pool, group: [PendingId]) {
+  require group.size > 0 and pool.has(group)
+  require pool.shapes[Int(group[0])].condition == :all_of([])
+  claim pool.count(group)
+    == range_list(0, pool.shapes[Int(group[0])].arms.size).sum(at => pool.count_after(group, at))
+
+  meaning.count_by_position(
+    row_of(pool.shapes, group),
+    SpecSet<Pick>(),
+    at => pool.count_after(group, at),
+  )
+}
+
+spec fn left_of(shapes: [Shape], settled: PendingId?) -> [Shape] {
+  if settled is some(id) { [shape_at(shapes, Int(id))] } else { [] }
+}
+
+spec fn is_settled(
+  shapes: [Shape],
+  id: PendingId,
+  settled: PendingId?,
+  known: Map<Pick, Bool>,
+) -> Bool {
+  Int(id) < shapes.size
+    and (if settled is some(left) { Int(left) < shapes.size })
+    and count_alike([shapes[Int(id)]], left_of(shapes, settled), known)
+}
+
+spec fn are_settled(
+  shapes: [Shape],
+  done: Map<PendingId, PendingId?>,
+  known: Map<Pick, Bool>,
+) -> Bool {
+  every id, settled in done { is_settled(shapes, id, settled, known) }
+}
+
+proof fn settled_are_kept(
+  before: [Shape],
+  after: [Shape],
+  done: Map<PendingId, PendingId?>,
+  known: Map<Pick, Bool>,
+) {
+  require before.is_prefix_of(after) and are_settled(before, done, known)
+  claim are_settled(after, done, known)
+}
+
+proof fn settled_in_row(
+  kept: [Shape],
+  whole: [Shape],
+  at: Int,
+  left: [Shape],
+  known: Map<Pick, Bool>,
+  taken: SpecSet<Pick>,
+) {
+  require 0 <= at < whole.size and count_alike([whole[at]], left, known)
+  require condition.agrees(known, taken) and every shape in kept { leaves_alone(shape, known) }
+  claim model_count(kept + left + whole[at + 1..], taken) == model_count(kept + whole[at..], taken)
+
+  meaning.alike_after(kept, [whole[at]], left, known, Sequel { rest: whole[at + 1..], taken })
+  prove kept + [whole[at]] + whole[at + 1..] == kept + whole[at..]
+}
+
+spec fn are_indexed(shapes: [Shape], open: Map<Text, Size>, asked: Set<Text>) -> Bool {
+  every at, shape in shapes {
+    every pick: Pick {
+      if shape.offers(pick) and asked.has(pick.choice) {
+        open.get(pick.choice) is some(found) and found == at
+      }
+    }
+  }
+}
+
+spec fn are_linked(shapes: [Shape], links: graph.UnionFind) -> Bool {
+  every j in 0..shapes.size {
+    every i in 0..j {
+      if meaning.feeds(shapes[i], shapes[j]) {
+        links.smallest_in_set(i) == links.smallest_in_set(j)
+      }
+    }
+  }
+}
+
+spec fn only_merged(before: graph.UnionFind, after: graph.UnionFind) -> Bool {
+  every i: Size {
+    every j: Size {
+      if before.smallest_in_set(i) == before.smallest_in_set(j) {
+        after.smallest_in_set(i) == after.smallest_in_set(j)
+      }
+    }
+  }
+}
+
+spec fn is_linked(
+  links: graph.UnionFind,
+  open: Map<Text, Size>,
+  pick: Pick,
+  position: Int,
+) -> Bool {
+  if open.get(pick.choice) is some(earlier) {
+    links.smallest_in_set(earlier) == links.smallest_in_set(position)
+  }
+}
+
+proof fn one_more_kept(
+  shapes: [Shape],
+  shape: Shape,
+  entry: Entry,
+  asked: Set<Text>,
+  open: Map<Text, Size>,
+  before: graph.UnionFind,
+  after: graph.UnionFind,
+) {
+  require shapes.size <= Size.max_items()
+    and entry.describes(shape, asked)
+    and are_indexed(shapes, open, asked)
+  require are_linked(shapes, before) and only_merged(before, after)
+  require every pick in entry.asks { is_linked(after, open, pick, shapes.size) }
+  require every name in entry.answers { not open.has(name) }
+  claim are_linked(shapes + [shape], after)
+}
+
+spec fn members_of(shapes: [Shape], labels: [Size]) -> [Member] {
+  range_list(0, shapes.size)
+    .map(at => Member { shape: shape_at(shapes, at), group: labels.get(at) else 0 })
+}
+
+spec fn counts_of(shapes: [Shape], groups: [Group]) -> [Int] {
+  groups.map(group => model_count(row_of(shapes, group), SpecSet<Pick>()))
+}
+
+proof fn one_more_member(members: [Member], at: Int) {
+  require 0 <= at < members.size
+  claim every label in 0..members.size {
+    in_groups(members[..at + 1], label, label + 1)
+      == if members[at].group == label {
+        in_groups(members[..at], label, label + 1) + [members[at].shape]
+      } else {
+        in_groups(members[..at], label, label + 1)
+      }
+  }
+}
+
+proof fn all_are_in_groups(members: [Member], count: Int) {
+  require every member in members { 0 <= member.group < count }
+  claim in_groups(members, 0, count) == members.map(member => member.shape)
+}
+
+proof fn groups_multiply(shapes: [Shape], groups: [Group], members: [Member], count: Int) {
+  require 0 <= count <= groups.size and meaning.are_independent(members)
+  require every label, group in groups {
+    row_of(shapes, group) == in_groups(members, label, label + 1)
+  }
+
+  claim product(counts_of(shapes, groups[..count]))
+    == model_count(in_groups(members, 0, count), SpecSet<Pick>())
+  decreases count
+
+  if count == 0 {
+    prove in_groups(members, 0, 0) == []
+    return
+  }
+
+  groups_multiply(shapes, groups, members, count - 1)
+  meaning.counts_multiply(members, 0, count - 1, count, SpecSet<Pick>())
+  prove counts_of(shapes, groups[..count])[..count - 1] == counts_of(shapes, groups[..count - 1])
+}
+
+proof fn empty_groups_count_once(shapes: [Shape], groups: [Group]) {
+  claim product(counts_of(shapes, groups.filter(group => not group.is_empty())))
+    == product(counts_of(shapes, groups))
+}
