@@ -71,6 +71,23 @@ pub spec fn Condition.holds(self, taken: SpecSet<Pick>) -> Bool {
   }
 }
 
+pub fn Condition.is_met(self, taken: Set<Pick>) -> Bool {
+  claim every same: SpecSet<Pick> {
+    if is_same_set(taken, same) { result == @holds(same) }
+  }
+
+  match self {
+    :picked(pick) => taken.has(pick)
+    :negation(inner) => not inner.is_met(taken)
+    :all_of(terms) => terms.all(term => term.is_met(taken))
+    :any_of(terms) => terms.any(term => term.is_met(taken))
+  }
+}
+
+pub spec fn is_same_set(a: Set<Pick>, b: SpecSet<Pick>) -> Bool {
+  every pick: Pick { a.has(pick) == b.has(pick) }
+}
+
 pub spec fn Condition.asks(self, wanted: Pick) -> Bool {
   match self {
     :picked(pick) => pick == wanted

@@ -203,6 +203,16 @@ pub fn Diagram.count_of(self, independent: [NodeId]) -> Nat {
   product(@counts, independent)
 }
 
+// A node's models are those of its branches.
+pub proof fn Diagram.branches_add_up(self, id: NodeId) {
+  require Int(id) < @nodes.size
+  claim @value_of([id]) == @nodes[id].branches.sum(branch => @value_of(branch))
+
+  one_more_factor([id], values(@counts.items))
+}
+
 pub spec fn Diagram.value_of(self, independent: [NodeId]) -> Int {
+  claim result >= 0
+
   value_of(independent, values(@counts.items))
 }

@@ -68,6 +68,7 @@ fn common_factor_of_words(a: u64, b: u64) -> u64 {
 pub fn divide_exactly(number: Nat, factor: Nat) -> Nat {
   claim factor.value() > 0 and result.value() * factor.value() == number.value()
 
+  if factor.to_u64() == 1 { return number }
   division = number.div_rem(factor) else panic("a factor isn't zero")
   if not division.remainder.is_zero() { panic("a factor leaves no remainder") }
   division.quotient

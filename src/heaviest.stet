@@ -7,7 +7,7 @@
 import big { Nat }
 import ./diagram { Diagram, NodeId }
 import ./fraction { Fraction }
-import ./models { Model }
+import ./models { Model, Walk }
 
 // The models that share their first `depth` decisions with the one numbered `first`. `ratio` is the
 // weight of their heaviest over that of the tree's, which is far shorter than the weight itself.
@@ -29,8 +29,12 @@ pub fn each_heaviest<E>(diagram: Diagram, limit: Int, visit: fn(Model) fails E) 
   )
   for found in 0..limit {
     candidate = candidates.pop(ranks_before) else return
-    visit(models.follow(diagram, fork => {
-      if fork.depth < candidate.depth { return fork.toward(candidate.first) }
+    var walk = Walk(diagram)
+    while walk.next_fork() is some(fork) {
+      if fork.depth < candidate.depth {
+        walk.turn(fork, fork.toward(candidate.first))
+        continue
+      }
 
       best = ratios[fork.node].find(Fraction.one()) else panic("some branch is the heaviest")
       for position, ratio in ratios[fork.node] {
@@ -45,8 +49,10 @@ pub fn each_heaviest<E>(diagram: Diagram, limit: Int, visit: fn(Model) fails E) 
       }
 
       trim(edit candidates, limit - found - 1)
-      best
-    }))
+      walk.turn(fork, best)
+    }
+
+    visit(walk.finish())
   }
 }
 

@@ -64,6 +64,8 @@ pub spec fn shape_at(shapes: [Shape], at: Int) -> Shape {
 }
 
 pub spec fn product(factors: [Int]) -> Int {
+  claim if (every factor in factors { factor >= 0 }) { result >= 0 }
+
   last = factors.last() else return 1
   product(factors[..factors.size - 1]) * last
 }

@@ -1,75 +1,294 @@
 // Complete models, numbered from 1 in the order that the tree is written: the first choice changes
 // most slowly.
 
+part proofs/models
+
 import big { Nat }
-import ./condition { Pick }
+import ./condition { Pick, is_same_set }
 import ./diagram { Diagram, NodeId }
+import ./expansion { Expansion, Site, SiteId }
 import ./factors { divide_exactly }
 import ./fraction { Fraction }
+import ./meaning { pick_of, product, tree_count }
 
 // `decisions` has only the choices that apply.
 pub data Model { number: Nat, decisions: List<Decision> }
-pub data Decision { pick: Pick, weight: Fraction }
 
-pub fn Model.weight(self) -> Fraction {
-  var weight = Fraction.one()
-  for decision in @decisions { weight = weight.times(decision.weight) }
-  weight
+// The alternative at `position` of a site was taken.
+pub data Decision { site: SiteId, position: Size, pick: Pick, weight: Fraction }
+
+pub spec fn is_model(expansion: Expansion, decisions: [Decision]) -> Bool {
+  is_rest_of_model(expansion.sites, expansion.top, SpecSet<Pick>(), decisions)
 }
 
-// A choice that a path has reached, after `depth` others. `starts` has the first number of the
-// models that go on by each alternative.
-pub data Fork { node: NodeId, depth: Size, starts: List<Nat> }
+// Whether `decisions` finish a path that has `taken` some alternatives, and has `row` left.
+spec fn is_rest_of_model(
+  sites: [Site],
+  row: [SiteId],
+  taken: SpecSet<Pick>,
+  decisions: [Decision],
+) -> Bool {
+  decreases (decisions.size, row.size)
 
-// Returns the alternative that leads to the model with this number.
-pub fn Fork.toward(self, number: Nat) -> Size {
-  @starts.find_last_where(start => start.compare(number) <= 0)
-    else panic("the path so far leads to that model")
+  id = row.first() else return decisions.size == 0
+  site = sites.get(Int(id)) else return false
+
+  // A choice that doesn't apply has no decision, and so no part in the weight.
+  if not site.condition.holds(taken) { return is_rest_of_model(sites, row[1..], taken, decisions) }
+
+  decision = decisions.first() else return false
+  decision.site == id
+    and decision.is_offered_by(site)
+    and is_rest_of_model(
+      sites,
+      site.bodies[decision.position] + row[1..],
+      taken.with_key(decision.pick),
+      decisions[1..],
+    )
+}
+
+spec fn Decision.is_offered_by(self, site: Site) -> Bool {
+  @position < site.bodies.size
+    and @position < site.weights.shares.size
+    and @pick == pick_of(site, @position)
+    and @weight.is_ratio(site.weights.shares[@position].value(), site.weights.total.value())
+}
+
+pub fn Model.weight(self) -> Fraction {
+  claim result.is_ratio(product(numerators(@decisions)), product(denominators(@decisions)))
+
+  var weight = Fraction.one()
+  for at, decision in @decisions {
+    invariant weight.is_ratio(
+      product(numerators(@decisions[..at])),
+      product(denominators(@decisions[..at])),
+    )
+
+    next = weight.times(decision.weight)
+    proof one_more_weight(@decisions[..at + 1], weight, next)
+    weight = next
+  }
+
+  weight
 }
 
 // Returns none if no model has this number.
 pub fn numbered(diagram: Diagram, number: Nat) -> Model? {
+  claim (result is not none) == (1 <= number.value() <= tree_count(diagram.expansion))
+  claim if result is some(model) {
+    is_model(diagram.expansion, model.decisions)
+      and model.number.value() == number.value()
+      and number_of(diagram, model.decisions) == number.value()
+  }
+
   if number.is_zero() or number.compare(diagram.count()) > 0 { return none }
-  follow(diagram, fork => fork.toward(number))
-}
 
-// Follows one path to its end, and asks `choose` for the position of the alternative at each
-// choice.
-pub fn follow(diagram: Diagram, choose: fn(Fork) -> Size) -> Model {
-  var model = Model { number: Nat.from_u64(1), decisions: [] }
-  var reachable = diagram.count()  // how many models begin with the decisions so far
+  var walk = Walk(diagram)
+  while walk.next_fork() is some(fork) {
+    invariant identical(walk.diagram, diagram) and walk.leads_to(number.value())
 
-  // The sites give the order of the choices, and the nodes say which of them apply.
-  var upcoming = diagram.expansion.top.reversed()
-  var ready = Map.of(diagram.roots, id => (diagram.nodes[id].site, id))
-  while upcoming.pop() is some(site_id) {
-    id = ready.swap_remove(site_id) else continue
-    site = diagram.expansion.sites[site_id]
-    branches = diagram.nodes[id].branches
-
-    // Each model of this node goes with every combination of the other nodes that are ready.
-    others = divide_exactly(reachable, diagram.count_of([id]))
-    sizes = branches.map(branch => others.mul(diagram.count_of(branch)))
-    fork = Fork { node: id, depth: model.decisions.size, starts: starts(model.number, sizes) }
-    position = choose(fork)
-
-    model.number = fork.starts[position]
-    model.decisions.push(Decision { pick: site.pick(position), weight: site.weights.at(position) })
-    reachable = sizes[position]
-    upcoming.append(site.bodies[position].reversed())
-    for next in branches[position] { ready[diagram.nodes[next].site] = next }
+    position = fork.toward(number)
+    proof ranges_meet(fork, diagram, walk.first.value(), walk.reachable.value(), position)
+    walk.turn(fork, position)
   }
 
-  model
+  walk.finish()
 }
 
-// Lays ranges of these sizes end to end from `first`, and returns where each one starts.
-fn starts(first: Nat, sizes: [Nat]) -> List<Nat> {
-  var starts = List<Nat>(), next = copy first
-  for size in sizes {
-    starts.push(next)
+// The harm to rule out: that a model is listed twice, or that two of them answer to one number.
+pub proof fn each_model_has_its_own_number(diagram: Diagram, a: [Decision], b: [Decision]) {
+  require is_model(diagram.expansion, a) and is_model(diagram.expansion, b)
+  require number_of(diagram, a) is not none and number_of(diagram, b) is not none
+  claim (number_of(diagram, a) == number_of(diagram, b)) == are_same_turns(a, b)
+  claim if number_of(diagram, a) is some(left) and number_of(diagram, b) is some(right) {
+    (left < right) == turns_off_earlier(a, b)
+  }
+
+  offsets_differ(
+    diagram,
+    diagram.expansion.top,
+    SpecSet<Pick>(),
+    diagram.roots,
+    diagram.value_of(diagram.roots),
+    a,
+    b,
+  )
+}
+
+spec fn are_same_turns(a: [Decision], b: [Decision]) -> Bool {
+  a.size == b.size and every at, decision in a {
+    decision.site == b[at].site and decision.position == b[at].position
+  }
+}
+
+// Where they first differ, `a` takes an alternative that's written before `b`'s.
+spec fn turns_off_earlier(a: [Decision], b: [Decision]) -> Bool {
+  if a.size == 0 or b.size == 0 { return false }
+  if a[0].position == b[0].position {
+    turns_off_earlier(a[1..], b[1..])
+  } else {
+    a[0].position < b[0].position
+  }
+}
+
+// One path, partway down. The sites give the order of the choices, and the nodes say which of them
+// apply.
+pub type Walk {
+  diagram: read Diagram,
+  decisions: List<Decision> = [],
+  taken: Set<Pick> = Set(),
+  upcoming: List<SiteId>,  // with the next one last
+  ready: Map<SiteId, NodeId>,
+  first: Nat,  // the lowest number of a model that begins with the decisions so far
+  reachable: Nat,  // how many do
+  offered: ProofOnly<List<NodeId>>,  // every node that has been ready
+  path: ProofOnly<SpecSet<Pick>> = proof_only(SpecSet<Pick>()),
+}
+  claim is_same_set(@taken, @path)
+  claim is_on_a_model(@diagram.expansion, @decisions, @upcoming.reversed(), @path)
+  claim is_latest(@diagram, @ready, @offered)
+  claim is_numbered_from(@diagram, @decisions, @offered, @first.value(), @reachable.value())
+
+// A choice that a path has reached, after `depth` others. `sizes` has how many models go on by each
+// alternative, and `starts` has the first number of those.
+pub data Fork { node: NodeId, depth: Size, starts: List<Nat>, sizes: List<Nat> }
+
+pub fn Walk.new(diagram: Diagram) -> Walk {
+  claim identical(result.diagram, diagram)
+  claim result.first.value() == 1 and result.reachable.value() == tree_count(diagram.expansion)
+
+  var ready = Map<SiteId, NodeId>()
+  make_ready(diagram, edit ready, diagram.roots, proof_only([]))
+  prove diagram.expansion.top.reversed().reversed() == diagram.expansion.top
+  Walk {
+    diagram,
+    upcoming: diagram.expansion.top.reversed(),
+    ready,
+    first: Nat.from_u64(1),
+    reachable: diagram.count(),
+    offered: proof_only(diagram.roots),
+  }
+}
+
+// Passes over the choices that don't apply. Returns none at the end of the path.
+pub fn Walk.next_fork(edit self) -> Fork? {
+  claim identical(@diagram, old @diagram) and @first == old @first and @reachable == old @reachable
+  claim if result is some(fork) { @is_at(fork) } else { @upcoming.size == 0 }
+
+  while @upcoming.last() is some(site) {
+    invariant identical(self, Walk { ..old self, upcoming: @upcoming })
+    invariant is_on_a_model(@diagram.expansion, @decisions, @upcoming.reversed(), @path)
+
+    if @diagram.expansion.sites[site].condition.is_met(@taken) {
+      return @fork(@ready.get(site) else panic("a choice that applies has a node"))
+    }
+
+    proof passed_over(@diagram.expansion, @decisions, @upcoming, @path)
+    _ = @upcoming.pop()
+  }
+
+  none
+}
+
+fn Walk.fork(self, node: NodeId) -> Fork {
+  claim result.node == node and divides(result, @diagram, @first.value(), @reachable.value())
+
+  // Each model of this node goes with every combination of the other nodes that are ready.
+  others = divide_exactly(@reachable, @diagram.count_of([node]))
+  branches = @diagram.nodes[node].branches
+  var fork = Fork { node, depth: @decisions.size, starts: [], sizes: [] }, next = copy @first
+  for at, branch in branches {
+    invariant fork.node == node and fork.starts.size == at and fork.sizes.size == at
+    invariant next.value()
+      == @first.value() + others.value() * models_before(@diagram, branches, at)
+    invariant every k in 0..at {
+      is_range(fork, k, @diagram, branches, @first.value(), others.value())
+    }
+
+    size = others.mul(@diagram.count_of(branch))
+    proof one_more_branch(@diagram, branches, at)
+    fork.starts.push(next)
     next = next.add(size)
+    fork.sizes.push(size)
   }
 
-  starts
+  prove @reachable.value() / @diagram.value_of([node]) == others.value()
+  fork
+}
+
+// Returns the alternative that leads to the model with this number.
+pub fn Fork.toward(self, number: Nat) -> Size {
+  claim result < @starts.size and @starts[result].value() <= number.value()
+  claim result + 1 == @starts.size or number.value() < @starts[result + 1].value()
+
+  @starts.find_last_where(start => start.compare(number) <= 0)
+    else panic("the path so far leads to that model")
+}
+
+// Takes the alternative at `position`.
+pub fn Walk.turn(edit self, fork: Fork, position: Size) {
+  proved require @is_at(fork)
+  claim identical(@diagram, old @diagram)
+  claim position < fork.starts.size
+    and @first == fork.starts[position]
+    and @reachable == fork.sizes[position]
+
+  id = @upcoming.pop() else panic("a fork is at a choice")
+  site = @diagram.expansion.sites[id]
+  branch = @diagram.nodes[fork.node].branches[position]
+  decision = Decision {
+    site: id,
+    position,
+    pick: site.pick(position),
+    weight: site.weights.at(position),
+  }
+
+  proof turned(@diagram.expansion, @decisions, old @upcoming, @path, decision)
+  proof renumbered(
+    @diagram,
+    @decisions,
+    @offered,
+    @first.value(),
+    @reachable.value(),
+    fork,
+    decision,
+  )
+
+  @taken.add(decision.pick)
+  @path = proof_only(@path.with_key(decision.pick))
+  @decisions.push(decision)
+  @upcoming.append(site.bodies[position].reversed())
+  _ = @ready.swap_remove(id)
+  make_ready(@diagram, edit @ready, branch, @offered)
+  @offered = proof_only(@offered + branch)
+  @first = fork.starts[position]
+  @reachable = fork.sizes[position]
+}
+
+fn make_ready(
+  diagram: Diagram,
+  edit ready: Map<SiteId, NodeId>,
+  nodes: [NodeId],
+  offered: ProofOnly<List<NodeId>>,
+) {
+  proved require is_latest(diagram, ready, offered)
+  claim is_latest(diagram, ready, offered + nodes)
+
+  for at, node in nodes {
+    invariant is_latest(diagram, ready, offered + nodes[..at])
+
+    prove (offered + nodes[..at + 1])[..offered.size + at] == offered + nodes[..at]
+    ready[diagram.nodes[node].site] = node
+  }
+}
+
+pub fn Walk.finish(take self) -> Model {
+  proved require @upcoming.size == 0
+  claim is_model(@diagram.expansion, result.decisions)
+  claim number_of(@diagram, result.decisions) == result.number.value()
+  claim result.number == @first and @reachable.value() == 1
+
+  if @reachable.to_u64() != 1 { panic("a whole path is one model") }
+  proof finished(@diagram, @decisions, @path, @offered, @first.value())
+  Model { number: take @first, decisions: take @decisions }
 }
