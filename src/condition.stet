@@ -125,7 +125,7 @@ pub fn Condition.given(self, known: Map<Pick, Bool>) -> Condition {
   }
 
   claim every pick: Pick {
-    if result.asks(pick) { @asks(pick) }
+    if result.asks(pick) { @asks(pick) and not known.has(pick) }
   }
 
   match self {
@@ -146,7 +146,7 @@ fn each_given(terms: [Condition], known: Map<Pick, Bool>) -> List<Condition> {
 
   claim every at, term in terms {
     every pick: Pick {
-      if result[at].asks(pick) { term.asks(pick) }
+      if result[at].asks(pick) { term.asks(pick) and not known.has(pick) }
     }
   }
 

@@ -15,6 +15,10 @@ data Candidate { ratio: Fraction, first: Nat, depth: Size }
 
 // Candidates hold separate ranges of numbers, so a tie goes to the model with the lower number.
 fn ranks_before(a: Candidate, b: Candidate) -> Bool {
+  claim if b.ratio.is_below(a.ratio) { result }
+  claim if a.ratio.is_below(b.ratio) { not result }
+  claim if a.ratio == b.ratio { result == (a.first.value() < b.first.value()) }
+
   order = a.ratio.compare(b.ratio)
   order > 0 or (order == 0 and a.first.compare(b.first) < 0)
 }

@@ -13,25 +13,67 @@ pub type Weights { pub readonly shares: List<Nat>, pub readonly total: Nat }
 
 pub type WeightsError = zero(position: Int) | wrong_sum(Fraction)
 
+spec fn Weights.are(self, written: [Fraction]) -> Bool {
+  @shares.size == written.size
+    and every at, weight in written { weight.is_ratio(@shares[at].value(), @total.value()) }
+}
+
 pub fn Weights.new(written: [Fraction]) -> Weights {
   // Weights that are off are never rescaled to fit.
-  claim if succeeds {
-    result.shares.size == written.size and every at, weight in written {
-      weight.is_ratio(result.shares[at].value(), result.total.value())
-    }
+  claim if succeeds { result.are(written) }
+
+  // And weights that are right are never refused.
+  claim every right: Weights {
+    if right.are(written) { succeeds }
   }
 
   total = common_denominator(written)
   var shares = List<Nat>(), sum = Nat.zero()
   for position, weight in written {
+    invariant shares.size == position and sum.value() == shares.sum(share => share.value())
+    invariant every at, share in shares {
+      share.value() > 0 and written[at].is_ratio(share.value(), total.value())
+    }
+
     if weight.numerator.is_zero() { fail WeightsError.zero(position) }
     share = weight.numerator.mul(divide_exactly(total, weight.denominator))
     sum = sum.add(share)
     shares.push(share)
   }
 
+  prove every right: Weights {
+    if right.are(written) { sum.value() == total.value() }
+  } by {
+    same_sum(right, written, shares, total.value())
+  }
+
   if sum.compare(total) != 0 { fail WeightsError.wrong_sum(Fraction(sum, total)) }
   Weights { shares, total }
+}
+
+// Weights that add up to one over some denominator do over any other.
+proof fn same_sum(right: Weights, written: [Fraction], shares: [Nat], total: Int) {
+  require right.are(written) and shares.size == written.size
+  require every at, share in shares { written[at].is_ratio(share.value(), total) }
+  claim shares.sum(share => share.value()) == total
+
+  prove every at, share in shares {
+    share.value() * right.total.value() == right.shares[at].value() * total
+  } by {
+    prove written[at].denominator.value() * (share.value() * right.total.value())
+      == written[at].denominator.value() * (right.shares[at].value() * total)
+  }
+
+  sums_are_in_proportion(shares, right.shares, right.total.value(), total)
+}
+
+proof fn sums_are_in_proportion(a: [Nat], b: [Nat], j: Int, k: Int) {
+  require a.size == b.size and every at, each in a { each.value() * j == b[at].value() * k }
+  claim a.sum(each => each.value()) * j == b.sum(each => each.value()) * k
+
+  if a.size > 0 {
+    sums_are_in_proportion(a[..a.size - 1], b[..a.size - 1], j, k)
+  }
 }
 
 fn common_denominator(fractions: [Fraction]) -> Nat {
