@@ -1,5 +1,7 @@
 // These tests run the real main on a simulated machine.
 import server/scenarios { CommandResult, run_command }
+import ./fraction { Fraction }
+import ./reference { Outcome }
 
 const small = "choice source [faults: 0.6 [choice mmax [7.0: 1/3, 7.5: 2/3]], grid: 0.4]"
 
@@ -98,5 +100,35 @@ test "prune says why it can't remove something" with scenarios {
       == refused(2, "logictree: can't remove mmax=9: mmax has no such alternative")
     expect run_command("prune - a=x", input: "choice a [x: 1]")
       == refused(2, "logictree: can't remove a=x: that would leave a with no alternative")
+  })
+}
+
+// Returns a table's rows, without the rounded weights.
+fn exact_rows(result: CommandResult) -> List<Text> {
+  result.stdout.lines()[1..].map(line => {
+    [number, _, exact, picks] = line.split('\t').list() else panic("a row has four columns")
+    "{number} {exact} {picks}"
+  })
+}
+
+test "list, top and show print the same model for a number" (seed: u32, which: u16) with scenarios {
+  sample = reference.valid_sample(seed)
+  (input, outcomes) = (sample.text(), sample.outcomes())
+  rows = List.filled_by(outcomes.size, at => {
+    Outcome { picks, numerator, denominator, .. } = outcomes[at]
+    weight = Fraction(Nat.from_u64(u64(numerator)), Nat.from_u64(u64(denominator)))
+    "{at + 1} {weight} {picks.join(" ")}"
+  })
+
+  with_tool(() => {
+    expect run_command("count -", input: input) == printed("{rows.size}\n")
+    expect exact_rows(run_command("list -", input: input)) == rows
+    expect exact_rows(run_command("top - -n {rows.size + 1}", input: input)).sorted()
+      == rows.sorted()
+
+    at = which % rows.size
+    shown = run_command("show - {at + 1}", input: input).stdout
+    expect shown.starts_with("model {at + 1} of {rows.size}, weight {try rows[at].words().get(1)}")
+    expect shown.lines()[1..].map(line => "{line.trim().cut(':').0}") == outcomes[at].picks
   })
 }

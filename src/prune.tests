@@ -81,3 +81,30 @@ test "the printed tree has just the other models, reweighted" (seed: u32, which:
     expect model.weight() == weights[at]
   }
 }
+
+fn picks_of_models(text: Str) -> List<List<Text>> {
+  diagram = Diagram(parser.parse(text))
+  var all = List<List<Text>>()
+  while models.numbered(diagram, nat(all.size + 1)) is some(model) {
+    all.push(model.decisions.map(decision => "{decision.pick}"))
+  }
+
+  all
+}
+
+// Later rounds start from trees that have copied subtrees and rewritten conditions.
+test "a printed tree can be pruned again and again" (seed: u32, rounds: [u16; 5]) {
+  sample = reference.valid_sample(seed)
+  var text = sample.text(), left = sample.outcomes().map(outcome => copy outcome.picks)
+  for which in rounds {
+    picks = Set.of(left.flat_map(model => copy model)).keys()
+    removed = picks[which % picks.size]
+    text = pruned(text, removed) catch Refusal(refusal) {
+      expect refusal == :only_alternative
+      continue
+    }
+
+    left.retain(model => not model.has(removed))
+    expect picks_of_models(text) == left
+  }
+}

@@ -78,3 +78,11 @@ done
 
 echo "a list that could never finish starts at once, and stops when its reader does"
 [ "$("$PROGRAM" list flat | head -n 3 | cut -f 1 | tr '\n' ' ')" = 'model 1 2 ' ]
+
+echo "a pruned tree that can't be written isn't taken for a success"
+if [ -w /dev/full ]; then
+  code=0
+  "$PROGRAM" prune chain c0=x > /dev/full 2> out || code=$?
+  [ "$code" -eq 101 ]
+  grep -q '^logictree: output was lost' out
+fi
