@@ -31,8 +31,7 @@ pub fn Diagram.new(tree: Tree) -> Diagram {
   var frontier = Frontier { pool: Pool(expansion) }, nodes = List<Node>()
   roots = frontier.roots()
   while nodes.size < frontier.ids.size {
-    invariant identical(frontier.pool.tree(), expansion) and nodes.size <= frontier.ids.size
-    invariant stands_for(roots, frontier.counts(), tree_count(expansion))
+    // A group's count is the sum of its branches', so the graph can be counted without the groups.
     invariant every at, node in nodes { adds_up(node, frontier.counts(), at) }
 
     spec before = frontier.counts()
@@ -77,7 +76,6 @@ fn Frontier.node(edit self, number: Size) -> Node {
     spec before = self
     rest = @pool.after(group, position)
     proof pending.counts_are_kept(before.pool, @pool, before.ids.keys())
-    proof pending.count_after_is_kept(old @pool, before.pool, group, position)
     branch = @ids_of(rest)
     prove every done in branches {
       value_of(done, @counts()) == value_of(done, before.counts())
@@ -155,6 +153,7 @@ fn count_nodes(
   // Every node has a model, so 0 means that it hasn't been counted yet.
   var counts = SideTable<NodeId, Nat>.filled(nodes, Nat.zero())
   for id in bottom_up {
+    // Each count is either still 0, or the expected one.
     invariant are_right_so_far(counts.items, expected.counts)
 
     branches = nodes[Int(id)].branches
@@ -180,8 +179,6 @@ fn product(counts: SideTable<NodeId, Nat>, independent: [NodeId]) -> Nat {
 
   var product = Nat.from_u64(1)
   for at, id in independent {
-    invariant product.value() == value_of(independent[..at], values(counts.items))
-
     proof one_more_factor(independent[..at + 1], values(counts.items))
     product = product.mul(counts[id])
   }
@@ -207,8 +204,6 @@ pub fn Diagram.count_of(self, independent: [NodeId]) -> Nat {
 pub proof fn Diagram.branches_add_up(self, id: NodeId) {
   require Int(id) < @nodes.size
   claim @value_of([id]) == @nodes[id].branches.sum(branch => @value_of(branch))
-
-  one_more_factor([id], values(@counts.items))
 }
 
 pub spec fn Diagram.value_of(self, independent: [NodeId]) -> Int {

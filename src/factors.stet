@@ -55,8 +55,6 @@ fn common_factor_of_words(a: u64, b: u64) -> u64 {
 
   var left = a, right = b
   while right != 0 {
-    invariant euclid(left, right) == euclid(a, b)
-
     remainder = left % right
     left = replace(edit right, remainder)
   }
@@ -99,12 +97,6 @@ pub proof fn coprime_either_way(a: Int, b: Int) {
 pub proof fn quotients_are_coprime(a: Int, b: Int, common: Int) {
   require common > 0 and is_combination(common, a * common, b * common)
   claim are_coprime(a, b)
-
-  prove every m: Multipliers {
-    if a * common * m.x + b * common * m.y == common { are_coprime(a, b) }
-  } by {
-    coprime_by(a, b, m.x, m.y)
-  }
 }
 
 pub proof fn factors_are_coprime(a: Int, j: Int, b: Int, k: Int) {

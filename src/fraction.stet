@@ -22,6 +22,7 @@ pub proof fn equal_just_if_same_value(a: Fraction, b: Fraction) {
   claim (a == b) == a.is_ratio(b.numerator.value(), b.denominator.value())
 
   if a.is_ratio(b.numerator.value(), b.denominator.value()) {
+    // Both are in lowest terms, so they have the same parts.
     factors.lowest_terms_are_unique(
       a.numerator.value(),
       a.denominator.value(),
@@ -46,6 +47,8 @@ pub fn Fraction.new(numerator: Nat, denominator: Nat) -> Fraction {
 
   common = greatest_common_factor(numerator, denominator)
   (top, bottom) = (divide_exactly(numerator, common), divide_exactly(denominator, common))
+
+  // Nothing is left to cancel.
   proof factors.quotients_are_coprime(top.value(), bottom.value(), common.value())
   Fraction { numerator: top, denominator: bottom }
 }
@@ -97,6 +100,8 @@ proof fn product_is_in_lowest_terms(a: Fraction, b: Fraction, left: Fraction, ri
   right_factor = factors.canceled(r, s, b.numerator.value(), a.denominator.value())
   factors.factors_are_coprime(p, left_factor, s, right_factor)
   factors.factors_are_coprime(r, right_factor, q, left_factor)
+
+  // Neither numerator shares a factor with either denominator, so nor do their products.
   factors.product_is_coprime(p, r, q)
   factors.product_is_coprime(p, r, s)
   factors.coprime_either_way(p * r, q)

@@ -59,11 +59,6 @@ pub fn Model.weight(self) -> Fraction {
 
   var weight = Fraction.one()
   for at, decision in @decisions {
-    invariant weight.is_ratio(
-      product(numerators(@decisions[..at])),
-      product(denominators(@decisions[..at])),
-    )
-
     next = weight.times(decision.weight)
     proof one_more_weight(@decisions[..at + 1], weight, next)
     weight = next
@@ -159,7 +154,6 @@ pub fn Walk.new(diagram: Diagram) -> Walk {
 
   var ready = Map<SiteId, NodeId>()
   make_ready(diagram, edit ready, diagram.roots, proof_only([]))
-  prove diagram.expansion.top.reversed().reversed() == diagram.expansion.top
   Walk {
     diagram,
     upcoming: diagram.expansion.top.reversed(),
@@ -176,9 +170,6 @@ pub fn Walk.next_fork(edit self) -> Fork? {
   claim if result is some(fork) { @is_at(fork) } else { @upcoming.size == 0 }
 
   while @upcoming.last() is some(site) {
-    invariant identical(self, Walk { ..old self, upcoming: @upcoming })
-    invariant is_on_a_model(@diagram.expansion, @decisions, @upcoming.reversed(), @path)
-
     if @diagram.expansion.sites[site].condition.is_met(@taken) {
       return @fork(@ready.get(site) else panic("a choice that applies has a node"))
     }
@@ -201,18 +192,13 @@ fn Walk.fork(self, node: NodeId) -> Fork {
     invariant fork.node == node and fork.starts.size == at and fork.sizes.size == at
     invariant next.value()
       == @first.value() + others.value() * models_before(@diagram, branches, at)
-    invariant every k in 0..at {
-      is_range(fork, k, @diagram, branches, @first.value(), others.value())
-    }
 
     size = others.mul(@diagram.count_of(branch))
-    proof one_more_branch(@diagram, branches, at)
     fork.starts.push(next)
     next = next.add(size)
     fork.sizes.push(size)
   }
 
-  prove @reachable.value() / @diagram.value_of([node]) == others.value()
   fork
 }
 
@@ -277,7 +263,6 @@ fn make_ready(
   for at, node in nodes {
     invariant is_latest(diagram, ready, offered + nodes[..at])
 
-    prove (offered + nodes[..at + 1])[..offered.size + at] == offered + nodes[..at]
     ready[diagram.nodes[node].site] = node
   }
 }

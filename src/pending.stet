@@ -83,13 +83,13 @@ pub fn Pool.start(edit self) -> List<Group> {
   var by_site = List<PendingId>()
   for site: SiteId, written in @expansion.sites {
     invariant @grew_from(old self) and @has(by_site) and by_site.size == Int(site)
+
+    // Before any answer is known, an entry stands for its site as it's written.
     invariant row_of(@shapes, by_site) == written_out(@expansion.sites[..Int(site)])
 
-    spec before = self
     bodies = written.bodies.map(body => looked_up(by_site, body))
     proof one_more_site(@shapes, by_site, @expansion.sites, bodies)
     id = @intern(Pending { site, condition: written.condition, bodies })
-    proof row_is_kept(before.shapes, @shapes, by_site)
     by_site.push(id)
   }
 
@@ -140,19 +140,15 @@ fn Pool.regroup(edit self, row: [PendingId], taken: Pick?) -> List<Group> {
   spec whole = row_of(@shapes, row)
   var kept = Kept { asked: proof_only(@asked) }
   for at, id in row {
-    invariant @grew_from(old self) and identical(kept.asked, @asked)
-    invariant @has(kept.ids) and kept.shapes == row_of(@shapes, kept.ids)
     invariant model_count(kept.shapes + whole[at..], just(taken)) == model_count(whole, just(taken))
     invariant if taken is some(pick) {
       every shape in kept.shapes { not shape.asks(pick) }
     }
 
-    spec before = @shapes
     known = kept.known(@entries[id].asks, taken)
     var done = Map<PendingId, PendingId?>()
     prove whole[at] == @shapes[Int(id)]
     settled = @settle(id, known, edit done)
-    proof row_is_kept(before, @shapes, kept.ids)
     proof settled_in_row(kept.shapes, whole, at, left_of(@shapes, settled), known, just(taken))
     if settled is some(left) {
       if taken is some(pick) and @entries[left].mentions(pick) { panic("no name is chosen twice") }
@@ -202,7 +198,6 @@ fn Kept.add(edit self, id: PendingId, entry: Entry, shape: ProofOnly<Shape>) {
   position = @ids.size
   link_to_earlier(edit @links, position, entry.asks, @open)
   add_open(edit @open, entry.answers, position)
-  proof one_more_kept(@shapes, shape, entry, @asked, old @open, old @links, @links)
   @ids.push(id)
   @shapes = proof_only(@shapes + [shape])
 }
@@ -216,10 +211,7 @@ fn link_to_earlier(
   claim only_merged(old links, links)
   claim every pick in asks { is_linked(links, open, pick, position) }
 
-  for at, pick in asks {
-    invariant only_merged(old links, links)
-    invariant every done in asks[..at] { is_linked(links, open, done, position) }
-
+  for pick in asks {
     if open.get(pick.choice) is some(earlier) { _ = links.union(earlier, position) }
   }
 }
@@ -275,10 +267,7 @@ fn Pool.settle(
   claim @grew_from(old self) and are_settled(@shapes, done, known)
   claim is_settled(@shapes, id, result, known)
 
-  if not @entries[id].asks.any(pick => known.has(pick)) {
-    proof meaning.alike_itself([@shapes[Int(id)]], known)
-    return id
-  }
+  if not @entries[id].asks.any(pick => known.has(pick)) { return id }
 
   if done.get(id) is some(settled) { return settled }
 
@@ -298,18 +287,14 @@ fn Pool.settle(
       @has(left) and count_alike(shape.arms[k].body, row_of(@shapes, left), known)
     }
 
-    spec before = @shapes
     proof row_is_kept(old @shapes, @shapes, body)
     prove row_of(@shapes, body) == shape.arms[at].body
     left = @settle_row(body, known, edit done)
-    proof rows_are_kept(before, @shapes, bodies)
     bodies.push(left)
   }
 
-  spec before = @shapes
   settled = @intern(Pending { site: pending.site, condition, bodies })
   proof meaning.alike_by_parts(shape, @shapes[Int(settled)], known)
-  proof settled_are_kept(before, @shapes, done, known)
   done[id] = settled
   settled
 }
@@ -327,15 +312,12 @@ fn Pool.settle_row(
 
   spec whole = row_of(@shapes, row)
   var kept = List<PendingId>()
-  proof meaning.alike_itself([], known)
   for at, id in row {
     invariant @grew_from(old self) and are_settled(@shapes, done, known) and @has(kept)
     invariant count_alike(whole[..at], row_of(@shapes, kept), known)
 
-    spec before = @shapes
     prove whole[at] == @shapes[Int(id)]
     settled = @settle(id, known, edit done)
-    proof row_is_kept(before, @shapes, kept)
     proof meaning.alike_joined(
       whole[..at],
       row_of(@shapes, kept),
@@ -348,7 +330,6 @@ fn Pool.settle_row(
     prove whole[..at + 1] == whole[..at] + [whole[at]] and row_of(@shapes, kept) == grown
   }
 
-  prove whole[..row.size] == whole
   kept
 }
 

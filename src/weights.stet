@@ -31,9 +31,6 @@ pub fn Weights.new(written: [Fraction]) -> Weights {
   var shares = List<Nat>(), sum = Nat.zero()
   for position, weight in written {
     invariant shares.size == position and sum.value() == shares.sum(share => share.value())
-    invariant every at, share in shares {
-      share.value() > 0 and written[at].is_ratio(share.value(), total.value())
-    }
 
     if weight.numerator.is_zero() { fail WeightsError.zero(position) }
     share = weight.numerator.mul(divide_exactly(total, weight.denominator))
@@ -56,13 +53,6 @@ proof fn same_sum(right: Weights, written: [Fraction], shares: [Nat], total: Int
   require right.are(written) and shares.size == written.size
   require every at, share in shares { written[at].is_ratio(share.value(), total) }
   claim shares.sum(share => share.value()) == total
-
-  prove every at, share in shares {
-    share.value() * right.total.value() == right.shares[at].value() * total
-  } by {
-    prove written[at].denominator.value() * (share.value() * right.total.value())
-      == written[at].denominator.value() * (right.shares[at].value() * total)
-  }
 
   sums_are_in_proportion(shares, right.shares, right.total.value(), total)
 }

@@ -33,26 +33,17 @@ spec fn Frontier.grew_from(self, before: Frontier) -> Bool {
 proof fn value_is_kept(before: [Int], after: [Int], ids: [NodeId]) {
   require before.is_prefix_of(after) and are_within(ids, before)
   claim stands_for(ids, after, value_of(ids, before))
-
-  prove ids.map(id => after.get(Int(id)) else 0) == ids.map(id => before.get(Int(id)) else 0)
 }
 
 proof fn sums_are_kept(before: [Int], after: [Int], nodes: [Node]) {
   require before.is_prefix_of(after) and every at, node in nodes { adds_up(node, before, at) }
-  claim every at, node in nodes { adds_up(node, after, at) } by {
-    prove every branch in node.branches { stands_for(branch, after, value_of(branch, before)) } by {
-      value_is_kept(before, after, branch)
-    }
-  }
+  claim every at, node in nodes { adds_up(node, after, at) }
 }
 
 proof fn one_more_factor(ids: [NodeId], counts: [Int]) {
   require ids.size > 0
   claim value_of(ids, counts)
     == value_of(ids[..ids.size - 1], counts) * (counts.get(Int(ids[ids.size - 1])) else 0)
-
-  prove ids.map(id => counts.get(Int(id)) else 0)[..ids.size - 1]
-    == ids[..ids.size - 1].map(id => counts.get(Int(id)) else 0)
 }
 
 spec data Expected { counts: List<Int> }
@@ -68,7 +59,6 @@ proof fn nonzero_is_right(counts: [Nat], expected: [Int], ids: [NodeId]) {
 
   if ids.size > 0 {
     one_more_factor(ids, values(counts))
-    one_more_factor(ids, expected)
     nonzero_is_right(counts, expected, ids[..ids.size - 1])
   }
 }

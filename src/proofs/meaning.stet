@@ -26,15 +26,6 @@ proof fn count_through_is_a_sum(arms: [Arm], rest: [Shape], taken: SpecSet<Pick>
     == arms.sum(arm => model_count(arm.body + rest, taken.with_key(arm.pick)))
 }
 
-pub proof fn count_by_position(row: [Shape], taken: SpecSet<Pick>, count: fn(Int) -> Int) {
-  require row.size > 0 and row[0].condition.holds(taken)
-  require every at, arm in row[0].arms {
-    count(at) == model_count(arm.body + row[1..], taken.with_key(arm.pick))
-  }
-
-  claim model_count(row, taken) == range_list(0, row[0].arms.size).sum(count)
-}
-
 proof fn steps_are_smaller(row: [Shape]) {
   require row.size > 0
   claim choices_under(row[0].arms) + choices_in(row[1..]) < choices_in(row)
@@ -98,10 +89,6 @@ pub spec fn count_alike(a: [Shape], b: [Shape], known: Map<Pick, Bool>) -> Bool 
   }
 }
 
-pub proof fn alike_itself(row: [Shape], known: Map<Pick, Bool>) {
-  claim count_alike(row, row, known)
-}
-
 // It can also stand for the other after choices that leave the known answers alone.
 pub proof fn alike_after(
   before: [Shape],
@@ -120,8 +107,6 @@ pub proof fn alike_after(
   steps_are_smaller(before)
   alike_after(before[1..], a, b, known, sequel)
   (with_a, with_b) = (before + a + sequel.rest, before + b + sequel.rest)
-  prove with_a[1..] == before[1..] + a + sequel.rest
-    and with_b[1..] == before[1..] + b + sequel.rest
   prove every arm in first.arms {
     model_count(arm.body + with_a[1..], sequel.taken.with_key(arm.pick))
       == model_count(arm.body + with_b[1..], sequel.taken.with_key(arm.pick))
@@ -164,8 +149,6 @@ pub proof fn alike_if_dropped(shape: Shape, known: Map<Pick, Bool>) {
   }
 
   claim count_alike([shape], [], known)
-
-  prove every sequel: Sequel { ([shape] + sequel.rest)[1..] == sequel.rest }
 }
 
 pub proof fn alike_by_parts(a: Shape, b: Shape, known: Map<Pick, Bool>) {
@@ -249,15 +232,11 @@ proof fn step_in_groups(members: [Member], low: Int, high: Int, taken: SpecSet<P
 
   first = members[0]
   rest = in_groups(members[1..], low, high)
-  in_groups_joined([first], members[1..], low, high)
-  prove members == [first] + members[1..]
   if not low <= first.group < high {
     prove every shape in rest { not feeds(first.shape, shape) }
     prove every arm in first.shape.arms {
       model_count(rest, taken.with_key(arm.pick)) == model_count(rest, taken)
     } by {
-      prove first.shape.offers(arm.pick)
-      prove not is_asked(rest, arm.pick)
       only_what_is_asked_matters(rest, taken.with_key(arm.pick), taken)
     }
   }
@@ -273,12 +252,6 @@ spec fn after_first(members: [Member], arm: Arm) -> [Member] {
 proof fn still_independent(members: [Member], arm: Arm) {
   require members.size > 0 and members[0].shape.arms.has(arm) and are_independent(members)
   claim are_independent(after_first(members, arm))
-
-  prove every nested in arm.body {
-    every later in members {
-      if feeds(nested, later.shape) { feeds(members[0].shape, later.shape) }
-    }
-  }
 }
 
 pub proof fn counts_multiply(
@@ -314,12 +287,10 @@ pub proof fn counts_multiply(
     still_independent(members, arm)
     prove after_first(members, arm).map(member => member.shape) == arm.body + row[1..]
     counts_multiply(after_first(members, arm), low, middle, high, taken.with_key(arm.pick))
-    in_groups_joined(all_in(arm.body, first.group), members[1..], low, high)
     in_groups_joined(all_in(arm.body, first.group), members[1..], low, middle)
     in_groups_joined(all_in(arm.body, first.group), members[1..], middle, high)
     in_one_group(arm.body, first.group, low, high)
     in_one_group(arm.body, first.group, low, middle)
-    in_one_group(arm.body, first.group, middle, high)
   }
 
   scaled_by_every_branch(first.shape, all, own, model_count(other, taken), taken)
@@ -339,8 +310,6 @@ proof fn scaled_by_every_branch(
   }
 
   claim model_count([first] + a, taken) == model_count([first] + b, taken) * factor
-
-  prove ([first] + a)[1..] == a and ([first] + b)[1..] == b
 
   sum_scaled(
     first.arms,

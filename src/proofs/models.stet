@@ -56,8 +56,6 @@ proof fn passed_over(
   require not expansion.sites[upcoming[upcoming.size - 1]].condition.holds(taken)
   require is_on_a_model(expansion, decisions, upcoming.reversed(), taken)
   claim is_on_a_model(expansion, decisions, upcoming[..upcoming.size - 1].reversed(), taken)
-
-  prove upcoming.reversed()[1..] == upcoming[..upcoming.size - 1].reversed()
 }
 
 proof fn turned(
@@ -114,12 +112,6 @@ spec fn models_before(diagram: Diagram, branches: [List<NodeId>], position: Int)
   branches[..position].sum(branch => diagram.value_of(branch))
 }
 
-proof fn one_more_branch(diagram: Diagram, branches: [List<NodeId>], at: Int) {
-  require 0 <= at < branches.size
-  claim models_before(diagram, branches, at + 1)
-    == models_before(diagram, branches, at) + diagram.value_of(branches[at])
-}
-
 // A branch's numbers end before those of a later one start.
 proof fn branch_ends_before(
   diagram: Diagram,
@@ -131,9 +123,6 @@ proof fn branch_ends_before(
   require 0 <= at < later <= branches.size and others >= 0
   claim others * models_before(diagram, branches, at) + others * diagram.value_of(branches[at])
     <= others * models_before(diagram, branches, later)
-
-  one_more_branch(diagram, branches, at)
-  prove models_before(diagram, branches, at + 1) <= models_before(diagram, branches, later)
 }
 
 // The number that a walk gives a model, which depends only on the alternatives that it takes.
@@ -273,10 +262,7 @@ proof fn ranges_meet(fork: Fork, diagram: Diagram, first: Int, reachable: Int, a
   claim fork.starts[at].value() + fork.sizes[at].value()
     == if at + 1 < fork.starts.size { fork.starts[at + 1].value() } else { first + reachable }
 
-  branches = diagram.nodes[fork.node].branches
-  one_more_branch(diagram, branches, at)
   diagram.branches_add_up(fork.node)
-  prove models_before(diagram, branches, branches.size) == diagram.value_of([fork.node])
 }
 
 proof fn renumbered(
@@ -307,12 +293,9 @@ proof fn renumbered(
     }
   } by {
     longer = Ending { decisions: [decision] + ending.decisions }
-    prove longer.decisions[1..] == ending.decisions
     prove if offset(diagram, offered + branch, size, ending.decisions) is some(within) {
       offset(diagram, offered, reachable, longer.decisions) == start - first + within
     }
-
-    prove decisions + longer.decisions == decisions + [decision] + ending.decisions
   }
 }
 

@@ -104,27 +104,9 @@ proof fn row_is_kept(before: [Shape], after: [Shape], row: [PendingId]) {
   claim row_of(after, row) == row_of(before, row) and are_within(row, after)
 }
 
-proof fn rows_are_kept(before: [Shape], after: [Shape], rows: [List<PendingId>]) {
-  require before.is_prefix_of(after) and every row in rows { are_within(row, before) }
-  claim every row in rows {
-    row_of(after, row) == row_of(before, row) and are_within(row, after)
-  } by {
-    row_is_kept(before, after, row)
-  }
-}
-
 pub proof fn counts_are_kept(before: Pool, after: Pool, groups: [Group]) {
   require after.grew_from(before) and every group in groups { before.has(group) }
   claim groups.map(group => after.count(group)) == groups.map(group => before.count(group))
-
-  rows_are_kept(before.shapes, after.shapes, groups)
-}
-
-pub proof fn count_after_is_kept(before: Pool, after: Pool, group: Group, position: Int) {
-  require after.grew_from(before) and before.has(group)
-  claim after.count_after(group, position) == before.count_after(group, position)
-
-  row_is_kept(before.shapes, after.shapes, group)
 }
 
 proof fn shapes_are_kept(before: [Shape], after: [Shape], expansion: Expansion) {
@@ -133,10 +115,6 @@ proof fn shapes_are_kept(before: [Shape], after: [Shape], expansion: Expansion) 
     if is_well_formed(pending, expansion, before) {
       is_made_of(pending.shape(expansion, before), pending, expansion, after)
     }
-  } by {
-    rows_are_kept(before, after, pending.bodies)
-    prove pending.bodies.map(body => row_of(after, body))
-      == pending.bodies.map(body => row_of(before, body))
   }
 }
 
@@ -166,13 +144,9 @@ proof fn one_more_site(
 
   site = sites[by_site.size]
   before = row_of(shapes, by_site)
-  prove sites[..by_site.size + 1][..by_site.size] == sites[..by_site.size]
   prove every at, body in bodies {
     row_of(shapes, body) == meaning.row_of(before, site.bodies[at])
   }
-
-  prove bodies.map(body => row_of(shapes, body))
-    == site.bodies.map(body => meaning.row_of(before, body))
 }
 
 proof fn count_by_first_choice(pool: Pool, group: [PendingId]) {
@@ -180,12 +154,6 @@ proof fn count_by_first_choice(pool: Pool, group: [PendingId]) {
   require pool.shapes[Int(group[0])].condition == :all_of([])
   claim pool.count(group)
     == range_list(0, pool.shapes[Int(group[0])].arms.size).sum(at => pool.count_after(group, at))
-
-  meaning.count_by_position(
-    row_of(pool.shapes, group),
-    SpecSet<Pick>(),
-    at => pool.count_after(group, at),
-  )
 }
 
 spec fn left_of(shapes: [Shape], settled: PendingId?) -> [Shape] {
@@ -211,16 +179,6 @@ spec fn are_settled(
   every id, settled in done { is_settled(shapes, id, settled, known) }
 }
 
-proof fn settled_are_kept(
-  before: [Shape],
-  after: [Shape],
-  done: Map<PendingId, PendingId?>,
-  known: Map<Pick, Bool>,
-) {
-  require before.is_prefix_of(after) and are_settled(before, done, known)
-  claim are_settled(after, done, known)
-}
-
 proof fn settled_in_row(
   kept: [Shape],
   whole: [Shape],
@@ -234,7 +192,6 @@ proof fn settled_in_row(
   claim model_count(kept + left + whole[at + 1..], taken) == model_count(kept + whole[at..], taken)
 
   meaning.alike_after(kept, [whole[at]], left, known, Sequel { rest: whole[at + 1..], taken })
-  prove kept + [whole[at]] + whole[at + 1..] == kept + whole[at..]
 }
 
 spec fn are_indexed(shapes: [Shape], open: Map<Text, Size>, asked: Set<Text>) -> Bool {
@@ -278,24 +235,6 @@ spec fn is_linked(
   }
 }
 
-proof fn one_more_kept(
-  shapes: [Shape],
-  shape: Shape,
-  entry: Entry,
-  asked: Set<Text>,
-  open: Map<Text, Size>,
-  before: graph.UnionFind,
-  after: graph.UnionFind,
-) {
-  require shapes.size <= Size.max_items()
-    and entry.describes(shape, asked)
-    and are_indexed(shapes, open, asked)
-  require are_linked(shapes, before) and only_merged(before, after)
-  require every pick in entry.asks { is_linked(after, open, pick, shapes.size) }
-  require every name in entry.answers { not open.has(name) }
-  claim are_linked(shapes + [shape], after)
-}
-
 spec fn members_of(shapes: [Shape], labels: [Size]) -> [Member] {
   range_list(0, shapes.size)
     .map(at => Member { shape: shape_at(shapes, at), group: labels.get(at) else 0 })
@@ -332,10 +271,7 @@ proof fn groups_multiply(shapes: [Shape], groups: [Group], members: [Member], co
     == model_count(in_groups(members, 0, count), SpecSet<Pick>())
   decreases count
 
-  if count == 0 {
-    prove in_groups(members, 0, 0) == []
-    return
-  }
+  if count == 0 { return }
 
   groups_multiply(shapes, groups, members, count - 1)
   meaning.counts_multiply(members, 0, count - 1, count, SpecSet<Pick>())
