@@ -84,18 +84,28 @@ The exit code is 1 for a mistake in the tree, which is reported as `FILE:LINE:CO
 
 ## Size
 
-Ten thousand independent choices, or a chain of a thousand conditions, take under a second. Brackets may nest 2,000 deep, and so may a condition.
+Ten thousand independent choices, or a chain of a thousand conditions, take under a second. A choice may be inside 2,000 brackets and uses, counting those in the subtrees that lead to it, and a condition may nest as deep.
 
 Time and memory follow the number of choices, counting each labeled use of a subtree, and not the number of models. But they can double with each choice whose answer has to be remembered together with the others. That happens if some 20 or more choices come before a shared one, and later conditions test each of them along with it. Write the shared choice first, and they're counted separately.
 
 ## What's proved, and what's tested
 
+The proofs start from the tree once it's been read and its subtrees put in place, and end before anything is printed. They cover every answer that's given, but not that the program finishes without a panic.
+
 Proved, for all inputs:
-- The weights that the program holds for a choice are above 0 and add up to exactly 1, both before and after a removal. Fractions that are accepted as weights keep their values.
-- Removing a weight leaves the ratio of any two others as it was.
-- Reducing and multiplying fractions loses nothing. Part of that is checked on every call: that a common factor really divides both numbers.
-- Filling known answers into a condition doesn't change its meaning on any path that has those answers.
+- **The count** is what following every path would give, where a choice that doesn't apply is passed over. src/meaning.stet has that definition.
+- **A model** that's shown, listed or ranked takes one alternative of each choice that applies, and of no other. Its weight is the product of just those alternatives' weights.
+- **Numbers.** Those from 1 to the count give a model, and no others do. Different numbers give different models, in the order that they're written, and a model has the same number in `top` as in `show` and `list`. As the count is right, that leaves no model without a number, though this last step is an argument and not a claim.
+- **Weights.** A choice's fractions are accepted just if they're all above 0 and add up to exactly 1, and they keep their values. The weights still add up to 1 after one is removed, and any two others keep their ratio.
+- **Fractions** are multiplied, divided and compared exactly. They're always in lowest terms, so two are equal just if their values are. Of two candidates for `top`, the one with the greater weight on record ranks first, and a tie goes to the lower number.
+- **Conditions.** Filling known answers into one removes those tests, and doesn't change its meaning on any path that has those answers.
+
+Those proofs rely on some facts that are checked on every call, so that a bug there would be a panic and not a wrong answer:
+- A common factor really divides both numbers.
+- While counting, each condition is settled by the time its choice is reached, no name that a condition tests is chosen twice on a path, and each part of the tree is counted before the parts that lead to it.
+- While following a path, each choice that applies is one that the counting reached, its count divides the number of models that are left, and the path ends at exactly one model.
 
 Only tested:
-- Counting, numbering, the models' weights, the heaviest few and the pruned tree. Each is compared, on random trees, with a separate version that follows every path. So is the refusal of a choice that never applies.
-- Reading and printing the notation, rounding to six digits, the other refusals and the command line.
+- Putting subtrees in place, and their labels. Which models `top` picks, and their order. Which models are left in a pruned tree, their weights, and that it reads back. That the weights of all the models add up to 1. The numbers, exact weights and choices that the commands print. Each is tried on random trees, against a separate version that follows every path.
+- The refusals of a condition that looks ahead, names something missing or is never met, and of a name that's chosen twice on a path. The random trees have all of these mistakes, and tests of a choice in another branch.
+- By examples: the rest of reading and printing the notation, the limit on nesting, rounding to six digits, the other refusals and the command line.
