@@ -42,6 +42,13 @@ test "count prints the number of models" with scenarios {
   with_tool(() => { expect run_command("count small") == printed("3\n") })
 }
 
+test "a comment ends at a carriage return" with scenarios {
+  input = "choice a [x: 0.5, y: 0.5]\r# and then\rchoice b [x: 0.5, y: 0.5]\r"
+  with_tool(() => {
+    expect run_command("count -", input: input) == printed("4\n")
+  })
+}
+
 test "show prints a model by its number" with scenarios {
   with_tool(() => {
     expect run_command("show small 1")
