@@ -139,3 +139,22 @@ test "list, top and show print the same model for a number" (seed: u32, which: u
     expect shown.lines()[1..].map(line => "{line.trim().cut(':').0}") == outcomes[at].picks
   })
 }
+
+table LineEnd         | written: Str {
+  line_feed           | "\n"
+  carriage_return     | "\r"
+  both                | "\r\n"
+  line_separator      | "\u{2028}"
+  paragraph_separator | "\u{2029}"
+}
+
+// The samples have a comment before each choice, and many have a mistake, whose line is printed.
+test "it doesn't matter how each line ends" (seed: u32, ends: [LineEnd; 4]) with scenarios {
+  plain = reference.any_sample(seed).text()
+  var input = ""
+  for at, line in plain.lines() { input.add("{line}{ends[at % 4].written}") }
+
+  with_tool(() => {
+    expect run_command("list -", input: input) == run_command("list -", input: plain)
+  })
+}
