@@ -25,3 +25,4 @@ SPEC.md is a brief, so the notation and the commands are ours. The owner may wan
 - Pruning also drops a subtree's choice from a labeled use where it never applied, which may copy the subtree.
 - Models are numbered afresh in a pruned tree.
 - Names are case-sensitive, and compared byte for byte. The input is UTF-8, and may start with a byte-order mark.
+- A line, and so a comment, ends at LF, CR LF, CR, or Unicode's line or paragraph separator.

@@ -107,6 +107,12 @@ fn run(command: Command, text: Str, print: fn([u8]) fails io.Error) {
   }
 }
 
+// The scanner ends a comment, and counts a line, only at a line feed.
+fn with_line_feeds(take text: Text) -> Text {
+  for line_end in ["\r\n", "\r", "\u{2028}", "\u{2029}"] { text = text.replace(line_end, "\n") }
+  text
+}
+
 fn main() -> u8 {
   command = cli.read<Command>("logictree") catch e { return cli.report(e) }
   file = command.file()
@@ -116,7 +122,7 @@ fn main() -> u8 {
 
   source = if file.file() is none { "<stdin>" } else { file.text() }
   contents = bytes.utf8() else return complain(1, "{source}: this isn't UTF-8 text")
-  text = contents.trim_prefix("\u{feff}")
+  text = with_line_feeds(contents.trim_prefix("\u{feff}"))
   io.with_stdout(print => run(command, text, print)) catch e {
     return match e {
       Mistake(mistake) => {
