@@ -38,6 +38,8 @@ try_tree chain 1002 1
 echo "100,000 alternatives"
 { echo 'choice c0 [x: 0.00001'; repeat 2 100000 'x&: 0.00001'; echo ']'; } > wide
 try_tree wide 100000 99999
+timeout 30 "$PROGRAM" list wide > out
+[ "$(wc -l < out)" -eq 100001 ]
 
 echo "the deepest nesting, around the deepest condition"
 {
