@@ -1,0 +1,40 @@
+#!/bin/sh
+# Printing a model mustn't take time for each alternative that it doesn't take. Each command here
+# needs under a second, and would need minutes if it did.
+set -eu
+
+width=50000
+halves='[x: 0.5, y: 0.5]'
+
+# Prints a choice's alternatives, from 1 to $width, each followed by $1.
+wide() { echo '['; seq "$width" | sed "s|.*|&: 1/$width ${1-}|"; echo ']'; }
+
+# The models of each tree weigh the same, so `top` has to print just what `list` does. $1 has the
+# choices of each model, in order.
+try_rows() {
+  count=$(wc -l < "$1")
+  timeout 30 "$PROGRAM" list tree > listed
+  tail -n +2 listed | cut -f 4 | cmp - "$1"
+  timeout 30 "$PROGRAM" top tree -n $((count)) > ranked
+  cmp listed ranked
+}
+
+echo "a wide choice before another"
+echo "choice w $(wide) choice a $halves" > tree
+seq "$width" | sed 's/.*/w=& a=x\nw=& a=y/' > expected
+try_rows expected
+
+echo "a wide choice after another"
+echo "choice a $halves choice w $(wide)" > tree
+for a in x y; do seq "$width" | sed "s/.*/a=$a w=&/"; done > expected
+try_rows expected
+
+echo "a wide choice in a subtree, under a condition"
+echo "define s [choice w when /a = x $(wide)] choice a [x: 1 [use s as n]]" > tree
+seq "$width" | sed 's|.*|a=x n/w=&|' > expected
+try_rows expected
+
+echo "a wide choice with a choice under each alternative"
+echo "choice w $(wide '[choice a [x: 1]]')" > tree
+seq "$width" | sed 's/.*/w=& a=x/' > expected
+try_rows expected
