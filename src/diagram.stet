@@ -16,10 +16,15 @@ pub type Diagram {
   pub readonly roots: List<NodeId>,
   pub readonly bottom_up: List<NodeId>,  // every node, after all those that it leads to
   counts: SideTable<NodeId, Nat>,        // of each node's models
+  before: SideTable<NodeId, List<Nat>>,  // how many of those come before each of its branches
 }
   claim @counts.items.size == @nodes.size
   claim every at, node in @nodes { adds_up(node, values(@counts.items), at) }
   claim value_of(@roots, values(@counts.items)) == tree_count(@expansion)
+  claim @before.items.size == @nodes.size
+  claim every at, node in @nodes {
+    are_running_totals(@before.items[at], node.branches, values(@counts.items))
+  }
 
 pub type NodeId = index of Diagram.nodes
 
@@ -34,17 +39,19 @@ pub fn Diagram.new(tree: Tree) -> Diagram {
     // A group's count is the sum of its branches', so the graph can be counted without the groups.
     invariant every at, node in nodes { adds_up(node, frontier.counts(), at) }
 
-    spec before = frontier.counts()
+    spec known = frontier.counts()
     node = frontier.node(nodes.size)
-    proof sums_are_kept(before, frontier.counts(), nodes)
-    proof value_is_kept(before, frontier.counts(), roots)
+    proof sums_are_kept(known, frontier.counts(), nodes)
+    proof value_is_kept(known, frontier.counts(), roots)
     nodes.push(node)
   }
 
   check_choices_apply(expansion, nodes)
   bottom_up = sort_bottom_up(nodes)
   counts = count_nodes(nodes, bottom_up, proof_only(Expected { counts: frontier.counts() }))
-  Diagram { expansion, nodes, roots, bottom_up, counts }
+  before =
+    SideTable<NodeId, List<Nat>>.filled_by(nodes, node => running_totals(counts, node.branches))
+  Diagram { expansion, nodes, roots, bottom_up, counts, before }
 }
 
 // Numbers each group when it's first seen. The nodes are built in that order.
@@ -174,6 +181,18 @@ fn count_nodes(
   counts
 }
 
+// Returns how many models come before each branch.
+fn running_totals(counts: SideTable<NodeId, Nat>, branches: [List<NodeId>]) -> List<Nat> {
+  claim are_running_totals(result, branches, values(counts.items))
+
+  var totals = List.filled(branches.size, Nat.zero())
+  for at in 1..branches.size {
+    totals[at] = totals[at - 1].add(product(counts, branches[at - 1]))
+  }
+
+  totals
+}
+
 fn product(counts: SideTable<NodeId, Nat>, independent: [NodeId]) -> Nat {
   claim result.value() == value_of(independent, values(counts.items))
 
@@ -198,6 +217,16 @@ pub fn Diagram.count_of(self, independent: [NodeId]) -> Nat {
   claim result.value() == @value_of(independent)
 
   product(@counts, independent)
+}
+
+// Returns how many of a node's models come before each of its branches.
+pub fn Diagram.counts_before(self, id: NodeId) -> [Nat] {
+  claim Int(id) < @nodes.size and result.size == @nodes[id].branches.size
+  claim every at, count in result {
+    count.value() == @nodes[id].branches[..at].sum(branch => @value_of(branch))
+  }
+
+  @before[id]
 }
 
 // A node's models are those of its branches.

@@ -36,7 +36,7 @@ pub fn each_heaviest<E>(diagram: Diagram, limit: Int, visit: fn(Model) fails E) 
     var walk = Walk(diagram)
     while walk.next_fork() is some(fork) {
       if fork.depth < candidate.depth {
-        walk.turn(fork, fork.toward(candidate.first))
+        walk.turn(fork, walk.toward(fork, candidate.first))
         continue
       }
 
@@ -45,7 +45,7 @@ pub fn each_heaviest<E>(diagram: Diagram, limit: Int, visit: fn(Model) fails E) 
         if position == best { continue }
         turning = Candidate {
           ratio: candidate.ratio.times(ratio),
-          first: fork.starts[position],
+          first: walk.first_by(fork, position),
           depth: fork.depth + 1,
         }
 

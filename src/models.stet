@@ -82,8 +82,8 @@ pub fn numbered(diagram: Diagram, number: Nat) -> Model? {
   while walk.next_fork() is some(fork) {
     invariant identical(walk.diagram, diagram) and walk.leads_to(number.value())
 
-    position = fork.toward(number)
-    proof ranges_meet(fork, diagram, walk.first.value(), walk.reachable.value(), position)
+    position = walk.toward(fork, number)
+    proof ranges_meet(fork, diagram, walk.reachable.value(), position)
     walk.turn(fork, position)
   }
 
@@ -144,9 +144,9 @@ pub type Walk {
   claim is_latest(@diagram, @ready, @offered)
   claim is_numbered_from(@diagram, @decisions, @offered, @first.value(), @reachable.value())
 
-// A choice that a path has reached, after `depth` others. `sizes` has how many models go on by each
-// alternative, and `starts` has the first number of those.
-pub data Fork { node: NodeId, depth: Size, starts: List<Nat>, sizes: List<Nat> }
+// A choice that a path has reached, after `depth` others. Each model of its node goes with every
+// combination of the other nodes that are ready, and `others` is the number of those.
+pub data Fork { node: NodeId, depth: Size, others: Nat }
 
 pub fn Walk.new(diagram: Diagram) -> Walk {
   claim identical(result.diagram, diagram)
@@ -182,43 +182,45 @@ pub fn Walk.next_fork(edit self) -> Fork? {
 }
 
 fn Walk.fork(self, node: NodeId) -> Fork {
-  claim result.node == node and divides(result, @diagram, @first.value(), @reachable.value())
+  claim result.node == node and divides(result, @diagram, @reachable.value())
 
-  // Each model of this node goes with every combination of the other nodes that are ready.
-  others = divide_exactly(@reachable, @diagram.count_of([node]))
-  branches = @diagram.nodes[node].branches
-  var fork = Fork { node, depth: @decisions.size, starts: [], sizes: [] }, next = copy @first
-  for at, branch in branches {
-    invariant fork.node == node and fork.starts.size == at and fork.sizes.size == at
-    invariant next.value()
-      == @first.value() + others.value() * models_before(@diagram, branches, at)
-
-    size = others.mul(@diagram.count_of(branch))
-    fork.starts.push(next)
-    next = next.add(size)
-    fork.sizes.push(size)
+  Fork {
+    node,
+    depth: @decisions.size,
+    others: divide_exactly(@reachable, @diagram.count_of([node])),
   }
+}
 
-  fork
+// Returns the lowest number of a model that goes on by the alternative at `position`.
+pub fn Walk.first_by(self, fork: Fork, position: Size) -> Nat {
+  claim result.value() == @first.value() + fork.skips(@diagram, position)
+
+  @first.add(fork.others.mul(@diagram.counts_before(fork.node)[position]))
 }
 
 // Returns the alternative that leads to the model with this number.
-pub fn Fork.toward(self, number: Nat) -> Size {
-  claim result < @starts.size and @starts[result].value() <= number.value()
-  claim result + 1 == @starts.size or number.value() < @starts[result + 1].value()
+pub fn Walk.toward(self, fork: Fork, number: Nat) -> Size {
+  proved require @is_at(fork)
+  claim result < fork.width(@diagram)
+  claim @first.value() + fork.skips(@diagram, result) <= number.value()
+  claim result + 1 == fork.width(@diagram)
+    or number.value() < @first.value() + fork.skips(@diagram, result + 1)
 
-  @starts.find_last_where(start => start.compare(number) <= 0)
-    else panic("the path so far leads to that model")
+  skipped = number.checked_sub(@first) else panic("the path so far leads to that model")
+  within_node = skipped.div_rem(fork.others) else panic("every node has a model")
+  counts = @diagram.counts_before(fork.node)
+  counts.partition_point(before => before.compare(within_node.quotient) <= 0) - 1
 }
 
 // Takes the alternative at `position`.
 pub fn Walk.turn(edit self, fork: Fork, position: Size) {
   proved require @is_at(fork)
   claim identical(@diagram, old @diagram)
-  claim position < fork.starts.size
-    and @first == fork.starts[position]
-    and @reachable == fork.sizes[position]
+  claim position < fork.width(@diagram)
+    and @first.value() == (old @first).value() + fork.skips(@diagram, position)
+    and @reachable.value() == fork.keeps(@diagram, position)
 
+  first = @first_by(fork, position)
   id = @upcoming.pop() else panic("a fork is at a choice")
   site = @diagram.expansion.sites[id]
   branch = @diagram.nodes[fork.node].branches[position]
@@ -247,8 +249,8 @@ pub fn Walk.turn(edit self, fork: Fork, position: Size) {
   _ = @ready.swap_remove(id)
   make_ready(@diagram, edit @ready, branch, @offered)
   @offered = proof_only(@offered + branch)
-  @first = fork.starts[position]
-  @reachable = fork.sizes[position]
+  @first = first
+  @reachable = fork.others.mul(@diagram.count_of(branch))
 }
 
 fn make_ready(

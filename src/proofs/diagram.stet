@@ -24,6 +24,12 @@ spec fn adds_up(node: Node, counts: [Int], at: Int) -> Bool {
     and every branch in node.branches { are_within(branch, counts) }
 }
 
+spec fn are_running_totals(totals: [Nat], branches: [List<NodeId>], counts: [Int]) -> Bool {
+  totals.size == branches.size and every at, total in totals {
+    total.value() == branches[..at].sum(branch => value_of(branch, counts))
+  }
+}
+
 spec fn Frontier.counts(self) -> [Int] { @ids.keys().map(group => @pool.count(group)) }
 
 spec fn Frontier.grew_from(self, before: Frontier) -> Bool {

@@ -216,32 +216,32 @@ spec fn is_numbered_from(
   }
 }
 
-spec fn is_range(
-  fork: Fork,
-  at: Int,
-  diagram: Diagram,
-  branches: [List<NodeId>],
-  first: Int,
-  others: Int,
-) -> Bool {
-  0 <= at < branches.size
-    and at < fork.starts.size
-    and at < fork.sizes.size
-    and fork.starts[at].value() == first + others * models_before(diagram, branches, at)
-    and fork.sizes[at].value() == others * diagram.value_of(branches[at])
+pub spec fn Fork.width(self, diagram: Diagram) -> Int { @branches(diagram).size }
+
+spec fn Fork.branches(self, diagram: Diagram) -> [List<NodeId>] {
+  node = diagram.nodes.get(Int(@node)) else return []
+  node.branches
 }
 
-// The fork shares out the `reachable` numbers from `first` on among its branches.
-spec fn divides(fork: Fork, diagram: Diagram, first: Int, reachable: Int) -> Bool {
-  node = diagram.nodes.get(Int(fork.node)) else return false
+// How many of the reachable models go on by an alternative before the one at `position`.
+pub spec fn Fork.skips(self, diagram: Diagram, position: Int) -> Int {
+  if not (0 <= position <= @width(diagram)) { return 0 }
+  @others.value() * models_before(diagram, @branches(diagram), position)
+}
+
+// And how many go on by that one.
+pub spec fn Fork.keeps(self, diagram: Diagram, position: Int) -> Int {
+  branch = @branches(diagram).get(position) else return 0
+  @others.value() * diagram.value_of(branch)
+}
+
+// The fork shares out the `reachable` models among its node's.
+spec fn divides(fork: Fork, diagram: Diagram, reachable: Int) -> Bool {
   count = diagram.value_of([fork.node])
-  count > 0
-    and reachable / count * count == reachable
-    and fork.starts.size == node.branches.size
-    and fork.sizes.size == node.branches.size
-    and every at in 0..node.branches.size {
-      is_range(fork, at, diagram, node.branches, first, reachable / count)
-    }
+  Int(fork.node) < diagram.nodes.size
+    and count > 0
+    and fork.others.value() == reachable / count
+    and fork.others.value() * count == reachable
 }
 
 pub spec fn Walk.is_at(self, fork: Fork) -> Bool {
@@ -249,7 +249,7 @@ pub spec fn Walk.is_at(self, fork: Fork) -> Bool {
   site = @diagram.expansion.sites.get(Int(id)) else return false
   site.condition.holds(@path)
     and @ready.get(id) == fork.node
-    and divides(fork, @diagram, @first.value(), @reachable.value())
+    and divides(fork, @diagram, @reachable.value())
 }
 
 spec fn Walk.leads_to(self, number: Int) -> Bool {
@@ -257,10 +257,10 @@ spec fn Walk.leads_to(self, number: Int) -> Bool {
 }
 
 // The ranges leave no number out.
-proof fn ranges_meet(fork: Fork, diagram: Diagram, first: Int, reachable: Int, at: Int) {
-  require divides(fork, diagram, first, reachable) and 0 <= at < fork.starts.size
-  claim fork.starts[at].value() + fork.sizes[at].value()
-    == if at + 1 < fork.starts.size { fork.starts[at + 1].value() } else { first + reachable }
+proof fn ranges_meet(fork: Fork, diagram: Diagram, reachable: Int, at: Int) {
+  require divides(fork, diagram, reachable) and 0 <= at < fork.width(diagram)
+  claim fork.skips(diagram, at) + fork.keeps(diagram, at)
+    == if at + 1 < fork.width(diagram) { fork.skips(diagram, at + 1) } else { reachable }
 
   diagram.branches_add_up(fork.node)
 }
@@ -275,18 +275,19 @@ proof fn renumbered(
   decision: Decision,
 ) {
   require is_numbered_from(diagram, decisions, offered, first, reachable) and reachable >= 0
-  require divides(fork, diagram, first, reachable) and decision.position < fork.starts.size
+  require divides(fork, diagram, reachable) and decision.position < fork.width(diagram)
   require node_for(diagram, offered, decision.site) == fork.node
   claim is_numbered_from(
     diagram,
     decisions + [decision],
     offered + diagram.nodes[fork.node].branches[decision.position],
-    fork.starts[decision.position].value(),
-    fork.sizes[decision.position].value(),
+    first + fork.skips(diagram, decision.position),
+    fork.keeps(diagram, decision.position),
   )
 
   branch = diagram.nodes[fork.node].branches[decision.position]
-  (start, size) = (fork.starts[decision.position].value(), fork.sizes[decision.position].value())
+  start = first + fork.skips(diagram, decision.position)
+  size = fork.keeps(diagram, decision.position)
   prove every ending: Ending {
     if offset(diagram, offered + branch, size, ending.decisions) is some(before) {
       number_of(diagram, decisions + [decision] + ending.decisions) == start + before
