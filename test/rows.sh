@@ -38,3 +38,10 @@ echo "a wide choice with a choice under each alternative"
 echo "choice w $(wide '[choice a [x: 1]]')" > tree
 seq "$width" | sed 's/.*/w=& a=x/' > expected
 try_rows expected
+
+echo "the heaviest models, which all pass over a wide choice's light alternatives"
+light=$(seq "$width" | sed "s|.*|&: 1/$((2 * width))|")
+echo "choice w $(wide) choice a [$light usual: 0.5]" > tree
+seq "$width" | sed 's/.*/w=& a=usual/' > expected
+timeout 30 "$PROGRAM" top tree -n "$width" > ranked
+tail -n +2 ranked | cut -f 4 | cmp - expected
