@@ -17,7 +17,7 @@ pub spec fn Fraction.is_below(self, other: Fraction) -> Bool {
   @numerator.value() * other.denominator.value() < other.numerator.value() * @denominator.value()
 }
 
-// `top` finds the heaviest branch by looking for a ratio that's `==` to one.
+// The claim on ties in `top` speaks of ratios that are `==`.
 pub proof fn equal_just_if_same_value(a: Fraction, b: Fraction) {
   claim (a == b) == a.is_ratio(b.numerator.value(), b.denominator.value())
 

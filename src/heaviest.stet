@@ -2,7 +2,7 @@
 //
 // Every model that hasn't been found yet turns off from one that has, at some choice. So each
 // turning is a candidate, ranked by the heaviest model that lies beyond it, and that weight is
-// known exactly.
+// known exactly. Of the turnings at one choice, each waits until the one before it has been found.
 
 import big { Nat }
 import ./diagram { Diagram, NodeId }
@@ -12,6 +12,12 @@ import ./models { Model, Walk }
 // The models that share their first `depth` decisions with the one numbered `first`. `ratio` is the
 // weight of their heaviest over that of the tree's, which is far shorter than the weight itself.
 data Candidate { ratio: Fraction, first: Nat, depth: Size }
+
+// A node's branches, in the order of their heaviest models. `next` has the one after each position.
+data Order { best: Size, next: List<Step?> }
+
+// `ratio` is the weight of this branch's heaviest model, over that of the one before it.
+data Step { position: Size, ratio: Fraction }
 
 // Candidates hold separate ranges of numbers, so a tie goes to the model with the lower number.
 fn ranks_before(a: Candidate, b: Candidate) -> Bool {
@@ -25,7 +31,7 @@ fn ranks_before(a: Candidate, b: Candidate) -> Bool {
 
 // Passes the `limit` heaviest models to `visit`, with the heaviest first.
 pub fn each_heaviest<E>(diagram: Diagram, limit: Int, visit: fn(Model) fails E) {
-  ratios = branch_ratios(diagram)
+  orders = branch_orders(diagram)
   var candidates = Heap<Candidate>()
   candidates.push(
     Candidate { ratio: Fraction.one(), first: Nat.from_u64(1), depth: 0 },
@@ -35,25 +41,26 @@ pub fn each_heaviest<E>(diagram: Diagram, limit: Int, visit: fn(Model) fails E) 
     candidate = candidates.pop(ranks_before) else return
     var walk = Walk(diagram)
     while walk.next_fork() is some(fork) {
-      if fork.depth < candidate.depth {
-        walk.turn(fork, walk.toward(fork, candidate.first))
-        continue
+      order = orders[fork.node]
+      position = if fork.depth < candidate.depth {
+        walk.toward(fork, candidate.first)
+      } else {
+        order.best
       }
 
-      best = ratios[fork.node].find(Fraction.one()) else panic("some branch is the heaviest")
-      for position, ratio in ratios[fork.node] {
-        if position == best { continue }
+      // The turnings above the candidate's own are already taken care of.
+      if fork.depth + 1 >= candidate.depth and order.next[position] is some(step) {
         turning = Candidate {
-          ratio: candidate.ratio.times(ratio),
-          first: walk.first_by(fork, position),
+          ratio: candidate.ratio.times(step.ratio),
+          first: walk.first_by(fork, step.position),
           depth: fork.depth + 1,
         }
 
         candidates.push(turning, ranks_before)
+        trim(edit candidates, limit - found - 1)
       }
 
-      trim(edit candidates, limit - found - 1)
-      walk.turn(fork, best)
+      walk.turn(fork, position)
     }
 
     visit(walk.finish())
@@ -72,22 +79,35 @@ fn trim(edit candidates: Heap<Candidate>, wanted: Int) {
   candidates = kept
 }
 
-// Returns the weight of each branch's heaviest model, over that of its node's.
-fn branch_ratios(diagram: Diagram) -> SideTable<NodeId, List<Fraction>> {
+fn branch_orders(diagram: Diagram) -> SideTable<NodeId, Order> {
   var heaviest = SideTable<NodeId, Fraction>.filled(diagram.nodes, Fraction.one())
-  var ratios = SideTable<NodeId, List<Fraction>>.filled(diagram.nodes, [])
+  var orders = SideTable<NodeId, Order>.filled(diagram.nodes, Order { best: 0, next: [] })
   for id in diagram.bottom_up {
     node = diagram.nodes[id]
     var by_branch = List<Fraction>()
     for position, branch in node.branches {
       var weight = diagram.expansion.sites[node.site].weights.at(position)
       for next in branch { weight = weight.times(heaviest[next]) }
-      if position == 0 or weight.compare(heaviest[id]) > 0 { heaviest[id] = weight }
       by_branch.push(weight)
     }
 
-    ratios[id] = by_branch.map(weight => weight.over(heaviest[id]))
+    orders[id] = Order(by_branch)
+    heaviest[id] = by_branch[orders[id].best]
   }
 
-  ratios
+  orders
+}
+
+// The sort is stable, so a tie goes to the branch that's written first.
+fn Order.new(weights: [Fraction]) -> Order {
+  var positions: List<Size> = List.filled_by(weights.size, position => position)
+  positions.sort_with((a, b) => weights[a].compare(weights[b]) > 0)
+
+  var next = List<Step?>.filled(weights.size, none)
+  for rank in 1..positions.size {
+    (before, position) = (positions[rank - 1], positions[rank])
+    next[before] = Step { position, ratio: weights[position].over(weights[before]) }
+  }
+
+  Order { best: positions[0], next }
 }
