@@ -11,8 +11,9 @@ import ./factors { divide_exactly }
 import ./fraction { Fraction }
 import ./meaning { pick_of, product, tree_count }
 
-// `decisions` has only the choices that apply.
-pub data Model { number: Nat, decisions: List<Decision> }
+// `decisions` has only the choices that apply. Other modules can't make or change a model, so
+// what's proved of `Walk.finish` holds of every one that's printed.
+pub type Model { pub readonly number: Nat, pub readonly decisions: List<Decision> }
 
 // The alternative at `position` of a site was taken.
 pub data Decision { site: SiteId, position: Size, pick: Pick, weight: Fraction }
