@@ -41,6 +41,23 @@ test "a subtree is only copied if its uses come to differ" {
     == "define s_2 [ choice m [ q: 1 ] ] {subtree} use s_2 as n use s as e use s as w"
 }
 
+test "a subtree is copied if just a condition differs" {
+  first = "define s [ choice m [ p: 0.5 q: 0.5 ] ]"
+  second = "define t [ choice k when m = q or m = p [ x: 1 ] ]"
+  expect pruned("{first} {second} use s use t use s as n use t as n", "n/m=p")
+    == "{first} define s_2 [ choice m [ q: 1 ] ] {second} "
+      + "define t_2 [ choice k when m = q [ x: 1 ] ] use s use t use s_2 as n use t_2 as n"
+}
+
+// By the time that t is used as n, its s has already been pruned in the other branch.
+test "a subtree is copied if just one that it uses differs" {
+  inner = "define s [ choice m [ p: 0.5 q: 0.5 ] ]"
+  uses = "use t choice a [x: 0.5 [use s as n], y: 0.5 [use t as n]]"
+  expect pruned("{inner} define t [use s] {uses}", "n/m=p")
+    == "{inner} define s_2 [ choice m [ q: 1 ] ] define t [ use s ] define t_2 [ use s_2 ] "
+      + "use t choice a [ x: 0.5 [ use s_2 as n ] y: 0.5 [ use t_2 as n ] ]"
+}
+
 test "a copy doesn't take another subtree's name, and the subtrees stay in order" {
   tree =
     "define s_2 [choice k [x: 1]] define s [choice m [p: 0.5, q: 0.5]] use s use s as n use s_2"
