@@ -39,3 +39,21 @@ test "a weight is rounded to six digits, however small it is" {
   expect ratio(9_999_999, 1_000_000_000_000).rounded() == "1e-5"
   expect Fraction(Nat.from_u64(1), Nat.from_u64(2).pow(2000)).rounded() == "8.70981e-603"
 }
+
+test "a tie is rounded to an even digit" {
+  expect ratio(1_234_565, 10_000_000).rounded() == "0.123456"
+  expect ratio(1_234_575, 10_000_000).rounded() == "0.123458"
+}
+
+test "a rounded weight is the nearest with six digits" (top: Positive, rest: u32) {
+  bottom = i128(top) + rest
+  var scale: i128 = 1
+  while top * scale < 100_000 * bottom { scale *= 10 }
+
+  // What's printed, in units of the weight's sixth digit.
+  printed = ratio(top, u64(bottom)).rounded()
+  (mantissa, exponent) = printed.cut_text("e-")
+  shift = ratio(u64(scale), u64(10).pow(try (exponent else "0").to_int()))
+  units = try "{(try parse(mantissa)).times(shift)}".to_int()
+  expect 2 * (units * bottom - top * scale).abs() <= bottom
+}
