@@ -110,6 +110,35 @@ test "prune says why it can't remove something" with scenarios {
   })
 }
 
+const basin: [u8] = embed "../examples/basin.tree"
+
+// The tree has every part of the notation, for `stet test --thorough` to damage.
+test "the examples in README.md are right" with scenarios {
+  with_tool(() => {
+    expect run_command("count -", input: basin) == printed("86\n")
+    expect run_command("show - 20", input: basin) == printed("""
+      model 20 of 86, weight 0.0063
+        source=faults: 0.6
+        north/rupture=segmented: 0.7
+        south/rupture=cascade: 0.3
+        south/mmax=8.1: 0.2
+        ground_motion=CB14: 1/3
+        basin=deep: 0.75
+
+      """)
+    expect exact_rows(run_command("list - --from 81 -n 2", input: basin)) == [
+      "81 1/15 source=smoothed kernel=fixed ground_motion=ASK14",
+      "82 1/15 source=smoothed kernel=fixed ground_motion=BSSA14",
+    ]
+    expect exact_rows(run_command("top - -n 1", input: basin)) == [
+      "3 0.098 source=faults north/rupture=segmented south/rupture=segmented ground_motion=BSSA14",
+    ]
+
+    smaller = run_command("prune - north/rupture=cascade", input: basin).stdout
+    expect run_command("count -", input: smaller) == printed("26\n")
+  })
+}
+
 // Returns a table's rows, without the rounded weights.
 fn exact_rows(result: CommandResult) -> List<Text> {
   result.stdout.lines()[1..].map(line => {
