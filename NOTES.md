@@ -5,6 +5,10 @@ SPEC.md is a brief, so the notation and the commands are ours. The owner may wan
 - Should a weight of 0 be allowed, to switch an alternative off? It's refused, since a model of weight 0 would still be counted, and removing its siblings would leave nothing to reweight.
 - Should rounded weights such as 0.333, 0.333, 0.333 pass? They're refused, since SPEC.md says "exactly one". Write 1/3.
 - Should a choice that can never apply, or a subtree that's never used, be just a warning? Both are errors, since either may mean that models are missing.
+- Do real trees have 20 or more faults whose dependent choices are all tied together later on? Counting those can use up the memory, unless the tree is reordered as README.md says under Size. Having the program choose the order would mean a new design for counting, numbering and their proofs.
+- Should a test that can never be true be refused? One of a choice in another branch, even a later branch, is accepted and is false, so that one subtree can serve several branches. But a slip inside a `not` or an `or` then goes unnoticed.
+- Should `choice m when a = x …` be allowed beside `choice m when a = y …`? It's refused as a name that's chosen twice, even if both can't apply. Nest them under `a`, or give them two names.
+- Should names allow combining marks, and digits other than 0 to 9? They're refused, which rules out most Hindi and Thai words, and an accent that's stored apart from its letter. Allowing them raises the question of when two spellings are one name.
 
 ## Rules that must always hold
 1. The weights at every choice add up to exactly one, in a tree that's read and in a tree that's printed. Nothing is rounded.
@@ -15,14 +19,14 @@ SPEC.md is a brief, so the notation and the commands are ours. The owner may wan
 6. A condition that names something missing, or a choice that's made later, is refused, and never silently taken as false.
 
 ## Other rules
-- Only a tree's first mistake is reported. One in a condition's meaning is placed at the start of its choice.
-- Conditions aren't used to tell two choices of one name apart, so `choice a when …` twice in a row is refused, even if both can't apply.
+- Only one of a tree's mistakes is reported, and not always the earliest: the notation and the weights are checked first, then the names, and then whether each choice applies. One in a condition's meaning is placed at the start of its choice.
 - A choice in a subtree has to apply in at least one use. The names in its condition have to exist in every use.
 - A condition may test a choice in another branch. That test is false on the paths that don't make the choice.
 - The limit of 2,000 levels counts each bracket and each `use` around a choice, at every use of its subtree.
 - A tree and a subtree need at least one choice, and `define` is only allowed at the top level.
 - Pruning changes no weights but the siblings'. It's refused if any choice that applies would be left with no alternative.
 - Pruning also drops a subtree's choice from a labeled use where it never applied, which may copy the subtree.
+- A rounded weight has six significant digits, and a tie goes to the even one.
 - Models are numbered afresh in a pruned tree.
 - Names are case-sensitive, and compared byte for byte. The input is UTF-8, and may start with a byte-order mark.
 - A line, and so a comment, ends at LF, CR LF, CR, or Unicode's line or paragraph separator.

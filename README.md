@@ -41,7 +41,7 @@ This is examples/basin.tree:
 - **A model** takes one alternative of each choice that applies to it, from the top of the file down. Its weight is the product of theirs.
 - **`when`** makes a choice apply only under earlier ones. Combine tests with `not`, `and`, `or`, which bind in that order, and parentheses. `a = x` is false on a path where `a` isn't chosen at all, so `not a = x` is true there.
 - **`define`** names a subtree, and a later **`use`** stands for its contents. `use fault as north` puts `north/` in front of its names, so one path can use it several times. That goes for the names in its conditions too, unless they start from the top with a slash, as in `when /source = faults`.
-- **Names** are made of letters, digits and `_ . - +`. Two choices may have the same full name only if they're nested under different alternatives of one choice.
+- **Names** are made of letters, the digits 0 to 9 and `_ . - +`. Two choices may have the same full name only if they're nested under different alternatives of one choice.
 
 Every command checks the tree first. It refuses a condition that names a missing choice or alternative, that looks ahead to a later choice, or that no path can meet.
 
@@ -80,13 +80,15 @@ Every command checks the tree first. It refuses a condition that names a missing
 
 `prune` takes a choice's full name, and removes the alternative in every branch that has it. It also drops the choices that no longer apply. If the uses of a subtree come to differ, it prints a copy, such as `fault_2`. It never changes FILE, and its output has no comments.
 
-The exit code is 1 for a mistake in the tree, which is reported as `FILE:LINE:COLUMN: what's wrong`. It's 2 for a wrong command line, a file that can't be read, or a model or alternative that can't be shown or removed.
+The exit code is 1 for a mistake in the tree, which is reported as `FILE:LINE:COLUMN: what's wrong`. It's 2 for a wrong command line, a file that can't be read, or a model or alternative that can't be shown or removed. It's 101 if the output couldn't be written.
 
 ## Size
 
-Ten thousand independent choices, or a chain of a thousand conditions, take under a second. A choice may be inside 2,000 brackets and uses, counting those in the subtrees that lead to it, and a condition may nest as deep.
+Ten thousand independent choices, a chain of a thousand conditions, or a list of a hundred thousand alternatives, take about a second at most. A choice may be inside 2,000 brackets and uses, counting those in the subtrees that lead to it, and a condition may nest as deep.
 
-Time and memory follow the number of choices, counting each labeled use of a subtree, and not the number of models. But they can double with each choice whose answer has to be remembered together with the others. That happens if some 20 or more choices come before a shared one, and later conditions test each of them along with it. Write the shared choice first, and they're counted separately.
+Time and memory don't follow the number of models. They follow the number of choices, counting each use of a subtree, except where conditions tie many choices together:
+- **They can grow with the square** of the number that are tied. A chain of 4,000 conditions takes 2 s, and so do 4,000 alternatives that each have a `when` of their own. One condition on 2,000 choices takes 500 MB.
+- **They can double** with each choice whose answer has to be remembered together with the others. Say that 18 faults come first, and each has a later choice that depends on it. That takes seconds, and up to 800 MB, if those later choices are all nested under one choice after the faults, if they all test one too, or if a last condition tests them all. A few more faults can use up the memory. To avoid it, write what they share first, and each dependent choice right after its fault.
 
 ## What's proved, and what's tested
 
@@ -107,5 +109,6 @@ Those proofs rely on some facts that are checked on every call, so that a bug th
 
 Only tested:
 - Putting subtrees in place, and their labels. Which models `top` picks, and their order. Which models are left in a pruned tree, their weights, and that it reads back. That the weights of all the models add up to 1. The numbers, exact weights and choices that the commands print. Each is tried on random trees, against a separate version that follows every path.
+- Line ends, on random trees, and rounding to six digits, on random weights.
 - The refusals of a condition that looks ahead, names something missing or is never met, and of a name that's chosen twice on a path. The random trees have all of these mistakes, and tests of a choice in another branch.
-- By examples: the rest of reading and printing the notation, the limit on nesting, rounding to six digits, the other refusals and the command line.
+- By examples: the rest of reading and printing the notation, the limit on nesting, the other refusals and the command line.
