@@ -106,6 +106,8 @@ proof fn product_is_in_lowest_terms(a: Fraction, b: Fraction, left: Fraction, ri
   factors.product_is_coprime(p, r, s)
   factors.coprime_either_way(p * r, q)
   factors.coprime_either_way(p * r, s)
+
+  // The same step again, now for the denominators.
   factors.product_is_coprime(q, s, p * r)
   factors.coprime_either_way(q * s, p * r)
 }

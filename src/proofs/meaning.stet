@@ -233,7 +233,6 @@ proof fn step_in_groups(members: [Member], low: Int, high: Int, taken: SpecSet<P
   first = members[0]
   rest = in_groups(members[1..], low, high)
   if not low <= first.group < high {
-    prove every shape in rest { not feeds(first.shape, shape) }
     prove every arm in first.shape.arms {
       model_count(rest, taken.with_key(arm.pick)) == model_count(rest, taken)
     } by {
