@@ -2,13 +2,8 @@
 
 ## Open questions
 SPEC.md is a brief, so the notation and the commands are ours. The owner may want these otherwise:
-- Should a weight of 0 be allowed, to switch an alternative off? It's refused, since a model of weight 0 would still be counted, and removing its siblings would leave nothing to reweight.
-- Should rounded weights such as 0.333, 0.333, 0.333 pass? They're refused, since SPEC.md says "exactly one". Write 1/3.
-- Should a choice that can never apply, or a subtree that's never used, be just a warning? Both are errors, since either may mean that models are missing.
 - Do real trees have 20 or more faults whose dependent choices are all tied together later on? Counting those can use up the memory, unless the tree is reordered as README.md says under Size. Having the program choose the order would mean a new design for counting, numbering and their proofs.
 - Should a test that can never be true be refused? One of a choice in another branch, even a later branch, is accepted and is false, so that one subtree can serve several branches. But a slip inside a `not` or an `or` then goes unnoticed.
-- Should `choice m when a = x …` be allowed beside `choice m when a = y …`? It's refused as a name that's chosen twice, even if both can't apply. Nest them under `a`, or give them two names.
-- Should names allow combining marks, and digits other than 0 to 9? They're refused, which rules out most Hindi and Thai words, and an accent that's stored apart from its letter. Allowing them raises the question of when two spellings are one name.
 
 ## Rules that must always hold
 1. The weights at every choice add up to exactly one, in a tree that's read and in a tree that's printed. Nothing is rounded.
@@ -19,6 +14,10 @@ SPEC.md is a brief, so the notation and the commands are ours. The owner may wan
 6. A condition that names something missing, or a choice that's made later, is refused, and never silently taken as false.
 
 ## Other rules
+- A weight of 0 is refused, and so are weights that only nearly add up to one, such as 0.333 three times. Write 1/3.
+- A choice that never applies, and a subtree that's never used, are mistakes and not warnings.
+- Two choices of one name are refused if only their conditions keep them apart, as with `choice m when a = x …` and `choice m when a = y …`. Nest them under `a`, or give them two names.
+- A name with a combining mark, or with a digit other than 0 to 9, is refused.
 - Only one of a tree's mistakes is reported, and not always the earliest: the notation and the weights are checked first, then the names, and then whether each choice applies. One in a condition's meaning is placed at the start of its choice.
 - A choice in a subtree has to apply in at least one use. The names in its condition have to exist in every use.
 - A condition may test a choice in another branch. That test is false on the paths that don't make the choice.

@@ -37,7 +37,7 @@ This is examples/basin.tree:
       deep: 0.75
     ]
 
-- **A choice** has alternatives, whose weights are decimals or ratios above 0 that add up to exactly 1. Brackets after a weight hold what follows only under that alternative. Commas and line breaks are optional.
+- **A choice** has alternatives, whose weights are decimals or ratios above 0 that add up to exactly 1. Brackets after a weight hold what follows only under that alternative. Line breaks are optional. One comma may follow an alternative, after its weight or its brackets, and a comma may stand nowhere else, not even between two choices.
 - **A model** takes one alternative of each choice that applies to it, from the top of the file down. Its weight is the product of theirs.
 - **`when`** makes a choice apply only under earlier ones. Combine tests with `not`, `and`, `or`, which bind in that order, and parentheses. `a = x` is false on a path where `a` isn't chosen at all, so `not a = x` is true there.
 - **`define`** names a subtree, and a later **`use`** stands for its contents. `use fault as north` puts `north/` in front of its names, so one path can use it several times. That goes for the names in its conditions too, unless they start from the top with a slash, as in `when /source = faults`.

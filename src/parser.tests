@@ -42,6 +42,24 @@ test "bad notation is refused" {
     == "14: expected an alternative or ']', but found the end of the file"
 }
 
+test "a comma may only follow an alternative" {
+  expect refusal("choice a [x: 0.5 [choice b [p: 1,]], y: 0.5,]") == "accepted"
+  tree = each(
+    "choice a [x: 1], choice b [x: 1]",
+    "choice a [x: 1 [choice b [x: 1], choice c [x: 1]]]",
+    "define s [choice a [x: 1]] use s, use s as n",
+    "choice a [, x: 1]",
+    "choice a [x: 0.5,, y: 0.5]",
+  )
+
+  expect refusal(tree).ends_with("but found ','")
+}
+
+test "a name with a combining mark is refused" {
+  expect refusal("choice \u{e9} [x: 1]") == "accepted"
+  expect refusal("choice e\u{301} [x: 1]") == "8: expected '[', but found '\u{301}'"
+}
+
 test "nesting that would overflow the stack is refused" {
   expect refusal("choice a [x: 1 [".repeat(5000)).ends_with("nested more than 2000 levels deep")
 }
