@@ -62,12 +62,13 @@ test "a choice that no path reaches is refused" {
     and message == "c never applies, since no path to it meets its condition"
 }
 
-test "a test of a choice under a sibling alternative is false" {
+test "a test of a choice under a sibling alternative, earlier or later, is refused" {
   (asker, asked) = ("x: 0.5 [choice c when not b = x {halves}]", "y: 0.5 [choice b {halves}]")
   tree = each("choice a [{asker} {asked}]", "choice a [{asked} {asker}]")
-  expect "{count(tree)}" == "4"
-  expect count(tree.replace("not ", "")) fails Mistake { message, .. }
-    and message == "c never applies, since no path to it meets its condition"
+  condition = each("b = x", "not b = x", "a = x or b = x", "a = x and not (a = y or b = x)")
+  expect count(tree.replace("not b = x", condition)) fails Mistake { offset, message }
+    and offset == tree.find_bytes("choice c")
+    and message == "c depends on b=x, but only another branch offers that"
 }
 
 test "a subtree's choice needn't apply at every use" {

@@ -75,12 +75,26 @@ test "an alternative has to exist, and to have a sibling wherever it's offered" 
 
 fn nat(number: Int) -> Nat { Nat.from_u64(u64(number)) }
 
+fn picks_in(sample: reference.Sample) -> List<Text> {
+  Set.of(sample.outcomes().flat_map(outcome => outcome.picks)).keys()
+}
+
 test "the printed tree has just the other models, reweighted" (seed: u32, which: u16) {
   sample = reference.valid_sample(seed)
-  before = sample.outcomes()
-  picks = Set.of(before.flat_map(outcome => outcome.picks)).keys()
-  removed = picks[which % picks.size]
-  after = sample.outcomes(removed)
+  picks = picks_in(sample)
+  check_pruning(sample, picks[which % picks.size])
+}
+
+// These are the samples in which pruning often leaves a test in another branch.
+test "so it has whatever is removed from 100 branching samples" {
+  for seed in 3..400 by 4 {
+    sample = reference.valid_sample(u32(seed))
+    for removed in picks_in(sample) { check_pruning(sample, removed) }
+  }
+}
+
+fn check_pruning(sample: reference.Sample, removed: Text) {
+  (before, after) = (sample.outcomes(), sample.outcomes(removed))
 
   // If a choice is left with no alternative, the paths to it are lost along with their weight.
   weights = after.map(outcome => Fraction(nat(outcome.numerator), nat(outcome.denominator)))
@@ -93,7 +107,7 @@ test "the printed tree has just the other models, reweighted" (seed: u32, which:
   diagram = Diagram(parser.parse(text))
   expect diagram.count() == nat(before.count(outcome => not outcome.picks.has(removed)))
   for at, outcome in after {
-    model = try models.numbered(diagram, nat(at + 1))
+    model = models.numbered(diagram, nat(at + 1)) else panic("the count is right")
     expect model.decisions.map(decision => "{decision.pick}") == outcome.picks
     expect model.weight() == weights[at]
   }

@@ -152,6 +152,19 @@ pub fn Sample.flaws(self) -> List<Flaw> {
   // Until the names are right, the conditions mean nothing.
   if not flaws.is_empty() { return flaws }
 
+  for spot in spots {
+    uses = spots.filter(other => other.id == spot.id)
+    for at, (name, arm) in spot.asks {
+      if uses.all(use => is_across(spots, use, use.asks[at].0, arm)) {
+        message = "{spot.name} depends on {name}={arm}, but only another branch offers that"
+        flaws.push(Flaw { message, fork: spot.id })
+      }
+    }
+  }
+
+  // Such a test may be why a choice never applies.
+  if not flaws.is_empty() { return flaws }
+
   applied = Set.of(@outcomes().flat_map(outcome => outcome.forks))
   spots.filter(spot => not applied.has(spot.id)).map(spot => Flaw {
     message: "{spot.name} never applies, since no path to it meets its condition",
@@ -159,14 +172,14 @@ pub fn Sample.flaws(self) -> List<Flaw> {
   })
 }
 
-// Whether the choices with this name are all under alternatives that `spot` isn't.
-fn is_across(spots: [Spot], spot: Spot, name: Str) -> Bool {
-  spots.all(other => other.name != name or are_apart(spot, other))
+// Whether the choices with this name and arm are all under alternatives that `spot` isn't.
+fn is_across(spots: [Spot], spot: Spot, name: Str, arm: Str) -> Bool {
+  spots.all(other => other.name != name or not other.arms.has(arm) or are_apart(spot, other))
 }
 
 fn Sample.asks_across(self) -> Bool {
   spots = @spots()
-  spots.any(spot => spot.asks.any(((name, _)) => is_across(spots, spot, name)))
+  spots.any(spot => spot.asks.any(((name, arm)) => is_across(spots, spot, name, arm)))
 }
 
 // Leaves out the subtrees that aren't used.
@@ -216,6 +229,8 @@ type Maker { rng: random.Rng, forks: Int = 0, offered: List<Seen> = [] }
 // A tree that may have any mistake in its names and conditions.
 pub fn any_sample(seed: Int) -> Sample {
   var maker = Maker { rng: random.new(seed) }, sample = Sample {}
+  if seed % 4 == 3 { return maker.branching_sample() }
+
   for letter in ["a", "b"] {
     var seen: Seen = [("/root", "x"), ("/root", "y")]
     sample.subtrees.push(maker.steps(letter, edit seen, 1 + maker.rng.below(2), 7))
@@ -233,6 +248,39 @@ pub fn valid_sample(seed: u32) -> Sample {
   var next = Int(seed)
   while not any_sample(next).flaws().is_empty() { next += 1 << 32 }
   any_sample(next)
+}
+
+// Three branches that may each choose k, and then use a subtree that tests it. So the test is often
+// in another branch at some uses, and not at others.
+fn Maker.branching_sample(edit self) -> Sample {
+  tested: Seen = [("/k", "x"), ("/k", "z"), ("m", "x"), ("m", "y")]
+  when = Test.either(@condition(tested, 1), @condition(tested, 1))
+  inner: List<Step> = [@fork("m", none, [[], []]), @fork("b", when, [[]])]
+  outer: List<Step> = [@fork("o", none, [[:use(0, none)], []])]
+
+  labels: List<Text?> = [none, "n", "e"]
+  var branches = List<List<Step>>()
+  for _ in 0..3 {
+    var steps = List<Step>()
+    if @rng.below(3) > 0 {
+      steps.push(@fork("k", none, List.filled(2 + @rng.below(2), [])))
+    }
+
+    if @rng.below(3) > 0 { steps.push(:use(@rng.below(2), labels[@rng.below(3)])) }
+    branches.push(steps)
+  }
+
+  Sample { subtrees: [inner, outer], steps: [@fork("root", none, branches)] }
+}
+
+fn Maker.fork(edit self, name: Str, when: Test?, bodies: [List<Step>]) -> Step {
+  var arms = List<Arm>()
+  for at, steps in bodies {
+    arms.push(Arm { name: ["x", "y", "z"][at], share: 1 + @rng.below(3), steps })
+  }
+
+  @forks += 1
+  :choice(Fork { id: @forks, name, when, arms })
 }
 
 // Stops early once `room` alternatives have been seen, which keeps the models few enough to list.
@@ -300,7 +348,7 @@ fn Maker.condition(edit self, seen: Seen, depth: Int) -> Test {
 fn Maker.meddle(edit self, edit sample: Sample) {
   spots = sample.spots()
   var pairs = spots.flat_map(spot => spots.map(other => (spot, other)))
-  across = pairs.filter(((spot, other)) => is_across(spots, spot, other.name))
+  across = pairs.filter(((spot, other)) => is_across(spots, spot, other.name, "x"))
   if not across.is_empty() and @rng.below(4) > 0 { pairs = across }
   (spot, other) = pairs[@rng.below(pairs.size)]
   arm = other.arms[@rng.below(other.arms.size)]
@@ -350,6 +398,7 @@ test "the samples have every kind of mistake" {
     "isn't chosen yet",
     "no such choice",
     "no such alternative",
+    "another branch",
     "never applies",
   )
   expect first_flaws.count(message => message.contains(kind)) >= 5
