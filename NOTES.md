@@ -3,28 +3,29 @@
 ## Open questions
 SPEC.md is a brief, so the notation and the commands are ours. The owner may want these otherwise:
 - Do real trees have 20 or more faults whose dependent choices are all tied together later on? Counting those can use up the memory, unless the tree is reordered as README.md says under Size. Having the program choose the order would mean a new design for counting, numbering and their proofs.
-- Should a test that can never be true be refused? One of a choice in another branch, even a later branch, is accepted and is false, so that one subtree can serve several branches. But a slip inside a `not` or an `or` then goes unnoticed.
+- Should `not a = x` be refused in a choice that's nested under `a`'s own alternative `y`? The test can never be true there. It's accepted, since "another branch" is defined by where the choice `a` is, and that isn't under any alternative of itself.
 
 ## Rules that must always hold
 1. The weights at every choice add up to exactly one, in a tree that's read and in a tree that's printed. Nothing is rounded.
 2. A choice that doesn't apply to a path neither multiplies its count nor changes its weight, so the weights of all the models add up to exactly one too.
 3. Every complete model has exactly one number, from 1 to the count, and it's the same in every command.
 4. No model that's left out of the heaviest few is heavier than one that's shown.
-5. Removing an alternative removes just the models that took it, and preserves the ratios among its remaining siblings. The printed tree can be read again.
+5. Removing an alternative removes just the models that took it, and preserves the ratios among its remaining siblings. Whatever `prune` prints can be read again, and has just the models that are left.
 6. A condition that names something missing, or a choice that's made later, is refused, and never silently taken as false.
+7. A test that only another branch could make true is never silently accepted. In a subtree, it's refused just if that's so at every use.
 
 ## Other rules
 - A weight of 0 is refused, and so are weights that only nearly add up to one, such as 0.333 three times. Write 1/3.
 - A choice that never applies, and a subtree that's never used, are mistakes and not warnings.
 - Two choices of one name are refused if only their conditions keep them apart, as with `choice m when a = x …` and `choice m when a = y …`. Nest them under `a`, or give them two names.
 - A name with a combining mark, or with a digit other than 0 to 9, is refused.
-- Only one of a tree's mistakes is reported, and not always the earliest: the notation and the weights are checked first, then the names, and then whether each choice applies. One in a condition's meaning is placed at the start of its choice.
+- Only one of a tree's mistakes is reported, and not always the earliest: the notation and the weights are checked first, then the names, then the tests of another branch, and then whether each choice applies. One in a condition's meaning is placed at the start of its choice.
 - A choice in a subtree has to apply in at least one use. The names in its condition have to exist in every use.
-- A condition may test a choice in another branch. That test is false on the paths that don't make the choice.
 - The limit of 2,000 levels counts each bracket and each `use` around a choice, at every use of its subtree.
 - A tree and a subtree need at least one choice, and `define` is only allowed at the top level.
 - Pruning changes no weights but the siblings'. It's refused if any choice that applies would be left with no alternative.
 - Pruning also drops a subtree's choice from a labeled use where it never applied, which may copy the subtree.
+- A subtree that pruning copies is judged by its own uses, so the copy may lose a test that the other keeps.
 - A rounded weight has six significant digits, and a tie goes to the even one.
 - Models are numbered afresh in a pruned tree.
 - Names are case-sensitive, and compared byte for byte. The input is UTF-8, and may start with a byte-order mark.

@@ -45,6 +45,8 @@ This is examples/basin.tree:
 
 Every command checks the tree first. It refuses a condition that names a missing choice or alternative, that looks ahead to a later choice, or that no path can meet.
 
+It also refuses a test `a = x`, even inside `not`, `and` or `or`, if every choice `a` that offers `x` is in another branch. That means that it and the testing choice are nested under different alternatives of one choice, whatever any `when` says. A test in a subtree is refused only if that's so at every use, so one subtree can serve several branches. A test that comes after the branches have joined again is fine.
+
 ## The commands
 
 `FILE` may be `-` for standard input.
@@ -78,7 +80,7 @@ Every command checks the tree first. It refuses a condition that names a missing
     $ logictree prune examples/basin.tree north/rupture=cascade | logictree count -
     26
 
-`prune` takes a choice's full name, and removes the alternative in every branch that has it. It also drops the choices that no longer apply. If the uses of a subtree come to differ, it prints a copy, such as `fault_2`. It never changes FILE, and its output has no comments.
+`prune` takes a choice's full name, and removes the alternative in every branch that has it. It also drops the choices that no longer apply, and takes a test as false if its alternative is gone, or is now only in another branch. If the uses of a subtree come to differ, it prints a copy, such as `fault_2`. It never changes FILE, and its output has no comments.
 
 The exit code is 1 for a mistake in the tree, which is reported as `FILE:LINE:COLUMN: what's wrong`. It's 2 for a wrong command line, a file that can't be read, or a model or alternative that can't be shown or removed. It's 101 if the output couldn't be written.
 
@@ -110,5 +112,5 @@ Those proofs rely on some facts that are checked on every call, so that a bug th
 Only tested:
 - Putting subtrees in place, and their labels. Which models `top` picks, and their order. Which models are left in a pruned tree, their weights, and that it reads back. That the weights of all the models add up to 1. The numbers, exact weights and choices that the commands print. Each is tried on random trees, against a separate version that follows every path.
 - Line ends, on random trees, and rounding to six digits, on random weights.
-- The refusals of a condition that looks ahead, names something missing or is never met, and of a name that's chosen twice on a path. The random trees have all of these mistakes, and tests of a choice in another branch.
+- The refusals of a condition that looks ahead, names something missing, tests another branch or is never met, and of a name that's chosen twice on a path. The random trees have all of these mistakes, and subtrees whose tests are in another branch at only some uses.
 - By examples: the rest of reading and printing the notation, the limit on nesting, the other refusals and the command line.

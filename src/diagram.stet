@@ -5,6 +5,7 @@ part proofs/diagram
 
 import big { Nat }
 import graph
+import ./branches { check_tests }
 import ./expansion { Expansion, SiteId, expand }
 import ./meaning { tree_count }
 import ./pending { Group, Pool }
@@ -33,6 +34,7 @@ pub data Node { site: SiteId, branches: List<List<NodeId>> }
 
 pub fn Diagram.new(tree: Tree) -> Diagram {
   expansion = expand(tree)
+  check_tests(expansion)
   var frontier = Frontier { pool: Pool(expansion) }, nodes = List<Node>()
   roots = frontier.roots()
   while nodes.size < frontier.ids.size {

@@ -71,6 +71,21 @@ test "a test of a choice under a sibling alternative, earlier or later, is refus
     and message == "c depends on b=x, but only another branch offers that"
 }
 
+test "a subtree's test is refused only if it's in another branch at every use" {
+  subtree = "define s [choice c when not /b = x {halves}]"
+  (first, second) = each(("use s", "use s"), ("use s as p", "use s as q"))
+  tree = "{subtree} choice a [x: 0.5 [{first}], y: 0.5 [choice b {halves}]]"
+  expect "{count("{tree} use s as last")}" == "7"
+  expect "{count(tree.replace("{halves}]]", "{halves} {second}]]"))}" == "5"
+  expect count(tree.replace("[{first}]", "[{first} use s as r]")) fails Mistake { offset: 10, .. }
+}
+
+test "a test of a choice that it's nested in, or that only a condition rules out, is accepted" {
+  expect "{count("choice a [x: 0.5, y: 0.5 [choice c when not a = x {halves}]]")}" == "3"
+  two = "choice a {halves} choice b when a = x {halves}"
+  expect "{count("{two} choice c when a = y and not b = x {halves}")}" == "4"
+}
+
 test "a subtree's choice needn't apply at every use" {
   subtree = "define s [choice b when /a = x {halves}]"
   expect "{count("{subtree} choice a [x: 0.5 [use s as p], y: 0.5 [use s as q]]")}" == "3"

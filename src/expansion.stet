@@ -15,6 +15,7 @@ pub type SiteId = index of Expansion.sites
 // A written choice, under one prefix. Sites in different branches may have the same full name.
 pub data Site {
   origin: Origin,
+  subtree: Size?,  // the one that it's written in
   name: Text,
   condition: Condition,  // with full names
   alternatives: List<Text>,
@@ -46,7 +47,7 @@ type Expander {
 
 pub fn expand(tree: Tree) -> Expansion {
   var expander = Expander { tree }
-  top = expander.block(tree.items, "", 0) catch TooDeep(_) {
+  top = expander.block(tree.items, none, "", 0) catch TooDeep(_) {
     panic("outside subtrees, the parser limits the nesting")
   }
 
@@ -84,15 +85,15 @@ fn check_picks_exist(sites: [Site]) {
   }
 }
 
-// `level` is the number of brackets and uses around the items.
-fn Expander.block(edit self, items: [Item], prefix: Str, level: Int) -> Block {
+// The items are written in `subtree`, and `level` is the number of brackets and uses around them.
+fn Expander.block(edit self, items: [Item], subtree: Size?, prefix: Str, level: Int) -> Block {
   // The top level has no brackets, and nor has an alternative with nothing under it.
   max_depth max_nesting + 2
 
   var block = Block {}
   for item in items {
     (next, offset) = match item {
-      :choice(choice) => (@choice(choice, prefix, level), choice.offset)
+      :choice(choice) => (@choice(choice, subtree, prefix, level), choice.offset)
       :use(use) => (@use(use, prefix, level), use.offset)
     }
 
@@ -102,11 +103,11 @@ fn Expander.block(edit self, items: [Item], prefix: Str, level: Int) -> Block {
   block
 }
 
-fn Expander.choice(edit self, choice: Choice, prefix: Str, level: Int) -> Block {
+fn Expander.choice(edit self, choice: Choice, subtree: Size?, prefix: Str, level: Int) -> Block {
   name = "{prefix}{choice.name}"
   var nested = Block {}, bodies = List<List<SiteId>>()
   for alternative in choice.alternatives {
-    body = @block(alternative.items, prefix, level + 1)
+    body = @block(alternative.items, subtree, prefix, level + 1)
     nested.add_names(body)
     if not body.sites.is_empty() { nested.levels = max(nested.levels, body.levels + 1) }
     bodies.push(body.sites)
@@ -119,6 +120,7 @@ fn Expander.choice(edit self, choice: Choice, prefix: Str, level: Int) -> Block 
   block.add_next(nested, choice.offset)
   @expansion.sites.push(Site {
     origin: Origin { prefix, offset: choice.offset },
+    subtree,
     name,
     condition,
     alternatives: choice.alternatives.map(alternative => alternative.name),
@@ -137,7 +139,8 @@ fn Expander.use(edit self, use: Use, prefix: Str, level: Int) -> Block {
   // and refused just as if this use had come first.
   if @used.get(key) is some(block) and level + block.levels <= max_nesting { return block }
 
-  var block = @block(@tree.subtrees[use.subtree].items, key.1, level + 1) catch TooDeep(_) {
+  items = @tree.subtrees[use.subtree].items
+  var block = @block(items, use.subtree, key.1, level + 1) catch TooDeep(_) {
     fail Mistake {
       offset: use.offset,
       message: "this is nested more than {max_nesting} levels deep",

@@ -1,9 +1,10 @@
 // Removes an alternative from a tree, along with all that only applied under it.
 
 import graph
+import ./branches { stray_tests }
 import ./condition { Pick }
 import ./diagram { Diagram, NodeId }
-import ./expansion { Origin, Site }
+import ./expansion { Origin, Site, expand }
 import ./tree { Alternative, Choice, Item, Subtree, Tree, Use }
 
 pub type Refusal = no_such_choice | no_such_alternative | only_alternative
@@ -25,8 +26,19 @@ pub fn prune(tree: Tree, diagram: Diagram, removed: Pick) -> Tree {
     pruner.taken.extend(picks.filter(pick => pick != removed))
   }
 
-  items = pruner.items(tree.items, "")
-  Tree { subtrees: named_versions(tree, pruner.versions), items }
+  // A test may have lost the one use, or the one choice, that was in its own branch. That depends
+  // on which subtrees were copied, so it only shows in the result.
+  loop {
+    pruned = pruner.pruned_tree()
+    if diagram.expansion.sites.all(site => site.condition.is_constant(true)) { return pruned }
+
+    expansion = expand(pruned) catch _ { panic("pruning keeps the names right") }
+    strays = stray_tests(expansion)
+    if strays.is_empty() { return pruned }
+    for stray in strays {
+      pruner.strays.add((expansion.sites[stray.site].origin, stray.pick))
+    }
+  }
 }
 
 // Returns the sites that apply in some model that doesn't take `removed`.
@@ -51,11 +63,19 @@ data Version { original: Size, is_changed: Bool, items: List<Item> }
 type Pruner {
   tree: read Tree,
   removed: Pick,
-  applied: Set<Origin> = Set(),  // the choices that some remaining model makes
-  taken: Set<Pick> = Set(),      // and the alternatives that one takes
+  applied: Set<Origin> = Set(),         // the choices that some remaining model makes
+  taken: Set<Pick> = Set(),             // and the alternatives that one takes
+  strays: Set<(Origin, Pick)> = Set(),  // the tests that only another branch could make true
   versions: List<Version> = [],
   version_by_use: Map<(Size, Text), Size?> = Map(),  // by subtree and prefix
   changes: Int = 0,                                  // goes up whenever something is rewritten
+}
+
+fn Pruner.pruned_tree(edit self) -> Tree {
+  @versions.clear()
+  @version_by_use.clear()
+  items = @items(@tree.items, "")
+  Tree { subtrees: named_versions(@tree, @versions), items }
 }
 
 fn Pruner.items(edit self, items: [Item], prefix: Str) -> List<Item> {
@@ -70,9 +90,14 @@ fn Pruner.items(edit self, items: [Item], prefix: Str) -> List<Item> {
 
 // Returns none if the choice no longer applies.
 fn Pruner.choice(edit self, choice: Choice, prefix: Str) -> Choice? {
-  if not @applied.has(Origin { prefix, offset: choice.offset }) { return none }
+  origin = Origin { prefix, offset: choice.offset }
+  if not @applied.has(origin) { return none }
 
-  gone = choice.condition.picks().filter(pick => not @taken.has(pick.in_full(prefix)))
+  gone = choice.condition.picks().filter(written => {
+    pick = written.in_full(prefix)
+    not @taken.has(pick) or @strays.has((origin, pick))
+  })
+
   if not gone.is_empty() { @changes += 1 }
   condition = choice.condition.given(Map.of(gone, pick => (pick, false)))
 

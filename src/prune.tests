@@ -58,6 +58,35 @@ test "a subtree is copied if just one that it uses differs" {
       + "use t choice a [ x: 0.5 [ use s_2 as n ] y: 0.5 [ use t_2 as n ] ]"
 }
 
+test "a test is dropped once only another branch has its alternative" {
+  other = "y: 0.5 [ choice k [ p: 0.5 q: 0.5 ] ] ]"
+  asker = "choice c when k = p or m = p [ x: 1 ]"
+  expect pruned(
+    "choice a [x: 0.5 [choice m [p: 0.5, q: 0.5 [choice k [p: 1]]] {asker}] {other}",
+    "m=q",
+  ) == "choice a [ x: 0.5 [ choice m [ p: 1 ] choice c when m = p [ x: 1 ] ] {other}"
+}
+
+test "a copy loses a test that's in another branch at all of its own uses" {
+  subtree = "define s [ choice c when not /k = p [ p: 0.5 q: 0.5 ] ]"
+  uses = "choice a [ x: 0.5 [ use s as n ] y: 0.5 [ choice k [ p: 0.5 q: 0.5 ] use s as e ] ]"
+  expect pruned("{subtree} {uses}", "n/c=p")
+    == "define s_2 [ choice c [ q: 1 ] ] {subtree} {uses.replace("s as n", "s_2 as n")}"
+
+  // While it isn't copied, one use keeps the test for all of them.
+  expect pruned("{subtree} {uses} choice z [p: 0.5, q: 0.5]", "z=p")
+    == "{subtree} {uses} choice z [ q: 1 ]"
+}
+
+test "uses that lose a test for different reasons still share a subtree" {
+  subtree = "define s [choice c when not k = p [x: 1]] define t [choice k [p: 0.5, q: 0.5]]"
+  uses = "use t use s choice a [x: 0.5 [use s as n], y: 0.5 [use t as n]]"
+  expect pruned("{subtree} {uses}", "k=p")
+    == "define s [ choice c [ x: 1 ] ] define t_2 [ choice k [ q: 1 ] ] "
+      + "define t [ choice k [ p: 0.5 q: 0.5 ] ] "
+      + "use t_2 use s choice a [ x: 0.5 [ use s as n ] y: 0.5 [ use t as n ] ]"
+}
+
 test "a copy doesn't take another subtree's name, and the subtrees stay in order" {
   tree =
     "define s_2 [choice k [x: 1]] define s [choice m [p: 0.5, q: 0.5]] use s use s as n use s_2"
