@@ -1,0 +1,55 @@
+# Trees whose conditions tie their choices together, and what to expect of them.
+
+halves='[x: 0.5, y: 0.5]'
+
+# Prints a line of text for each number from 1 to $1, with that number in place of &.
+repeat() { seq "$1" | sed "s|.*|$2|"; }
+
+# Runs a command into `out` and `err`, and sets `code`. It's killed if it's seen to hold 2 GB, so
+# that a bug can't use up the machine's memory.
+run() {
+  "$PROGRAM" "$@" > out 2> err &
+  while kilobytes=$(grep -s VmRSS "/proc/$!/status" | tr -cd 0-9) && [ -n "$kilobytes" ]; do
+    if [ "$kilobytes" -ge 1953125 ]; then echo "$* reached 2 GB"; kill $!; break; fi
+    sleep 0.05
+  done
+
+  code=0
+  wait $! || code=$?
+  cat err
+}
+
+# The file `tree` has $1 models.
+answered() {
+  run count tree
+  [ "$code" -eq 0 ]
+  [ "$(cat out)" = "$1" ]
+}
+
+# The command that follows $1 is refused, at the place of a choice whose name matches $1.
+refused() {
+  names=$1
+  shift
+  run "$@"
+  [ "$code" -eq 1 ]
+  [ ! -s out ]
+  grep -q "^tree:[0-9]*:[0-9]*: \\($names\\) .*tied together" err
+  IFS=': ' read -r _ line column name _ < err
+  sed -n "${line}p" tree | cut -c "$column"- | grep -q "^choice ${name##*/} "
+}
+
+# Some faults, and then one choice under which each gets a slip rate.
+nested() {
+  echo 'define fault [choice dip [steep: 0.6, shallow: 0.4]]'
+  echo 'define slip [choice rate when dip = shallow [low: 0.5, high: 0.5]]'
+  repeat "$1" 'use fault as f&'
+  echo "choice deformation [geologic: 0.5 [$(repeat "$1" 'use slip as f&')], geodetic: 0.5]"
+}
+
+# The same choices, in the order that the refusal suggests.
+reordered() {
+  echo 'define fault [choice dip [steep: 0.6, shallow: 0.4]'
+  echo 'choice rate when dip = shallow and /deformation = geologic [low: 0.5, high: 0.5]]'
+  echo 'choice deformation [geologic: 0.5, geodetic: 0.5]'
+  repeat "$1" 'use fault as f&'
+}
