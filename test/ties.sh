@@ -10,3 +10,12 @@ nested 16 > tree
 answered 43112257
 reordered 30 > tree
 answered 205892205836473
+
+echo "ties that grow with the square, or double"
+tested_last 30 > tree
+refused 'f[0-9]*\|s[0-9]*\|last' check tree
+one_condition 6000 > tree
+refused 'f[0-9]*\|last' top tree
+one_condition 2000 > tree
+run check tree
+[ "$(cat out)" = ok ]
