@@ -2,8 +2,8 @@
 
 ## Open questions
 SPEC.md is a brief, so the notation and the commands are ours. The owner may want these otherwise:
-- Do real trees have 20 or more faults whose dependent choices are all tied together later on? Counting those can use up the memory, unless the tree is reordered as README.md says under Size. Having the program choose the order would mean a new design for counting, numbering and their proofs.
 - Should `not a = x` be refused in a choice that's nested under `a`'s own alternative `y`? The test can never be true there. It's accepted, since "another branch" is defined by where the choice `a` is, and that isn't under any alternative of itself.
+- Should sheer size be limited too? Only ties are, since a large tree of independent choices has to be answered. So a million choices take 1.4 GB, and 30 subtrees that each use the one before under two labels can still use up the memory.
 
 ## Rules that must always hold
 1. The weights at every choice add up to exactly one, in a tree that's read and in a tree that's printed. Nothing is rounded.
@@ -13,13 +13,14 @@ SPEC.md is a brief, so the notation and the commands are ours. The owner may wan
 5. Removing an alternative removes just the models that took it, and preserves the ratios among its remaining siblings. Whatever `prune` prints can be read again, and has just the models that are left.
 6. A condition that names something missing, or a choice that's made later, is refused, and never silently taken as false.
 7. A test that only another branch could make true is never silently accepted. In a subtree, it's refused just if that's so at every use.
+8. However its conditions tie its choices, a tree is either answered exactly or refused with a reason, before its ties have taken 2 GB. That depends on the tree alone, so it always fares the same.
 
 ## Other rules
 - A weight of 0 is refused, and so are weights that only nearly add up to one, such as 0.333 three times. Write 1/3.
 - A choice that never applies, and a subtree that's never used, are mistakes and not warnings.
 - Two choices of one name are refused if only their conditions keep them apart, as with `choice m when a = x …` and `choice m when a = y …`. Nest them under `a`, or give them two names.
 - A name with a combining mark, or with a digit other than 0 to 9, is refused.
-- Only one of a tree's mistakes is reported, and not always the earliest: the notation and the weights are checked first, then the names, then the tests of another branch, and then whether each choice applies. One in a condition's meaning is placed at the start of its choice.
+- Only one of a tree's mistakes is reported, and not always the earliest: the notation and the weights are checked first, then the names, then the tests of another branch, and then whether each choice applies. Too many ties are reported as soon as they're found, so they may hide any but the first kind. One in a condition's meaning is placed at the start of its choice.
 - A choice in a subtree has to apply in at least one use. The names in its condition have to exist in every use.
 - The limit of 2,000 levels counts each bracket and each `use` around a choice, at every use of its subtree.
 - A tree and a subtree need at least one choice, and `define` is only allowed at the top level.

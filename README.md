@@ -90,7 +90,24 @@ Ten thousand independent choices, a chain of a thousand conditions, or a list of
 
 Time and memory don't follow the number of models. They follow the number of choices, counting each use of a subtree, except where conditions tie many choices together:
 - **They can grow with the square** of the number that are tied. A chain of 4,000 conditions takes 2 s, and so do 4,000 alternatives that each have a `when` of their own. One condition on 2,000 choices takes 500 MB.
-- **They can double** with each choice whose answer has to be remembered together with the others. Say that 18 faults come first, and each has a later choice that depends on it. That takes seconds, and up to 800 MB, if those later choices are all nested under one choice after the faults, if they all test one too, or if a last condition tests them all. A few more faults can use up the memory. To avoid it, write what they share first, and each dependent choice right after its fault.
+- **They can double** with each choice whose answer has to be remembered together with the others. Say that 18 faults come first, and each has a later choice that depends on it. That takes seconds, and hundreds of MB, if those later choices are all nested under one choice after the faults, if they all test one too, or if a last condition tests them all. To avoid it, write what they share first, and each dependent choice right after its fault.
+
+**A tree is refused if its conditions would put more than 600 MB in any of counting's three tables.** Every command then prints nothing, exits with 1, and names one of the choices that are `tied together`. The size isn't measured. It's reckoned from the tree by these prices, so a tree fares the same on every machine:
+
+| Table | What's in it | Bytes |
+|-|-|-|
+| Uses | each name that a subtree tests, under each label | 32, and the name |
+| Pending | a condition, under each label | 3 times its price |
+| | each choice that answers have rewritten | 128, 32 for each alternative, 8 for each choice directly under those, and twice its condition |
+| | each choice, written or rewritten | the names that tie it, or what's under it, to other choices |
+| | each row of tied choices that a path can leave | 64, and 4 for each choice |
+| Diagram | the first choice of that row | 96, and for each alternative 64, 16 for each row that it leads to, and a byte for each 8 bits of its running count |
+
+A name's price is 24 and its length in bytes. A condition's is 16 and two names for each test, and 48 for each `not` and each list of `and`s or `or`s.
+
+That allows, say, 19 faults in the nested shape above, one condition on 2,400 choices, or a chain of 17,000. A refusal usually comes within seconds, though a long chain takes a minute.
+
+A choice that no condition touches costs nothing, so independent choices are never refused. Each still takes about 1.5 KB. So a command stays under 2 GB, unless the tree has several hundred thousand choices with its subtrees put in place.
 
 ## What's proved, and what's tested
 
@@ -113,4 +130,5 @@ Only tested:
 - Putting subtrees in place, and their labels. Which models `top` picks, and their order. Which models are left in a pruned tree, their weights, and that it reads back. That the weights of all the models add up to 1. The numbers, exact weights and choices that the commands print. Each is tried on random trees, against a separate version that follows every path.
 - Line ends, on random trees, and rounding to six digits, on random weights.
 - The refusals of a condition that looks ahead, names something missing, tests another branch or is never met, and of a name that's chosen twice on a path. The random trees have all of these mistakes, and subtrees whose tests are in another branch at only some uses.
+- The limit on ties: that any limit gives the exact count or a refusal at a choice's place, on random trees, and that the program stays under 2 GB, on the shapes in test/ties.sh and slow/ties.sh.
 - By examples: the rest of reading and printing the notation, the limit on nesting, the other refusals and the command line.

@@ -6,6 +6,7 @@ part proofs/diagram
 import big { Nat }
 import graph
 import ./branches { check_tests }
+import ./budget { Budget, branch_price, count_price, group_price, node_price }
 import ./expansion { Expansion, SiteId, expand }
 import ./meaning { tree_count }
 import ./pending { Group, Pool }
@@ -29,20 +30,22 @@ pub type Diagram {
 
 pub type NodeId = index of Diagram.nodes
 
-// The choice at `site` is made, and each alternative leads to some independent nodes.
-pub data Node { site: SiteId, branches: List<List<NodeId>> }
+// The choice at `site` is made, and each alternative leads to some independent nodes. A node
+// that isn't tied would be there without any condition, so it costs the budget nothing.
+pub data Node { site: SiteId, branches: List<List<NodeId>>, is_tied: Bool }
 
-pub fn Diagram.new(tree: Tree) -> Diagram {
-  expansion = expand(tree)
+pub fn Diagram.new(tree: Tree, limit: Int = budget.limit) -> Diagram {
+  var left = Budget(limit)
+  expansion = expand(tree, edit left)
   check_tests(expansion)
   var frontier = Frontier { pool: Pool(expansion) }, nodes = List<Node>()
-  roots = frontier.roots()
+  roots = frontier.roots(edit left)
   while nodes.size < frontier.ids.size {
     // A group's count is the sum of its branches', so the graph can be counted without the groups.
     invariant every at, node in nodes { adds_up(node, frontier.counts(), at) }
 
     spec known = frontier.counts()
-    node = frontier.node(nodes.size)
+    node = frontier.node(nodes.size, edit left)
     proof sums_are_kept(known, frontier.counts(), nodes)
     proof value_is_kept(known, frontier.counts(), roots)
     nodes.push(node)
@@ -50,7 +53,13 @@ pub fn Diagram.new(tree: Tree) -> Diagram {
 
   check_choices_apply(expansion, nodes)
   bottom_up = sort_bottom_up(nodes)
-  counts = count_nodes(nodes, bottom_up, proof_only(Expected { counts: frontier.counts() }))
+  counts = count_nodes(
+    expansion,
+    nodes,
+    bottom_up,
+    edit left,
+    proof_only(Expected { counts: frontier.counts() }),
+  )
   before =
     SideTable<NodeId, List<Nat>>.filled_by(nodes, node => running_totals(counts, node.branches))
   Diagram { expansion, nodes, roots, bottom_up, counts, before }
@@ -60,18 +69,18 @@ pub fn Diagram.new(tree: Tree) -> Diagram {
 type Frontier { pool: Pool, ids: Map<Group, NodeId> = Map() }
   claim every group, id in @ids { @pool.has(group) and @ids.keys().get(Int(id)) == group }
 
-fn Frontier.roots(edit self) -> List<NodeId> {
+fn Frontier.roots(edit self, edit budget: Budget) -> List<NodeId> {
   proved require @ids.size == 0
-  claim identical(@pool.tree(), (old @pool).tree())
-  claim stands_for(result, @counts(), tree_count(@pool.tree()))
+  claim if succeeds { identical(@pool.tree(), (old @pool).tree()) }
+  claim if succeeds { stands_for(result, @counts(), tree_count(@pool.tree())) }
 
-  groups = @pool.start()
-  @ids_of(groups)
+  groups = @pool.start(edit budget)
+  @ids_of(groups, edit budget)
 }
 
 // Builds the node of the group with this number.
-fn Frontier.node(edit self, number: Size) -> Node {
-  claim @grew_from(old self) and adds_up(result, @counts(), number)
+fn Frontier.node(edit self, number: Size, edit budget: Budget) -> Node {
+  claim if succeeds { @grew_from(old self) and adds_up(result, @counts(), number) }
 
   group = copy @ids.key_at(number)
   site = @pool.first_site(group)
@@ -83,9 +92,13 @@ fn Frontier.node(edit self, number: Size) -> Node {
     }
 
     spec before = self
-    rest = @pool.after(group, position)
+    rest = @pool.after(group, position, edit budget)
     proof pending.counts_are_kept(before.pool, @pool, before.ids.keys())
-    branch = @ids_of(rest)
+    branch = @ids_of(rest, edit budget)
+    if @pool.tied_site(group) is some(tied) {
+      budget.spend(:diagram, branch_price(branch.size), tied)
+    }
+
     prove every done in branches {
       value_of(done, @counts()) == value_of(done, before.counts())
     } by {
@@ -95,14 +108,14 @@ fn Frontier.node(edit self, number: Size) -> Node {
     branches.push(branch)
   }
 
-  Node { site, branches }
+  Node { site, branches, is_tied: @pool.tied_site(group) is not none }
 }
 
-fn Frontier.ids_of(edit self, groups: [Group]) -> List<NodeId> {
+fn Frontier.ids_of(edit self, groups: [Group], edit budget: Budget) -> List<NodeId> {
   proved require every group in groups { @pool.has(group) }
   claim identical(@pool, old @pool) and (old @ids).keys().is_prefix_of(@ids.keys())
   claim (old self).counts().is_prefix_of(@counts())
-  claim stands_for(result, @counts(), @pool.joint_count(groups))
+  claim if succeeds { stands_for(result, @counts(), @pool.joint_count(groups)) }
 
   var ids = List<NodeId>()
   for at, group in groups {
@@ -111,19 +124,24 @@ fn Frontier.ids_of(edit self, groups: [Group]) -> List<NodeId> {
       and ids.size == at
     invariant every k, id in ids { @ids.keys().get(Int(id)) == groups[k] }
 
-    ids.push(@id_of(group))
+    ids.push(@id_of(group, edit budget))
   }
 
   prove ids.map(id => @counts().get(Int(id)) else 0) == groups.map(group => @pool.count(group))
   ids
 }
 
-fn Frontier.id_of(edit self, group: Group) -> NodeId {
+fn Frontier.id_of(edit self, group: Group, edit budget: Budget) -> NodeId {
   proved require @pool.has(group)
   claim identical(@pool, old @pool) and (old @ids).keys().is_prefix_of(@ids.keys())
-  claim @ids.keys().get(Int(result)) == group
+  claim if succeeds { @ids.keys().get(Int(result)) == group }
 
   if @ids.get(group) is some(id) { return id }
+
+  if @pool.tied_site(group) is some(tied) {
+    budget.spend(:pending, group_price(group.size), tied)
+    budget.spend(:diagram, node_price, tied)
+  }
 
   id = NodeId(@ids.size)
   @ids[group] = id
@@ -151,13 +169,15 @@ fn sort_bottom_up(nodes: [Node]) -> List<NodeId> {
 
 // `expected` is what following every path would give for each node.
 fn count_nodes(
+  expansion: Expansion,
   nodes: [Node],
   bottom_up: [NodeId],
+  edit budget: Budget,
   expected: ProofOnly<Expected>,
 ) -> SideTable<NodeId, Nat> {
   proved require expected.counts.size == nodes.size
     and every at, node in nodes { adds_up(node, expected.counts, at) }
-  claim values(result.items) == expected.counts
+  claim if succeeds { values(result.items) == expected.counts }
 
   // Every node has a model, so 0 means that it hasn't been counted yet.
   var counts = SideTable<NodeId, Nat>.filled(nodes, Nat.zero())
@@ -165,7 +185,7 @@ fn count_nodes(
     // Each count is either still 0, or the expected one.
     invariant are_right_so_far(counts.items, expected.counts)
 
-    branches = nodes[Int(id)].branches
+    Node { site, branches, is_tied } = nodes[Int(id)]
     var count = Nat.zero()
     for at, branch in branches {
       invariant count.value() == branches[..at].sum(done => value_of(done, expected.counts))
@@ -174,6 +194,11 @@ fn count_nodes(
       if models.is_zero() { panic("a node comes after those that it leads to") }
       proof nonzero_is_right(counts.items, expected.counts, branch)
       count = count.add(models)
+
+      // Each of these is kept, as the node's count or as one of its running totals.
+      if is_tied {
+        budget.spend(:diagram, count_price(count), expansion.sites[site])
+      }
     }
 
     counts[id] = count

@@ -1,6 +1,7 @@
 // Puts subtrees where they're used, gives each choice its full name, and checks the names
 // in its condition.
 
+import ./budget { Budget, asked_price, condition_price }
 import ./condition { Condition, Pick }
 import ./parser { max_nesting }
 import ./tree { Choice, Item, Mistake, Tree, Use }
@@ -36,17 +37,19 @@ type Block {
   sites: List<SiteId> = [],
   chosen: Set<Text> = Set(),
   asked: Map<Text, Size> = Map(),
-  levels: Int = 0,  // of brackets and uses, around its deepest choice
+  asker: SiteId? = none,  // one of those
+  levels: Int = 0,        // of brackets and uses, around its deepest choice
 }
 
 type Expander {
   tree: read Tree,
+  budget: Budget,
   expansion: Expansion = Expansion { sites: [], top: [] },
   used: Map<(Size, Text), Block> = Map(),  // by subtree and prefix
 }
 
-pub fn expand(tree: Tree) -> Expansion {
-  var expander = Expander { tree }
+pub fn expand(tree: Tree, edit budget: Budget) -> Expansion {
+  var expander = Expander { tree, budget }
   top = expander.block(tree.items, none, "", 0) catch TooDeep(_) {
     panic("outside subtrees, the parser limits the nesting")
   }
@@ -59,6 +62,7 @@ pub fn expand(tree: Tree) -> Expansion {
   }
 
   check_picks_exist(expander.expansion.sites)
+  budget = expander.budget
   Expansion { sites: take expander.expansion.sites, top: top.sites }
 }
 
@@ -128,7 +132,16 @@ fn Expander.choice(edit self, choice: Choice, subtree: Size?, prefix: Str, level
     bodies,
   })
 
-  block.sites.push(SiteId.at(@expansion.sites, @expansion.sites.size - 1))
+  id = SiteId.at(@expansion.sites, @expansion.sites.size - 1)
+  block.sites.push(id)
+  site = @expansion.sites[id]
+  if not site.condition.is_constant(true) {
+    block.asker = id
+
+    // The pool of pending choices will make two more copies.
+    @budget.spend(:pending, 3 * condition_price(site.condition), site)
+  }
+
   block
 }
 
@@ -148,6 +161,11 @@ fn Expander.use(edit self, use: Use, prefix: Str, level: Int) -> Block {
   }
 
   block.levels += 1
+  if block.asker is some(asker) {
+    price = block.asked.map((name, _) => asked_price(name)).sum()
+    @budget.spend(:uses, price, @expansion.sites[asker])
+  }
+
   @used[key] = block
   block
 }
@@ -175,4 +193,5 @@ fn Block.add_next(edit self, next: Block, offset: Size) {
 fn Block.add_names(edit self, other: Block) {
   @chosen.add_all(other.chosen)
   for name, asker in other.asked { @asked[name] = asker }
+  @asker = @asker else other.asker
 }

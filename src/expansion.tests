@@ -1,9 +1,12 @@
-fn names(text: Str) -> Text {
-  expand(parser.parse(text)).sites.map(site => site.name).join(" ")
+fn expanded(text: Str) -> Expansion {
+  var budget = Budget()
+  expand(parser.parse(text), edit budget)
 }
 
+fn names(text: Str) -> Text { expanded(text).sites.map(site => site.name).join(" ") }
+
 fn refusal(text: Str) -> Text {
-  _ = expand(parser.parse(text)) catch e { return "{e.offset}: {e.message}" }
+  _ = expanded(text) catch e { return "{e.offset}: {e.message}" }
   "accepted"
 }
 

@@ -5,8 +5,9 @@
 part proofs/pending
 
 import graph
+import ./budget { Budget, name_price, pick_price, rewritten_price }
 import ./condition { Condition, Pick }
-import ./expansion { Expansion, SiteId }
+import ./expansion { Expansion, Site, SiteId }
 import ./meaning {
   Member, Sequel, Shape, count_alike, in_groups, leaves_alone, model_count, product, shape_at,
   written_out,
@@ -76,9 +77,12 @@ pub fn Pool.new(expansion: Expansion) -> Pool {
 }
 
 // Returns the groups of the whole tree, before any choice is made.
-pub fn Pool.start(edit self) -> List<Group> {
-  claim @grew_from(old self) and every group in result { @has(group) }
-  claim @joint_count(result) == meaning.tree_count(@tree())
+pub fn Pool.start(edit self, edit budget: Budget) -> List<Group> {
+  claim if succeeds {
+    @grew_from(old self) and every group in result { @has(group) }
+  }
+
+  claim if succeeds { @joint_count(result) == meaning.tree_count(@tree()) }
 
   var by_site = List<PendingId>()
   for site: SiteId, written in @expansion.sites {
@@ -89,13 +93,13 @@ pub fn Pool.start(edit self) -> List<Group> {
 
     bodies = written.bodies.map(body => looked_up(by_site, body))
     proof one_more_site(@shapes, by_site, @expansion.sites, bodies)
-    id = @intern(Pending { site, condition: written.condition, bodies })
+    id = @intern(Pending { site, condition: written.condition, bodies }, edit budget)
     by_site.push(id)
   }
 
   top = looked_up(by_site, @expansion.top)
   prove row_of(@shapes, top) == meaning.row_of(written_out(@expansion.sites), @expansion.top)
-  @regroup(top, none)
+  @regroup(top, none, edit budget)
 }
 
 fn looked_up(by_site: [PendingId], sites: [SiteId]) -> List<PendingId> {
@@ -105,6 +109,13 @@ fn looked_up(by_site: [PendingId], sites: [SiteId]) -> List<PendingId> {
 }
 
 pub fn Pool.alternatives_at(self, site: SiteId) -> Size { @expansion.sites[site].alternatives.size }
+
+// Returns a choice that conditions have put in this group, or none if it's just one choice as it's
+// written. The first entries are those of the sites.
+pub fn Pool.tied_site(self, group: Group) -> read Site? {
+  if group is [only] and Int(only) < @expansion.sites.size { return none }
+  @expansion.sites[@entries[group[0]].pending.site]
+}
 
 pub fn Pool.first_site(self, group: Group) -> SiteId {
   proved require @has(group)
@@ -119,23 +130,33 @@ pub fn Pool.first_site(self, group: Group) -> SiteId {
 }
 
 // Returns what's left of a group once its first choice has taken the alternative at `position`.
-pub fn Pool.after(edit self, group: Group, position: Size) -> List<Group> {
+pub fn Pool.after(edit self, group: Group, position: Size, edit budget: Budget) -> List<Group> {
   proved require @has(group)
-  claim @grew_from(old self) and every rest in result { @has(rest) }
-  claim @joint_count(result) == (old self).count_after(group, position)
+  claim if succeeds {
+    @grew_from(old self) and every rest in result { @has(rest) }
+  }
+
+  claim if succeeds {
+    @joint_count(result) == (old self).count_after(group, position)
+  }
 
   first = @entries[group[0]].pending
   row = first.bodies[position] + group[1..]
   prove row_of(@shapes, row)
     == @shapes[Int(group[0])].arms[position].body + row_of(@shapes, group)[1..]
-  @regroup(row, @expansion.sites[first.site].pick(position))
+  @regroup(row, @expansion.sites[first.site].pick(position), edit budget)
 }
 
 // Fills in what's now known, drops the choices that can't apply, and groups the others.
-fn Pool.regroup(edit self, row: [PendingId], taken: Pick?) -> List<Group> {
+fn Pool.regroup(edit self, row: [PendingId], taken: Pick?, edit budget: Budget) -> List<Group> {
   proved require @has(row)
-  claim @grew_from(old self) and every group in result { @has(group) }
-  claim @joint_count(result) == model_count(row_of(old @shapes, row), just(taken))
+  claim if succeeds {
+    @grew_from(old self) and every group in result { @has(group) }
+  }
+
+  claim if succeeds {
+    @joint_count(result) == model_count(row_of(old @shapes, row), just(taken))
+  }
 
   spec whole = row_of(@shapes, row)
   var kept = Kept { asked: proof_only(@asked) }
@@ -148,7 +169,7 @@ fn Pool.regroup(edit self, row: [PendingId], taken: Pick?) -> List<Group> {
     known = kept.known(@entries[id].asks, taken)
     var done = Map<PendingId, PendingId?>()
     prove whole[at] == @shapes[Int(id)]
-    settled = @settle(id, known, edit done)
+    settled = @settle(id, known, edit done, edit budget)
     proof settled_in_row(kept.shapes, whole, at, left_of(@shapes, settled), known, just(taken))
     if settled is some(left) {
       if taken is some(pick) and @entries[left].mentions(pick) { panic("no name is chosen twice") }
@@ -261,11 +282,12 @@ fn Pool.settle(
   id: PendingId,
   known: Map<Pick, Bool>,
   edit done: Map<PendingId, PendingId?>,
+  edit budget: Budget,
 ) -> PendingId? {
   proved require Int(id) < @shapes.size and leaves_alone(@shapes[Int(id)], known)
   proved require are_settled(@shapes, done, known)
-  claim @grew_from(old self) and are_settled(@shapes, done, known)
-  claim is_settled(@shapes, id, result, known)
+  claim if succeeds { @grew_from(old self) and are_settled(@shapes, done, known) }
+  claim if succeeds { is_settled(@shapes, id, result, known) }
 
   if not @entries[id].asks.any(pick => known.has(pick)) { return id }
 
@@ -289,11 +311,11 @@ fn Pool.settle(
 
     proof row_is_kept(old @shapes, @shapes, body)
     prove row_of(@shapes, body) == shape.arms[at].body
-    left = @settle_row(body, known, edit done)
+    left = @settle_row(body, known, edit done, edit budget)
     bodies.push(left)
   }
 
-  settled = @intern(Pending { site: pending.site, condition, bodies })
+  settled = @intern(Pending { site: pending.site, condition, bodies }, edit budget)
   proof meaning.alike_by_parts(shape, @shapes[Int(settled)], known)
   done[id] = settled
   settled
@@ -304,11 +326,17 @@ fn Pool.settle_row(
   row: [PendingId],
   known: Map<Pick, Bool>,
   edit done: Map<PendingId, PendingId?>,
+  edit budget: Budget,
 ) -> List<PendingId> {
   proved require @has(row) and every shape in row_of(@shapes, row) { leaves_alone(shape, known) }
   proved require are_settled(@shapes, done, known)
-  claim @grew_from(old self) and are_settled(@shapes, done, known) and @has(result)
-  claim count_alike(row_of(old @shapes, row), row_of(@shapes, result), known)
+  claim if succeeds {
+    @grew_from(old self) and are_settled(@shapes, done, known) and @has(result)
+  }
+
+  claim if succeeds {
+    count_alike(row_of(old @shapes, row), row_of(@shapes, result), known)
+  }
 
   spec whole = row_of(@shapes, row)
   var kept = List<PendingId>()
@@ -317,7 +345,7 @@ fn Pool.settle_row(
     invariant count_alike(whole[..at], row_of(@shapes, kept), known)
 
     prove whole[at] == @shapes[Int(id)]
-    settled = @settle(id, known, edit done)
+    settled = @settle(id, known, edit done, edit budget)
     proof meaning.alike_joined(
       whole[..at],
       row_of(@shapes, kept),
@@ -333,22 +361,35 @@ fn Pool.settle_row(
   kept
 }
 
-fn Pool.intern(edit self, take pending: Pending) -> PendingId {
+fn Pool.intern(edit self, take pending: Pending, edit budget: Budget) -> PendingId {
   proved require is_well_formed(pending, @expansion, @shapes)
     and is_covered(pending.condition, @asked)
-  claim @grew_from(old self) and Int(result) < @shapes.size
-  claim @shapes[Int(result)] == pending.shape(@expansion, old @shapes)
+  claim if succeeds { @grew_from(old self) and Int(result) < @shapes.size }
+  claim if succeeds {
+    @shapes[Int(result)] == pending.shape(@expansion, old @shapes)
+  }
 
   if @ids.get(pending) is some(id) { return id }
 
   spec shape = pending.shape(@expansion, @shapes)
   entry = @entry(pending)
+  is_written = @entries.size < @expansion.sites.size
+  budget.spend(:pending, entry.price(is_written), @expansion.sites[pending.site])
   proof shapes_are_kept(@shapes, @shapes + [shape], @expansion)
   @entries.push(entry)
   @shapes = proof_only(@shapes + [shape])
   id = PendingId.at(@entries, @entries.size - 1)
   @ids[pending] = id
   id
+}
+
+// A choice as it's written would be there without any condition.
+fn Entry.price(self, is_written: Bool) -> Int {
+  ties = @asks.sum(pick => pick_price(pick)) + @answers.sum(name => name_price(name))
+  if is_written { return ties }
+
+  nested = @pending.bodies.sum(body => body.size)
+  ties + rewritten_price(@pending.condition, @pending.bodies.size, nested)
 }
 
 fn Pool.entry(self, pending: Pending) -> Entry {

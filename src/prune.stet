@@ -2,6 +2,7 @@
 
 import graph
 import ./branches { stray_tests }
+import ./budget { Budget }
 import ./condition { Pick }
 import ./diagram { Diagram, NodeId }
 import ./expansion { Origin, Site, expand }
@@ -32,7 +33,8 @@ pub fn prune(tree: Tree, diagram: Diagram, removed: Pick) -> Tree {
     pruned = pruner.pruned_tree()
     if diagram.expansion.sites.all(site => site.condition.is_constant(true)) { return pruned }
 
-    expansion = expand(pruned) catch _ { panic("pruning keeps the names right") }
+    var budget = Budget()
+    expansion = expand(pruned, edit budget) catch _ { panic("pruning adds no name and no test") }
     strays = stray_tests(expansion)
     if strays.is_empty() { return pruned }
     for stray in strays {

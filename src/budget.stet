@@ -1,0 +1,64 @@
+// Limits the memory that a tree's conditions may cost.
+//
+// Nothing is measured, so a tree fares the same on every machine. All that's kept because of a
+// condition has a fixed price instead, near its size in bytes. README.md lists the prices, and
+// slow/ties.sh shows whether they still fit the data.
+
+import big { Nat }
+import ./condition { Condition, Pick }
+import ./expansion { Site }
+import ./tree { Mistake }
+
+// For each table. This has to admit any tree that takes 500 MB, and stop the rest well before 2 GB.
+pub const limit = 600_000_000
+
+// Each is freed before the next has its full size, so one total would refuse trees that fit.
+pub type Table = uses | pending | diagram
+
+pub type Budget { left: [Int; 3] }
+
+pub fn Budget.new(bytes: Int = limit) -> Budget { Budget { left: [bytes; 3] } }
+
+// `site` is a choice that the memory is needed for.
+pub fn Budget.spend(edit self, table: Table, bytes: Int, site: Site) {
+  if bytes > @left[Int(table)] {
+    fail Mistake {
+      offset: site.origin.offset,
+      message: "{site.name} is one of too many choices that conditions have tied together. "
+        + "Reorder the tree: put what the choices share first, "
+        + "and each dependent choice right after the one that it depends on",
+    }
+  }
+
+  @left[Int(table)] -= bytes
+}
+
+// A name that a subtree asks about, in the record of its use.
+pub fn asked_price(name: Str) -> Int { 32 + name_price(name) }
+
+pub fn group_price(choices: Size) -> Int { 64 + 4 * choices }
+
+// A pending choice, once some answers have been filled in. It's kept twice.
+pub fn rewritten_price(condition: Condition, alternatives: Size, nested: Int) -> Int {
+  128 + 32 * alternatives + 8 * nested + 2 * condition_price(condition)
+}
+
+pub fn condition_price(condition: Condition) -> Int {
+  match condition {
+    :picked(pick) => 16 + pick_price(pick)
+    :negation(inner) => 48 + condition_price(inner)
+    :all_of([]) | :any_of([]) => 0
+    :all_of(terms) | :any_of(terms) => 48 + terms.sum(term => condition_price(term))
+  }
+}
+
+pub fn pick_price(pick: Pick) -> Int { name_price(pick.choice) + name_price(pick.alternative) }
+
+pub fn name_price(name: Str) -> Int { 24 + name.size }
+
+pub const node_price = 96
+
+// A branch that leads to so many nodes.
+pub fn branch_price(nodes: Size) -> Int { 64 + 16 * nodes }
+
+pub fn count_price(count: Nat) -> Int { count.bit_length() / 8 }

@@ -1,0 +1,50 @@
+import ./diagram { Diagram }
+import ./parser
+import ./reference
+
+// Returns the count, or the mistake and the text from its place on.
+fn verdict(text: Str, bytes: Int) -> Text {
+  diagram = Diagram(parser.parse(text), bytes) catch e { return "{e.message}|{text[e.offset..]}" }
+  "{diagram.count()}"
+}
+
+fn repeated(times: Size, piece: fn(Int) -> Text) -> Text { List.filled_by(times, piece).join(" ") }
+
+const halves = "[x: 0.5, y: 0.5]"
+
+test "the refusal names a tied choice at its place, and the order that it suggests is counted" {
+  untied = repeated(50, at => "choice i{at} {halves}")
+  faults = repeated(12, at => "choice f{at} {halves}")
+  slips = repeated(12, at => "choice s{at} when f{at} = x {halves}")
+  nested = "choice d [x: 0.5 [{slips}], y: 0.5]"
+  expect verdict("{untied} {faults} {nested} choice last [x: 1]", 100_000)
+    == "d is one of too many choices that conditions have tied together. Reorder the tree: "
+      + "put what the choices share first, and each dependent choice right after the one that it "
+      + "depends on|{nested} choice last [x: 1]"
+
+  pairs = repeated(12, at => "choice f{at} {halves} choice s{at} when f{at} = x and d = x {halves}")
+  expect verdict("choice d {halves} {pairs}", 100_000) == "535537"
+}
+
+test "a tree without conditions costs nothing" {
+  layers = repeated(20, at => {
+    "define s{at + 1} [choice c{at} [x: 0.5 [use s{at}], y: 0.5 [use s{at}]]]"
+  })
+
+  tree = "define s0 [choice a {halves}] {layers} use s20 as n use s20 as e"
+  expect verdict(tree, 0) == "{1 << 42}"
+}
+
+test "under any limit, a tree is counted exactly or refused" (seed: u32, bytes: u16) {
+  sample = reference.valid_sample(seed)
+  (text, count) = (sample.text(), "{sample.outcomes().size}")
+  answer = verdict(text, bytes / 8)
+  if answer == count {
+    expect verdict(text, bytes) == count
+  } else {
+    (message, some(place)) = answer.cut('|') else panic("the count is wrong")
+    name = message.cut(' ').0
+    expect message.contains("tied together")
+    expect place.starts_with("choice {name.cut_last('/').1 else name} ")
+  }
+}
