@@ -35,3 +35,9 @@ answered 14002
 one_for_each 5000 > tree
 run check tree
 [ "$(cat out)" = ok ]
+
+echo "top needs a weight for each case, which may be far longer than its count"
+long_weights 17 > tree
+run top tree -n 1
+[ "$code" -eq 0 ]
+[ "$(wc -l < out)" -eq 2 ]

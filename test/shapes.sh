@@ -107,3 +107,10 @@ wrapped() {
   repeat "$1" "choice f& $halves"
   echo 'use s1900'
 }
+
+# Like `nested`, with 3,000 more choices under the last one, so each model's weight is long.
+long_weights() {
+  repeat "$1" "choice f& $halves"
+  echo "choice d [x: 1 [$(repeat "$1" "choice s& when f& = x $halves")"
+  echo "choice e [x: 1 [$(repeat 3000 'choice i& [x: 0.777777, y: 0.222223]')]]]]"
+}
