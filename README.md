@@ -107,7 +107,7 @@ A name's price is 24 and its length in bytes. A condition's is 16 and two names 
 
 That allows, say, 19 faults in the nested shape above, one condition on 2,400 choices, or a chain of 17,000. A refusal usually comes within seconds, though a long chain takes a minute.
 
-A choice that no condition touches costs nothing, so independent choices are never refused. Each still takes about 1.5 KB. So a command stays under 2 GB, unless the tree has several hundred thousand choices with its subtrees put in place.
+`top` keeps weights in what's left of the diagram's table, and takes longer if they don't fit. A choice that no condition touches costs nothing, so independent choices are never refused. Each still takes about 1.5 KB. So a command stays under 2 GB, unless the tree has several hundred thousand choices with its subtrees put in place.
 
 ## What's proved, and what's tested
 

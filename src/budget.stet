@@ -7,6 +7,7 @@
 import big { Nat }
 import ./condition { Condition, Pick }
 import ./expansion { Site }
+import ./fraction { Fraction }
 import ./tree { Mistake }
 
 // For each table. This has to admit any tree that takes 500 MB, and stop the rest well before 2 GB.
@@ -18,6 +19,8 @@ pub type Table = uses | pending | diagram
 pub type Budget { left: [Int; 3] }
 
 pub fn Budget.new(bytes: Int = limit) -> Budget { Budget { left: [bytes; 3] } }
+
+pub fn Budget.left_in(self, table: Table) -> Int { @left[Int(table)] }
 
 // `site` is a choice that the memory is needed for.
 pub fn Budget.spend(edit self, table: Table, bytes: Int, site: Site) {
@@ -62,3 +65,7 @@ pub const node_price = 96
 pub fn branch_price(nodes: Size) -> Int { 64 + 16 * nodes }
 
 pub fn count_price(count: Nat) -> Int { count.bit_length() / 8 }
+
+pub fn fraction_price(fraction: Fraction) -> Int {
+  80 + count_price(fraction.numerator) + count_price(fraction.denominator)
+}

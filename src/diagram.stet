@@ -17,6 +17,7 @@ pub type Diagram {
   pub readonly nodes: List<Node>,
   pub readonly roots: List<NodeId>,
   pub readonly bottom_up: List<NodeId>,  // every node, after all those that it leads to
+  pub readonly room: Int,                // the bytes that its table has left in the budget
   counts: SideTable<NodeId, Nat>,        // of each node's models
   before: SideTable<NodeId, List<Nat>>,  // how many of those come before each of its branches
 }
@@ -62,7 +63,7 @@ pub fn Diagram.new(tree: Tree, limit: Int = budget.limit) -> Diagram {
   )
   before =
     SideTable<NodeId, List<Nat>>.filled_by(nodes, node => running_totals(counts, node.branches))
-  Diagram { expansion, nodes, roots, bottom_up, counts, before }
+  Diagram { expansion, nodes, roots, bottom_up, room: left.left_in(:diagram), counts, before }
 }
 
 // Numbers each group when it's first seen. The nodes are built in that order.

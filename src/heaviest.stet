@@ -5,6 +5,7 @@
 // known exactly. Of the turnings at one choice, each waits until the one before it has been found.
 
 import big { Nat }
+import ./budget { fraction_price }
 import ./diagram { Diagram, NodeId }
 import ./fraction { Fraction }
 import ./models { Model, Walk }
@@ -14,7 +15,7 @@ import ./models { Model, Walk }
 data Candidate { ratio: Fraction, first: Nat, depth: Size }
 
 // A node's branches, in the order of their heaviest models. `next` has the one after each position.
-data Order { best: Size, next: List<Step?> }
+data Order { best: Size, heaviest: Fraction, next: List<Step?> }
 
 // `ratio` is the weight of this branch's heaviest model, over that of the one before it.
 data Step { position: Size, ratio: Fraction }
@@ -31,7 +32,7 @@ fn ranks_before(a: Candidate, b: Candidate) -> Bool {
 
 // Passes the `limit` heaviest models to `visit`, with the heaviest first.
 pub fn each_heaviest<E>(diagram: Diagram, limit: Int, visit: fn(Model) fails E) {
-  orders = branch_orders(diagram)
+  orders = Orders(diagram)
   var candidates = Heap<Candidate>()
   candidates.push(
     Candidate { ratio: Fraction.one(), first: Nat.from_u64(1), depth: 0 },
@@ -41,15 +42,15 @@ pub fn each_heaviest<E>(diagram: Diagram, limit: Int, visit: fn(Model) fails E) 
     candidate = candidates.pop(ranks_before) else return
     var walk = Walk(diagram)
     while walk.next_fork() is some(fork) {
-      order = orders[fork.node]
       position = if fork.depth < candidate.depth {
         walk.toward(fork, candidate.first)
       } else {
-        order.best
+        orders.best[fork.node]
       }
 
       // The turnings above the candidate's own are already taken care of.
-      if fork.depth + 1 >= candidate.depth and order.next[position] is some(step) {
+      if fork.depth + 1 >= candidate.depth
+          and orders.step_after(fork.node, position) is some(step) {
         turning = Candidate {
           ratio: candidate.ratio.times(step.ratio),
           first: walk.first_by(fork, step.position),
@@ -79,23 +80,66 @@ fn trim(edit candidates: Heap<Candidate>, wanted: Int) {
   candidates = kept
 }
 
-fn branch_orders(diagram: Diagram) -> SideTable<NodeId, Order> {
-  var heaviest = SideTable<NodeId, Fraction>.filled(diagram.nodes, Fraction.one())
-  var orders = SideTable<NodeId, Order>.filled(diagram.nodes, Order { best: 0, next: [] })
-  for id in diagram.bottom_up {
-    node = diagram.nodes[id]
-    var by_branch = List<Fraction>()
-    for position, branch in node.branches {
-      var weight = diagram.expansion.sites[node.site].weights.at(position)
-      for next in branch { weight = weight.times(heaviest[next]) }
-      by_branch.push(weight)
-    }
+// Exact weights can take far more memory than the diagram does. So a node's order is only kept
+// while the diagram's budget has room, and the others are worked out again when they're needed.
+type Orders {
+  diagram: read Diagram,
+  best: SideTable<NodeId, Size>,
+  kept: SideTable<NodeId, Order?>,
+}
 
-    orders[id] = Order(by_branch)
-    heaviest[id] = by_branch[orders[id].best]
+fn Orders.new(diagram: Diagram) -> Orders {
+  var orders = Orders {
+    diagram,
+    best: SideTable<NodeId, Size>.filled(diagram.nodes, 0),
+    kept: SideTable<NodeId, Order?>.filled(diagram.nodes, none),
+  }
+
+  var room = diagram.room
+  for id in diagram.bottom_up {
+    order = orders.work_out(id)
+    orders.best[id] = order.best
+    price = order.price()
+    if price <= room {
+      room -= price
+      orders.kept[id] = order
+    }
   }
 
   orders
+}
+
+fn Orders.step_after(self, id: NodeId, position: Size) -> Step? {
+  if @kept[id] is some(order) { order.next[position] } else { @work_out(id).next[position] }
+}
+
+fn Orders.work_out(self, id: NodeId) -> Order {
+  width = @diagram.nodes[id].branches.size
+  Order(List.filled_by(width, position => @heaviest_by(id, position)))
+}
+
+// Returns the weight of the heaviest of a node's models that take the branch at `position`.
+fn Orders.heaviest_by(self, id: NodeId, position: Size) -> Fraction {
+  var weight = @own_weight(id, position), left = @diagram.nodes[id].branches[position].reversed()
+  while left.pop() is some(next) {
+    if @kept[next] is some(order) {
+      weight = weight.times(order.heaviest)
+    } else {
+      weight = weight.times(@own_weight(next, @best[next]))
+      left.extend(@diagram.nodes[next].branches[@best[next]])
+    }
+  }
+
+  weight
+}
+
+fn Orders.own_weight(self, id: NodeId, position: Size) -> Fraction {
+  @diagram.expansion.sites[@diagram.nodes[id].site].weights.at(position)
+}
+
+fn Order.price(self) -> Int {
+  fraction_price(@heaviest)
+    + @next.sum(step => step.map(taken => fraction_price(taken.ratio)) else 0)
 }
 
 // The sort is stable, so a tie goes to the branch that's written first.
@@ -109,5 +153,5 @@ fn Order.new(weights: [Fraction]) -> Order {
     next[before] = Step { position, ratio: weights[position].over(weights[before]) }
   }
 
-  Order { best: positions[0], next }
+  Order { best: positions[0], heaviest: weights[positions[0]], next }
 }

@@ -1,9 +1,10 @@
 import ./parser
 import ./reference
 
-fn heaviest(text: Str, limit: Int) -> List<Text> {
+fn heaviest(text: Str, limit: Int, bytes: Int = budget.limit) -> List<Text> {
   var numbers = List<Text>()
-  each_heaviest(Diagram(parser.parse(text)), limit, model => numbers.push("{model.number}"))
+  diagram = Diagram(parser.parse(text), bytes)
+  each_heaviest(diagram, limit, model => numbers.push("{model.number}"))
   numbers
 }
 
@@ -34,4 +35,25 @@ test "the heaviest are those of sorting every model" (seed: u32) {
   for limit in [1, 2, 5, outcomes.size + 1] {
     expect heaviest(sample.text(), limit) == order.first_items(limit).map(at => "{at + 1}")
   }
+}
+
+test "they're the same, however few orders there's room to keep" (seed: u32, spare: u8) {
+  text = reference.valid_sample(seed).text()
+
+  // Start from about the least that the tree is counted in.
+  var bytes = Int(spare)
+  loop {
+    numbers = heaviest(text, 50, bytes) catch _ {
+      bytes += 1 + bytes / 4
+      continue
+    }
+
+    expect numbers == heaviest(text, 50)
+    break
+  }
+}
+
+test "they're found with no room at all" {
+  tree = "choice a [x: 0.6 [choice b [p: 0.45 [choice c [p: 0.1, q: 0.9]], q: 0.55]], y: 0.4]"
+  expect heaviest("choice top [x: 0.3, y: 0.7 [{tree}]]", 9, 0) == ["1", "5", "4", "3", "2"]
 }
