@@ -114,3 +114,12 @@ long_weights() {
   echo "choice d [x: 1 [$(repeat "$1" "choice s& when f& = x $halves")"
   echo "choice e [x: 1 [$(repeat 3000 'choice i& [x: 0.777777, y: 0.222223]')]]]]"
 }
+
+# While z = r can keep each later choice, the last condition needn't be rewritten for each fault.
+held_open() {
+  long=$(repeat 3000 s | tr -d '\n')
+  repeat "$1" "choice f& $halves"
+  echo 'choice z [r: 0.5, other: 0.5]'
+  repeat "$1" "choice $long& when z = r or f& = x $halves"
+  echo "choice last when $(repeat "$1" "$long& = x or") z = other $halves"
+}

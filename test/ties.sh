@@ -19,3 +19,12 @@ refused 'f[0-9]*\|last' top tree
 one_condition 2000 > tree
 run check tree
 [ "$(cat out)" = ok ]
+
+echo "prune doesn't print a tree that's too tied to be read again"
+held_open 14 > tree
+run check tree
+[ "$(cat out)" = ok ]
+run prune tree z=r
+[ "$code" -eq 2 ]
+[ ! -s out ]
+grep -q "^logictree: can't remove z=r: .*tied together" err
