@@ -24,7 +24,7 @@ SPEC.md is a brief, so the notation and the commands are ours. The owner may wan
 - A choice in a subtree has to apply in at least one use. The names in its condition have to exist in every use.
 - The limit of 2,000 levels counts each bracket and each `use` around a choice, at every use of its subtree.
 - A tree and a subtree need at least one choice, and `define` is only allowed at the top level.
-- Pruning changes no weights but the siblings'. It's refused if any choice that applies would be left with no alternative.
+- Pruning changes no weights but the siblings'. It's refused if any choice that applies would be left with no alternative, or if the tree that's left would be over the limit on ties. Both exit with 2.
 - Pruning also drops a subtree's choice from a labeled use where it never applied, which may copy the subtree.
 - A subtree that pruning copies is judged by its own uses, so the copy may lose a test that the other keeps.
 - A rounded weight has six significant digits, and a tie goes to the even one.

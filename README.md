@@ -80,7 +80,7 @@ It also refuses a test `a = x`, even inside `not`, `and` or `or`, if every choic
     $ logictree prune examples/basin.tree north/rupture=cascade | logictree count -
     26
 
-`prune` takes a choice's full name, and removes the alternative in every branch that has it. It also drops the choices that no longer apply, and takes a test as false if its alternative is gone, or is now only in another branch. If the uses of a subtree come to differ, it prints a copy, such as `fault_2`. It never changes FILE, and its output has no comments.
+`prune` takes a choice's full name, and removes the alternative in every branch that has it. It also drops the choices that no longer apply, and takes a test as false if its alternative is gone, or is now only in another branch. If the uses of a subtree come to differ, it prints a copy, such as `fault_2`. In a rare tree, what's left would be too tied to count (see Size), and then it's refused. To find that out, `prune` counts what's left whenever it has dropped a choice or a test from a tree with conditions, which can double its time. It never changes FILE, and its output has no comments.
 
 The exit code is 1 for a mistake in the tree, which is reported as `FILE:LINE:COLUMN: what's wrong`. It's 2 for a wrong command line, a file that can't be read, or a model or alternative that can't be shown or removed. It's 101 if the output couldn't be written.
 
@@ -130,5 +130,5 @@ Only tested:
 - Putting subtrees in place, and their labels. Which models `top` picks, and their order. Which models are left in a pruned tree, their weights, and that it reads back. That the weights of all the models add up to 1. The numbers, exact weights and choices that the commands print. Each is tried on random trees, against a separate version that follows every path.
 - Line ends, on random trees, and rounding to six digits, on random weights.
 - The refusals of a condition that looks ahead, names something missing, tests another branch or is never met, and of a name that's chosen twice on a path. The random trees have all of these mistakes, and subtrees whose tests are in another branch at only some uses.
-- The limit on ties: that any limit gives the exact count or a refusal at a choice's place, on random trees, and that the program stays under 2 GB, on the shapes in test/ties.sh and slow/ties.sh.
+- The limit on ties. That any limit gives the exact count or a refusal at a choice's place, and that `prune` prints nothing over it, on random trees. That the program stays under 2 GB, on the shapes in test/ties.sh and slow/ties.sh.
 - By examples: the rest of reading and printing the notation, the limit on nesting, the other refusals and the command line.

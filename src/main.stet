@@ -75,7 +75,7 @@ fn list_models(diagram: Diagram, listing: Listing, print: fn([u8]) fails io.Erro
   }
 }
 
-fn pruned(tree: Tree, diagram: Diagram, argument: Str) -> Tree {
+fn pruned(tree: Tree, take diagram: Diagram, argument: Str) -> Tree {
   (choice, some(alternative)) = argument.cut('=')
     else fail BadRequest { message: "name what to remove as CHOICE=ALTERNATIVE" }
 
@@ -85,6 +85,7 @@ fn pruned(tree: Tree, diagram: Diagram, argument: Str) -> Tree {
       :no_such_choice => "no choice has the full name {removed.choice}"
       :no_such_alternative => "{removed.choice} has no such alternative"
       :only_alternative => "that would leave {removed.choice} with no alternative"
+      :unreadable(why) => "in the tree that's left, {why}"
     }
 
     fail BadRequest { message: "can't remove {removed}: {reason}" }

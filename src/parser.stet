@@ -108,9 +108,16 @@ fn Parser.choice(edit self, offset: Size) -> Choice {
 
 // `not` binds most tightly, then `and`, and then `or`.
 fn Parser.condition(edit self) -> Condition {
-  var terms: List<Condition> = [@conjunction()]
-  while @eat_keyword("or") { terms.push(@conjunction()) }
-  disjunction(terms)
+  var terms = List<Condition>()
+  loop {
+    match @conjunction() {
+      // An `or` in an `or` is printed without its parentheses, and has to read back the same.
+      :any_of(inner) => terms.append(inner)
+      term => terms.push(term)
+    }
+
+    if not @eat_keyword("or") { return disjunction(terms) }
+  }
 }
 
 fn Parser.conjunction(edit self) -> Condition {

@@ -88,6 +88,13 @@ test "conditions keep their grouping" {
   expect reprinted("not not = and and or = or") == "not not = and and or = or"
 }
 
+test "a condition reads back just as it was" {
+  condition = each("(a = x or b = x) or c = x", "(a = x and b = x) and not (c = x or (d = x))")
+  [:choice(first)] = parse(when(condition)).items else panic("it has one choice")
+  [:choice(again)] = parse(when(reprinted(condition))).items else panic("it has one choice")
+  expect first.condition == again.condition
+}
+
 test "the deepest condition is printed no deeper" {
   deepest = "{"a = x and (a = y or ".repeat(max_nesting)}a = x and a = y{")".repeat(max_nesting)}"
   expect reprinted(deepest) == deepest

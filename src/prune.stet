@@ -5,14 +5,30 @@ import ./branches { stray_tests }
 import ./budget { Budget }
 import ./condition { Pick }
 import ./diagram { Diagram, NodeId }
-import ./expansion { Origin, Site, expand }
+import ./expansion { Expansion, Origin, Site, SiteId, expand }
+import ./parser
 import ./tree { Alternative, Choice, Item, Subtree, Tree, Use }
 
-pub type Refusal = no_such_choice | no_such_alternative | only_alternative
+// `unreadable` has the reason that the tree that's left would be refused.
+pub type Refusal = no_such_choice | no_such_alternative | only_alternative | unreadable(Text)
 
-// `diagram` is the tree's. The result keeps the tree's subtrees, and has a second copy of one if
-// its uses now differ.
-pub fn prune(tree: Tree, diagram: Diagram, removed: Pick) -> Tree {
+// `diagram` is the tree's, and was built under `limit`. The result keeps the tree's subtrees, and
+// has a second copy of one if its uses now differ.
+pub fn prune(tree: Tree, take diagram: Diagram, removed: Pick, limit: Int = budget.limit) -> Tree {
+  (pruned, has_new_ties) = without(tree, diagram, removed)
+
+  // Fewer choices can be harder to count, and only counting them tells.
+  if has_new_ties {
+    _ = Diagram(parser.parse(pruned.notation()), limit) catch e {
+      fail Refusal.unreadable(e.message)
+    }
+  }
+
+  pruned
+}
+
+// Also returns whether the ties differ. This takes the diagram, to free it before another is built.
+fn without(tree: Tree, take diagram: Diagram, removed: Pick) -> (Tree, Bool) {
   named = diagram.expansion.sites.filter(site => site.name == removed.choice)
   if named.is_empty() { fail Refusal.no_such_choice }
   if not named.any(site => site.alternatives.has(removed.alternative)) {
@@ -27,21 +43,40 @@ pub fn prune(tree: Tree, diagram: Diagram, removed: Pick) -> Tree {
     pruner.taken.extend(picks.filter(pick => pick != removed))
   }
 
+  if diagram.expansion.sites.all(site => site.condition.is_constant(true)) {
+    return (pruner.pruned_tree(), false)
+  }
+
   // A test may have lost the one use, or the one choice, that was in its own branch. That depends
   // on which subtrees were copied, so it only shows in the result.
   loop {
     pruned = pruner.pruned_tree()
-    if diagram.expansion.sites.all(site => site.condition.is_constant(true)) { return pruned }
-
     var budget = Budget()
     expansion = expand(pruned, edit budget) catch _ { panic("pruning adds no name and no test") }
     strays = stray_tests(expansion)
-    if strays.is_empty() { return pruned }
+    if strays.is_empty() {
+      return (pruned, not has_same_ties(diagram.expansion, expansion))
+    }
+
     for stray in strays {
       pruner.strays.add((expansion.sites[stray.site].origin, stray.pick))
     }
   }
 }
+
+// If pruning kept every choice, condition and nesting, its diagram is a part of the one before.
+fn has_same_ties(before: Expansion, after: Expansion) -> Bool {
+  if before.top != after.top or before.sites.size != after.sites.size { return false }
+  for at, site in before.sites {
+    left = after.sites[at]
+    if site.origin != left.origin or site.condition != left.condition { return false }
+    if nested_in(site) != nested_in(left) { return false }
+  }
+
+  true
+}
+
+fn nested_in(site: Site) -> List<List<SiteId>> { site.bodies.filter(body => not body.is_empty()) }
 
 // Returns the sites that apply in some model that doesn't take `removed`.
 fn surviving_sites(diagram: Diagram, removed: Pick) -> List<Site> {

@@ -168,3 +168,37 @@ test "a printed tree can be pruned again and again" (seed: u32, rounds: [u16; 5]
     expect picks_of_models(text) == left
   }
 }
+
+// Returns the least limit that a tree is counted under.
+fn least_limit(tree: Tree) -> Int {
+  var low = 0, high = 1 << 20
+  while low < high {
+    middle = (low + high) / 2
+    _ = Diagram(tree, middle) catch _ {
+      low = middle + 1
+      continue
+    }
+
+    high = middle
+  }
+
+  low
+}
+
+test "a tree that's at the limit is pruned just if the rest is within it" (seed: u32, which: u16) {
+  sample = reference.valid_sample(seed)
+  picks = picks_in(sample)
+  (choice, some(alternative)) = picks[which % picks.size].cut('=') else panic("not a pick")
+  (tree, removed) = (parser.parse(sample.text()), Pick { choice, alternative })
+  rest = prune(tree, Diagram(tree), removed) catch Refusal(refusal) {
+    expect refusal == :only_alternative
+    return
+  }
+
+  limit = least_limit(tree)
+  if least_limit(parser.parse(rest.notation())) <= limit {
+    expect prune(tree, Diagram(tree, limit), removed, limit).notation() == rest.notation()
+  } else {
+    expect prune(tree, Diagram(tree, limit), removed, limit) fails Refusal(:unreadable(_))
+  }
+}
