@@ -24,6 +24,7 @@ try_shape one_condition 2000 f "$(repeat 20 not | tr '\n' ' ')"
 try_shape deeply_nested 50000
 try_shape labeled 20000
 try_shape wrapped 50000
+try_shape beside_each_level 50000
 try_shape one_for_each 15000
 try_shape chain 40000
 

@@ -108,6 +108,14 @@ wrapped() {
   echo 'use s1900'
 }
 
+# A subtree with a long condition is used beside each of 1,900 choices that are nested in each other.
+beside_each_level() {
+  echo "define s [choice last when $(repeat "$1" 'f& = x or') f1 = y $halves]"
+  repeat "$1" "choice f& $halves"
+  repeat 1900 'choice c& [x: 0.5 [use s], y: 0.5 ['
+  repeat 1900 ']]'
+}
+
 # Like `nested`, with 3,000 more choices under the last one, so each model's weight is long.
 long_weights() {
   repeat "$1" "choice f& $halves"
