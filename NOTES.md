@@ -20,7 +20,8 @@ SPEC.md is a brief, so the notation and the commands are ours. The owner may wan
 - A choice that never applies, and a subtree that's never used, are mistakes and not warnings.
 - Two choices of one name are refused if only their conditions keep them apart, as with `choice m when a = x …` and `choice m when a = y …`. Nest them under `a`, or give them two names.
 - A name with a combining mark, or with a digit other than 0 to 9, is refused.
-- Only one of a tree's mistakes is reported, and not always the earliest: the notation and the weights are checked first, then the names, then the tests of another branch, and then whether each choice applies. Too many ties are reported as soon as they're found, so they may hide any but the first kind. One in a condition's meaning is placed at the start of its choice.
+- Only one of a tree's mistakes is reported, and not always the earliest: the notation and the weights are checked first, then the names, then the tests of another branch, and then whether each choice applies. One in a condition's meaning is placed at the start of its choice.
+- Too many ties are reported as soon as they're found, so they may hide a mistake in the names or the conditions.
 - A choice in a subtree has to apply in at least one use. The names in its condition have to exist in every use.
 - The limit of 2,000 levels counts each bracket and each `use` around a choice, at every use of its subtree.
 - A tree and a subtree need at least one choice, and `define` is only allowed at the top level.

@@ -96,7 +96,7 @@ Time and memory don't follow the number of models. They follow the number of cho
 
 | Table | What's in it | Bytes |
 |-|-|-|
-| Uses | each name that a subtree tests, under each label | 32, and the name |
+| Uses | each name that's tested in a subtree, under each label, or under a choice that's still being read | 32, and the name |
 | Pending | a condition, under each label | 3 times its price |
 | | each choice that answers have rewritten | 128, 32 for each alternative, 8 for each choice directly under those, and twice its condition |
 | | each choice, written or rewritten | the names that tie it, or what's under it, to other choices |
@@ -107,7 +107,9 @@ A name's price is 24 and its length in bytes. A condition's is 16 and two names 
 
 That allows, say, 19 faults in the nested shape above, one condition on 2,400 choices, or a chain of 17,000. A refusal usually comes within seconds, though a long chain takes a minute.
 
-`top` keeps weights in what's left of the diagram's table, and takes longer if they don't fit. A choice that no condition touches costs nothing, so independent choices are never refused. Each still takes about 1.5 KB. So a command stays under 2 GB, unless the tree has several hundred thousand choices with its subtrees put in place.
+`top` keeps weights in what's left of the diagram's table, and takes longer if they don't fit.
+
+A choice that no condition touches costs nothing, so independent choices are never refused. Each still takes about 1.5 KB. So a command stays under 2 GB, unless the tree has several hundred thousand choices with its subtrees put in place.
 
 ## What's proved, and what's tested
 

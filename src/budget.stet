@@ -36,7 +36,9 @@ pub fn Budget.spend(edit self, table: Table, bytes: Int, site: Site) {
   @left[Int(table)] -= bytes
 }
 
-// A name that a subtree asks about, in the record of its use.
+pub fn Budget.refund(edit self, table: Table, bytes: Int) { @left[Int(table)] += bytes }
+
+// A name that's asked about in a subtree, or under a choice that's still being put in place.
 pub fn asked_price(name: Str) -> Int { 32 + name_price(name) }
 
 pub fn group_price(choices: Size) -> Int { 64 + 4 * choices }

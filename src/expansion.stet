@@ -109,13 +109,17 @@ fn Expander.block(edit self, items: [Item], subtree: Size?, prefix: Str, level: 
 
 fn Expander.choice(edit self, choice: Choice, subtree: Size?, prefix: Str, level: Int) -> Block {
   name = "{prefix}{choice.name}"
-  var nested = Block {}, bodies = List<List<SiteId>>()
+  var nested = Block {}, bodies = List<List<SiteId>>(), held = 0
   for alternative in choice.alternatives {
     body = @block(alternative.items, subtree, prefix, level + 1)
+    known = nested.asked.size
     nested.add_names(body)
+    held += @charge_asked(nested, known)
     if not body.sites.is_empty() { nested.levels = max(nested.levels, body.levels + 1) }
     bodies.push(body.sites)
   }
+
+  @budget.refund(:uses, held)
 
   // On a path, the condition comes first, then the choice, and then what's nested.
   condition = choice.condition.in_full(prefix)
@@ -161,13 +165,18 @@ fn Expander.use(edit self, use: Use, prefix: Str, level: Int) -> Block {
   }
 
   block.levels += 1
-  if block.asker is some(asker) {
-    price = block.asked.map((name, _) => asked_price(name)).sum()
-    @budget.spend(:uses, price, @expansion.sites[asker])
-  }
-
+  _ = @charge_asked(block, 0)
   @used[key] = block
   block
+}
+
+// Charges for the names that a block asks about, from the one at `first` on, and returns the price.
+fn Expander.charge_asked(edit self, block: Block, first: Size) -> Int {
+  asker = block.asker else return 0
+  var price = 0
+  for at in first..block.asked.size { price += asked_price(block.asked.key_at(at)) }
+  @budget.spend(:uses, price, @expansion.sites[asker])
+  price
 }
 
 // Fails unless `next`, which is written at `offset`, may follow this block on a path.
