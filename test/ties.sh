@@ -20,6 +20,15 @@ one_condition 2000 > tree
 run check tree
 [ "$(cat out)" = ok ]
 
+echo "every command gives the same refusal"
+labeled 20000 > tree
+refused 'n[0-9]*/s' check tree
+mv err expected
+for command in 'count tree' 'show tree 1' 'list tree' 'top tree' 'prune tree f1=x'; do
+  refused 'n[0-9]*/s' $command
+  cmp err expected
+done
+
 echo "prune doesn't print a tree that's too tied to be read again"
 held_open 14 > tree
 run check tree
