@@ -15,7 +15,7 @@ pub type Refusal = no_such_choice | no_such_alternative | only_alternative | unr
 // `diagram` is the tree's, and was built under `limit`. The result keeps the tree's subtrees, and
 // has a second copy of one if its uses now differ.
 pub fn prune(tree: Tree, take diagram: Diagram, removed: Pick, limit: Int = budget.limit) -> Tree {
-  (pruned, has_new_ties) = without(tree, diagram, removed)
+  (pruned, has_new_ties) = without(tree, diagram, removed, limit)
 
   // Fewer choices can be harder to count, and only counting them tells.
   if has_new_ties {
@@ -28,7 +28,7 @@ pub fn prune(tree: Tree, take diagram: Diagram, removed: Pick, limit: Int = budg
 }
 
 // Also returns whether the ties differ. This takes the diagram, to free it before another is built.
-fn without(tree: Tree, take diagram: Diagram, removed: Pick) -> (Tree, Bool) {
+fn without(tree: Tree, take diagram: Diagram, removed: Pick, limit: Int) -> (Tree, Bool) {
   named = diagram.expansion.sites.filter(site => site.name == removed.choice)
   if named.is_empty() { fail Refusal.no_such_choice }
   if not named.any(site => site.alternatives.has(removed.alternative)) {
@@ -51,8 +51,8 @@ fn without(tree: Tree, take diagram: Diagram, removed: Pick) -> (Tree, Bool) {
   // on which subtrees were copied, so it only shows in the result.
   loop {
     pruned = pruner.pruned_tree()
-    var budget = Budget()
-    expansion = expand(pruned, edit budget) catch _ { panic("pruning adds no name and no test") }
+    var budget = Budget(limit)
+    expansion = expand(pruned, edit budget) catch e { fail Refusal.unreadable(e.message) }
     strays = stray_tests(expansion)
     if strays.is_empty() {
       return (pruned, not has_same_ties(diagram.expansion, expansion))

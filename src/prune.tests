@@ -189,16 +189,32 @@ test "a tree that's at the limit is pruned just if the rest is within it" (seed:
   sample = reference.valid_sample(seed)
   picks = picks_in(sample)
   (choice, some(alternative)) = picks[which % picks.size].cut('=') else panic("not a pick")
-  (tree, removed) = (parser.parse(sample.text()), Pick { choice, alternative })
-  rest = prune(tree, Diagram(tree), removed) catch Refusal(refusal) {
+  _ = is_rest_within_limit(sample.text(), Pick { choice, alternative }) catch Refusal(refusal) {
     expect refusal == :only_alternative
     return
   }
+}
 
-  limit = least_limit(tree)
-  if least_limit(parser.parse(rest.notation())) <= limit {
+test "the rest may be harder to count than the whole" {
+  faults = List.filled_by(5, at => "choice f{at} [x: 0.5, y: 0.5]").join(" ")
+  slips = List.filled_by(5, at => "choice s{at} when z = r or f{at} = x [x: 1]").join(" ")
+  tests = List.filled_by(5, at => "s{at} = x or").join(" ")
+  text = "{faults} choice z [r: 0.5, other: 0.5] {slips} choice last when {tests} z = other [x: 1]"
+  expect not is_rest_within_limit(text, Pick { choice: "z", alternative: "r" })
+  expect is_rest_within_limit(text, Pick { choice: "f0", alternative: "x" })
+}
+
+// Prunes a tree under the least limit that it's counted in, and checks that it's refused just if
+// it has to be.
+fn is_rest_within_limit(text: Str, removed: Pick) -> Bool {
+  tree = parser.parse(text)
+  (rest, limit) = (prune(tree, Diagram(tree), removed), least_limit(tree))
+  is_within = least_limit(parser.parse(rest.notation())) <= limit
+  if is_within {
     expect prune(tree, Diagram(tree, limit), removed, limit).notation() == rest.notation()
   } else {
     expect prune(tree, Diagram(tree, limit), removed, limit) fails Refusal(:unreadable(_))
   }
+
+  is_within
 }
