@@ -1,9 +1,7 @@
 # Notes
 
 ## Open questions
-SPEC.md is a brief, so the notation and the commands are ours. The owner may want these otherwise:
-- Should `not a = x` be refused in a choice that's nested under `a`'s own alternative `y`? The test can never be true there. It's accepted, since "another branch" is defined by where the choice `a` is, and that isn't under any alternative of itself.
-- Should sheer size be limited too? Only ties are, since a large tree of independent choices has to be answered. So a million choices take 1.4 GB, and 30 subtrees that each use the one before under two labels can still use up the memory.
+None.
 
 ## Rules that must always hold
 1. The weights at every choice add up to exactly one, in a tree that's read and in a tree that's printed. Nothing is rounded.
@@ -12,8 +10,12 @@ SPEC.md is a brief, so the notation and the commands are ours. The owner may wan
 4. No model that's left out of the heaviest few is heavier than one that's shown.
 5. Removing an alternative removes just the models that took it, and preserves the ratios among its remaining siblings. Whatever `prune` prints can be read again, and has just the models that are left.
 6. A condition that names something missing, or a choice that's made later, is refused, and never silently taken as false.
-7. A test that only another branch could make true is never silently accepted. In a subtree, it's refused just if that's so at every use.
+7. A test that only another branch could make true is never silently accepted, and `prune` never prints one. That includes `a = x` under another of `a`'s own alternatives. In a subtree, it's refused just if it's in another branch, in either sense, at every use.
 8. However its conditions tie its choices, a tree is either answered exactly or refused with a reason, before its ties have taken 2 GB. That depends on the tree alone, so it always fares the same.
+9. In a sample, each alternative of every choice is taken by its weight times the number of draws that the choice applies to, rounded up or down.
+10. Every draw is a complete model, under the number that `show` gives it, and the shares add up to exactly one.
+11. The same tree, N and seed always give the same sample, by the rule in README.md, and the tally counts that very sample.
+12. A sample takes no time that follows the number of models. One that wouldn't fit in 2 GB prints nothing and exits with 2.
 
 ## Other rules
 - A weight of 0 is refused, and so are weights that only nearly add up to one, such as 0.333 three times. Write 1/3.
@@ -28,6 +30,9 @@ SPEC.md is a brief, so the notation and the commands are ours. The owner may wan
 - Pruning changes no weights but the siblings'. It's refused if any choice that applies would be left with no alternative, or if the tree that's left would be over the limit on ties. Both exit with 2.
 - Pruning also drops a subtree's choice from a labeled use where it never applied, which may copy the subtree.
 - A subtree that pruning copies is judged by its own uses, so the copy may lose a test that the other keeps.
+- Sheer size isn't limited, only ties are. So 30 subtrees that each use the one before under two labels can use up the memory.
+- In a sample, choices of one full name in different branches are each balanced over their own draws, even if they're uses of one subtree.
+- N and SEED may be given with leading zeros, which aren't hashed.
 - A rounded weight has six significant digits, and a tie goes to the even one.
 - Models are numbered afresh in a pruned tree.
 - Names are case-sensitive, and compared byte for byte. The input is UTF-8, and may start with a byte-order mark.
