@@ -45,7 +45,7 @@ This is examples/basin.tree:
 
 Every command checks the tree first. It refuses a condition that names a missing choice or alternative, that looks ahead to a later choice, or that no path can meet.
 
-It also refuses a test `a = x`, even inside `not`, `and` or `or`, if every choice `a` that offers `x` is in another branch. That means that it and the testing choice are nested under different alternatives of one choice, whatever any `when` says. A test in a subtree is refused only if that's so at every use, so one subtree can serve several branches. A test that comes after the branches have joined again is fine.
+It also refuses a test `a = x`, even inside `not`, `and` or `or`, if every choice `a` that offers `x` is in another branch. That means that it and the testing choice are nested under different alternatives of one choice, whatever any `when` says. The test is in another branch too if its own choice is nested under another of `a`'s alternatives. A test in a subtree is refused only if it's in another branch, in either sense, at every use, so one subtree can serve several branches. A test that comes after the branches have joined again is fine.
 
 ## The commands
 

@@ -28,7 +28,7 @@ pub fn stray_tests(expansion: Expansion) -> List<Test> {
   nesting = Nesting(expansion)
   var across = List<Test>(), met = Set<Written>()
   for pick, subject in subjects {
-    var search = Search(nesting, subject.offerers)
+    var search = Search(nesting, subject.under)
     for (site, position) in subject.askers {
       if search.is_offered_before(site) {
         met.add(Written(expansion.sites[site], position))
@@ -48,8 +48,8 @@ fn Written.new(site: Site, position: Size) -> Written {
   Written { subtree: site.subtree, offset: site.origin.offset, position }
 }
 
-// The sites that offer an alternative, and those that ask about it, with the position of the test.
-type Subject { offerers: List<SiteId> = [], askers: List<(SiteId, Size)> = [] }
+// The rows under an alternative, and the sites that ask about it, with the position of the test.
+type Subject { under: List<Row> = [], askers: List<(SiteId, Size)> = [] }
 
 fn subjects_of(sites: [Site]) -> Map<Pick, Subject> {
   var subjects = Map<Pick, Subject>()
@@ -62,7 +62,7 @@ fn subjects_of(sites: [Site]) -> Map<Pick, Subject> {
   for at, site in sites {
     for position in 0..site.alternatives.size {
       if edit subjects.get(site.pick(position)) is some(subject) {
-        subject.offerers.push(SiteId(at))
+        subject.under.push(Row { owner: SiteId(at), position })
       }
     }
   }
@@ -91,18 +91,19 @@ fn Nesting.new(expansion: Expansion) -> Nesting {
 // Looks for one alternative.
 type Search {
   nesting: read Nesting,
-  offerers: Set<SiteId>,
+  under: Set<Row>,
   holders: Map<Row, SiteId>,  // the one site of a row that offers it, or has it nested inside
   done: Map<SiteId, Bool> = Map(),
 }
 
-fn Search.new(nesting: Nesting, offerers: [SiteId]) -> Search {
+fn Search.new(nesting: Nesting, under: [Row]) -> Search {
+  offerers = under.filter_map(row => row.owner)
   var holders = Map<Row, SiteId>()
   for id in graph.reachable(offerers, id => nesting.rows[id].filter_map(row => row.owner)) {
     for row in nesting.rows[id] { holders[row] = id }
   }
 
-  Search { nesting, offerers: Set.of(offerers), holders }
+  Search { nesting, under: Set.of(under), holders }
 }
 
 // Whether some use of a site has the alternative around it, or in a choice beside it or beside one
@@ -112,7 +113,8 @@ fn Search.is_offered_before(edit self, id: SiteId) -> Bool {
 
   answer = @nesting.rows[id].any(row => {
     (@holders.get(row) is some(holder) and holder != id)
-      or (row.owner is some(owner) and (@offerers.has(owner) or @is_offered_before(owner)))
+      or @under.has(row)
+      or (row.owner is some(owner) and @is_offered_before(owner))
   })
 
   @done[id] = answer

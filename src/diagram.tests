@@ -65,7 +65,7 @@ test "a choice that no path reaches is refused" {
 test "a test of a choice under a sibling alternative, earlier or later, is refused" {
   (asker, asked) = ("x: 0.5 [choice c when not b = x {halves}]", "y: 0.5 [choice b {halves}]")
   tree = each("choice a [{asker} {asked}]", "choice a [{asked} {asker}]")
-  condition = each("b = x", "not b = x", "a = x or b = x", "a = x and not (a = y or b = x)")
+  condition = each("b = x", "not b = x", "a = x or b = x", "a = x and not (not a = x or b = x)")
   expect count(tree.replace("not b = x", condition)) fails Mistake { offset, message }
     and offset == tree.find_bytes("choice c")
     and message == "c depends on b=x, but only another branch offers that"
@@ -80,8 +80,25 @@ test "a subtree's test is refused only if it's in another branch at every use" {
   expect count(tree.replace("[{first}]", "[{first} use s as r]")) fails Mistake { offset: 10, .. }
 }
 
-test "a test of a choice that it's nested in, or that only a condition rules out, is accepted" {
-  expect "{count("choice a [x: 0.5, y: 0.5 [choice c when not a = x {halves}]]")}" == "3"
+test "a test under another of its choice's own alternatives is refused, however deep" {
+  condition = each("a = x", "not a = x", "a = y or a = x")
+  asker = "choice c when {condition} {halves}"
+  tree = "choice a [x: 0.5, y: 0.5 [{each(asker, "choice b [p: 1 [{asker}]]")}]]"
+  expect count(tree) fails Mistake { offset, message }
+    and offset == tree.find_bytes("choice c")
+    and message == "c depends on a=x, but only another branch offers that"
+}
+
+test "a subtree's test is refused if each use is in another branch, in one sense or the other" {
+  subtree = "define s [choice c when not /a = x {halves}]"
+  tree = "{subtree} choice top [p: 0.5 [use s], q: 0.5 [choice a [x: 0.5, y: 0.5 [use s]]]]"
+  expect count(tree) fails Mistake { offset: 10, message } and message.contains("another branch")
+  expect "{count(tree.replace("a [x: 0.5,", "a [x: 0.5 [use s],"))}" == "5"
+  expect "{count("{tree} use s as last")}" == "9"
+}
+
+test "a test of the alternative that it's under, or that only a condition rules out, is accepted" {
+  expect "{count("choice a [x: 0.5, y: 0.5 [choice c when a = y {halves}]]")}" == "3"
   two = "choice a {halves} choice b when a = x {halves}"
   expect "{count("{two} choice c when a = y and not b = x {halves}")}" == "4"
 }

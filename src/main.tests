@@ -56,8 +56,19 @@ test "a test that only another branch could make true is refused" with scenarios
     ]
     """
 
+  own_choice = """
+    choice source [
+      faults: 0.6 [
+        choice mmax when not source = smoothed [7.0: 0.5, 7.5: 0.5]
+      ]
+      smoothed: 0.4
+    ]
+    """
+
   reason = "but only another branch offers that"
   with_tool(() => {
+    expect run_command("check -", input: own_choice)
+      == refused(1, "<stdin>:3:5: mmax depends on source=smoothed, {reason}")
     expect run_command("check -", input: slip)
       == refused(1, "<stdin>:4:5: mmax depends on kernel=fixed, {reason}")
     expect run_command("count -", input: same_name)

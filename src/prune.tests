@@ -67,6 +67,13 @@ test "a test is dropped once only another branch has its alternative" {
   ) == "choice a [ x: 0.5 [ choice m [ p: 1 ] choice c when m = p [ x: 1 ] ] {other}"
 }
 
+test "a test is dropped once it's only under its alternative's siblings" {
+  subtree = "define s [choice c when not a = x [p: 1]]"
+  uses = "choice a [x: 0.5 [choice b [p: 0.5, q: 0.5 [use s]]], y: 0.5 [use s]]"
+  expect pruned("{subtree} {uses}", "b=q")
+    == "define s [ choice c [ p: 1 ] ] choice a [ x: 0.5 [ choice b [ p: 1 ] ] y: 0.5 [ use s ] ]"
+}
+
 test "a copy loses a test that's in another branch at all of its own uses" {
   subtree = "define s [ choice c when not /k = p [ p: 0.5 q: 0.5 ] ]"
   uses = "choice a [ x: 0.5 [ use s as n ] y: 0.5 [ choice k [ p: 0.5 q: 0.5 ] use s as e ] ]"

@@ -172,14 +172,25 @@ pub fn Sample.flaws(self) -> List<Flaw> {
   })
 }
 
-// Whether the choices with this name and arm are all under alternatives that `spot` isn't.
+// Whether the choices with this name and arm are all under alternatives that `spot` isn't, or it's
+// under another arm of one itself.
 fn is_across(spots: [Spot], spot: Spot, name: Str, arm: Str) -> Bool {
   spots.all(other => other.name != name or not other.arms.has(arm) or are_apart(spot, other))
+    or is_under_sibling(spots, spot, name, arm)
+}
+
+fn is_under_sibling(spots: [Spot], spot: Spot, name: Str, arm: Str) -> Bool {
+  spot.route.any(((fork, taken)) => spots[fork].name == name and taken != arm)
 }
 
 fn Sample.asks_across(self) -> Bool {
   spots = @spots()
   spots.any(spot => spot.asks.any(((name, arm)) => is_across(spots, spot, name, arm)))
+}
+
+fn Sample.asks_for_sibling(self) -> Bool {
+  spots = @spots()
+  spots.any(spot => spot.asks.any(((name, arm)) => is_under_sibling(spots, spot, name, arm)))
 }
 
 // Leaves out the subtrees that aren't used.
@@ -250,10 +261,10 @@ pub fn valid_sample(seed: u32) -> Sample {
   any_sample(next)
 }
 
-// Three branches that may each choose k, and then use a subtree that tests it. So the test is often
-// in another branch at some uses, and not at others.
+// Three branches that may each choose k, and then use a subtree that tests it, or the branch. So
+// the test is often in another branch at some uses, and not at others.
 fn Maker.branching_sample(edit self) -> Sample {
-  tested: Seen = [("/k", "x"), ("/k", "z"), ("m", "x"), ("m", "y")]
+  tested: Seen = [("/k", "x"), ("/k", "z"), ("m", "x"), ("m", "y"), ("/root", "y")]
   when = Test.either(@condition(tested, 1), @condition(tested, 1))
   inner: List<Step> = [@fork("m", none, [[], []]), @fork("b", when, [[]])]
   outer: List<Step> = [@fork("o", none, [[:use(0, none)], []])]
@@ -408,6 +419,7 @@ test "the samples vary" {
   samples = List.filled_by(100, seed => valid_sample(u32(seed)))
   expect samples.count(sample => sample.outcomes().size >= 20) >= 20
   expect samples.count(sample => sample.asks_across()) >= 10
+  expect samples.count(sample => sample.asks_for_sibling()) >= 5
   for word in [" as ", "/root", " and ", " or ", "not "] {
     expect samples.count(sample => sample.text().contains(word)) >= 10
   }
