@@ -91,6 +91,23 @@ pub fn numbered(diagram: Diagram, number: Nat) -> Model? {
   walk.finish()
 }
 
+// Returns the model that takes the alternative at each of `positions` in turn.
+pub fn taking(diagram: Diagram, positions: [u32]) -> Model {
+  claim is_model(diagram.expansion, result.decisions)
+  claim number_of(diagram, result.decisions) == result.number.value()
+
+  var walk = Walk(diagram)
+  for position in positions {
+    invariant identical(walk.diagram, diagram)
+
+    fork = walk.next_fork() else panic("each position is for a choice that applies")
+    walk.turn(fork, position)
+  }
+
+  if walk.next_fork() is not none { panic("each choice that applies has a position") }
+  walk.finish()
+}
+
 // The harm to rule out: that a model is listed twice, or that two of them answer to one number.
 pub proof fn each_model_has_its_own_number(diagram: Diagram, a: [Decision], b: [Decision]) {
   require is_model(diagram.expansion, a) and is_model(diagram.expansion, b)

@@ -1,6 +1,8 @@
 // Random trees, and their models found the slow way, by following every path. This shares nothing
 // with the program.
+import big { Nat }
 import random
+import sha256
 
 type Test = took(Text, Text) | denial(Test) | both(Test, Test) | either(Test, Test)
 type Step = choice(Fork) | use(Int, Text?)
@@ -66,7 +68,16 @@ fn passes(when: Test, prefix: Str, picks: [Text]) -> Bool {
 
 // A written choice, at one use of its subtree. `route` has the spot and the alternative of each
 // choice that it's nested in.
-type Spot { id: Int, name: Text, arms: List<Text>, asks: Seen, route: List<(Int, Text)> }
+type Spot {
+  id: Int,
+  prefix: Text,
+  name: Text,
+  when: Test?,
+  arms: List<Text>,
+  shares: List<Int>,
+  asks: Seen,
+  route: List<(Int, Text)>,
+}
 
 // Returns the tree with every subtree written out, from the top of the file down.
 fn Sample.spots(self) -> List<Spot> {
@@ -90,8 +101,11 @@ fn Sample.add_spots(
         at = spots.size
         spots.push(Spot {
           id: fork.id,
+          prefix,
           name: "{prefix}{fork.name}",
+          when: fork.when,
           arms: fork.arms.map(arm => arm.name),
+          shares: fork.arms.map(arm => arm.share),
           asks: if fork.when is some(when) { asked(when, prefix) } else { [] },
           route,
         })
@@ -111,6 +125,52 @@ fn asked(when: Test, prefix: Str) -> Seen {
     :denial(a) => asked(a, prefix)
     :both(a, b) | :either(a, b) => asked(a, prefix) + asked(b, prefix)
   }
+}
+
+// Returns the picks of each of `size` draws, by the rule as README.md words it.
+pub fn Sample.draws(self, size: Int, seed: u32) -> List<List<Text>> {
+  spots = @spots()
+  var draws = List.filled(size, List<Text>())
+  for spot in spots {
+    numbers = List
+      .filled_by(size, at => at + 1)
+      .filter(number => applies(spots, spot, draws[number - 1]))
+      .sorted_by(number => hashed(seed, number, spot.name).decimal().pad_start(78, '0'))
+    for place, number in numbers {
+      // Both sides are multiplied by 2^256, the number of draws and the total of the shares.
+      point = nat(place).shl(256).add(hashed(seed, 0, spot.name)).mul(nat(spot.shares.sum()))
+      var at = 0
+      while nat(spot.shares[..=at].sum() * numbers.size).shl(256).compare(point) <= 0 { at += 1 }
+      draws[number - 1].push("{spot.name}={spot.arms[at]}")
+    }
+  }
+
+  draws
+}
+
+fn nat(number: Int) -> Nat { Nat.from_u64(u64(number)) }
+
+fn hashed(seed: u32, number: Int, name: Str) -> Nat {
+  Nat.from_bytes(sha256.sha256("{seed}:{number}:{name}"))
+}
+
+fn applies(spots: [Spot], spot: Spot, picks: [Text]) -> Bool {
+  spot.route.all(((fork, arm)) => picks.has("{spots[fork].name}={arm}"))
+    and (spot.when.map(when => passes(when, spot.prefix, picks)) else true)
+}
+
+// Whether each arm is taken by its weight times the draws that its choice applies to, rounded.
+pub fn Sample.is_balanced(self, draws: [List<Text>]) -> Bool {
+  spots = @spots()
+  spots.all(spot => {
+    (reached, total) = (draws.filter(picks => applies(spots, spot, picks)), spot.shares.sum())
+    for at, arm in spot.arms {
+      taken = reached.count(picks => picks.has("{spot.name}={arm}"))
+      if (taken * total - spot.shares[at] * reached.size).abs() >= total { return false }
+    }
+
+    true
+  })
 }
 
 // No path has both, if they're under different alternatives of one choice.

@@ -1,0 +1,50 @@
+import ./parser
+import ./reference
+
+// Returns the number and the picks of every draw, in order of number.
+fn draws_of(text: Str, size: DrawCount, seed: u32) -> List<(Nat, List<Text>)> {
+  diagram = Diagram(parser.parse(text))
+  sample = Sample(diagram, size, seed)
+  sample.drawn().flat_map(drawn => {
+    model = sample.model(drawn)
+    List.filled(drawn.times, (model.number, model.decisions.map(decision => "{decision.pick}")))
+  })
+}
+
+test "a sample is the one that the rule gives, under the models' own numbers" (
+  shape: u32,
+  extra: u8,
+  seed: u32,
+) {
+  tree = reference.valid_sample(shape)
+  (size, models) = (extra % 100 + 1, tree.outcomes().map(outcome => copy outcome.picks))
+  positions = tree.draws(size, seed).map(picks => models.find(picks) else panic("not a model"))
+  expect draws_of(tree.text(), size, seed)
+    == positions.sorted().map(at => (Nat.from_u64(u64(at + 1)), models[at]))
+}
+
+test "every choice is balanced" (shape: u32, extra: u8, seed: u32) {
+  tree = reference.valid_sample(shape)
+  draws = draws_of(tree.text(), Int(extra) + 1, seed).map(draw => copy draw.1)
+  expect draws.size == Int(extra) + 1
+  expect tree.is_balanced(draws)
+}
+
+test "each of 400 faults has a cascade in just 30 of 100 draws" {
+  uses = List.filled_by(400, at => "use fault as f{at}").join(" ")
+  draws = draws_of("define fault [choice rupture [segmented: 0.7, cascade: 0.3]] {uses}", 100, 1)
+  for at in 0..400 {
+    expect draws.count(draw => draw.1[at].ends_with("cascade")) == 30
+  }
+}
+
+test "subtrees that share subtrees aren't written out" {
+  levels = List.filled_by(100, at => {
+    "define s{at + 1} [choice c{at} [x: 0.5 [use s{at}], y: 0.5 [use s{at}]]]"
+  })
+
+  draws = draws_of("define s0 [choice last [x: 1]] {levels.join(" ")} use s100", 64, 1)
+
+  // Each use is balanced by itself, so the first six choices part all the draws.
+  expect Set.of(draws.map(draw => draw.1[..6].join(" "))).size == 64
+}
