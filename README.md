@@ -1,6 +1,6 @@
 # logictree
 
-Reads an earthquake logic tree, and counts, lists and prunes the complete models that it describes. All its arithmetic is exact, and counts may be of any size.
+Reads an earthquake logic tree, and counts, lists, samples and prunes the complete models that it describes. All its arithmetic is exact, and counts may be of any size.
 
 Build it with `stet build`, which writes `tmp/main`. The examples call it `logictree`:
 
@@ -58,6 +58,7 @@ It also refuses a test `a = x`, even inside `not`, `and` or `or`, if every choic
 | `show FILE NUMBER` | one model. They're numbered from 1, with the first choice changing most slowly |
 | `list FILE [--from NUMBER] [-n N]` | the models in order, as tab-separated rows |
 | `top FILE [-n N]` | the 10 heaviest, or N. A tie goes to the lower number |
+| `sample FILE -n N [--seed SEED]` | the models that N balanced draws give (see Samples) |
 | `prune FILE CHOICE=ALTERNATIVE` | the tree without that alternative, with its siblings scaled up |
 
     $ logictree count examples/basin.tree
@@ -83,6 +84,23 @@ It also refuses a test `a = x`, even inside `not`, `and` or `or`, if every choic
 `prune` takes a choice's full name, and removes the alternative in every branch that has it. It also drops the choices that no longer apply, and takes a test as false if its alternative is gone, or is now only in another branch. If the uses of a subtree come to differ, it prints a copy, such as `fault_2`. In a rare tree, what's left would be too tied to count (see Size), and then it's refused. To find that out, `prune` counts what's left whenever it has dropped a choice or a test from a tree with conditions, which can double its time. It never changes FILE, and its output has no comments.
 
 The exit code is 1 for a mistake in the tree, which is reported as `FILE:LINE:COLUMN: what's wrong`. It's 2 for a wrong command line, a file that can't be read, or a model or alternative that can't be shown or removed. It's 101 if the output couldn't be written.
+
+## Samples
+
+`sample` draws N models, from 1 to 1,000,000, which may be more than the tree has. At every choice, each alternative is taken by its weight times the number of draws that the choice applies to, rounded up or down. SEED is from 0 to 4294967295, and is 1 if it's left out.
+
+    $ logictree sample examples/basin.tree -n 10 | head -n 3
+    model	draws	share	choices
+    3	2	0.2	source=faults north/rupture=segmented south/rupture=segmented ground_motion=BSSA14
+    5	1	0.1	source=faults north/rupture=segmented south/rupture=segmented ground_motion=CB14 basin=deep
+
+Each model that was drawn has one row, in order of number. `draws` is how often it was drawn, and `share` is that divided by N, exactly. The share is the weight to give that model in a run.
+
+The same tree, N and seed always give the same sample, by this rule:
+1. The draws are numbered 1 to N. `H(K, NAME)` is the SHA-256 of the UTF-8 text `SEED:K:NAME`, such as `1:7:north/mmax`, read as a big-endian number. SEED and K are in decimal, without leading zeros, and NAME is a choice's full name.
+2. Go through the choices from the top, with subtrees put in place, so that each use of a subtree has choices of its own. At each, take just the M draws that it applies to, given what they've taken so far.
+3. Sort those by `H(draw's number, NAME)`, lowest first, and a tie by their numbers.
+4. The one at position J, from 0, gets the point `(J + H(0, NAME) / 2^256) / M`. It takes the first alternative at which the running total of the weights is greater than that point. Nothing is rounded.
 
 ## Size
 

@@ -12,16 +12,18 @@ import ./models
 import ./parser
 import ./prune
 import ./report
+import ./sampling { DrawCount, Sample }
 import ./tree { Mistake, Tree }
 
-// Counts, lists and prunes the models of an earthquake logic tree. FILE may be - for standard
-// input.
+// Counts, lists, samples and prunes the models of an earthquake logic tree. FILE may be - for
+// standard input.
 type Command =
   | check(file: cli.FileOrDash)                     // check a tree's weights and conditions
   | count(file: cli.FileOrDash)                     // count the complete models
   | show(file: cli.FileOrDash, number: Text)        // print one model, by its number from 1
   | list(file: cli.FileOrDash, Listing)             // print the models in order
   | top(file: cli.FileOrDash, Ranking)              // print the heaviest models
+  | sample(file: cli.FileOrDash, Drawing)           // print a balanced sample of the models
   | prune(file: cli.FileOrDash, alternative: Text)  // print the tree without CHOICE=ALTERNATIVE
 
 data Listing {
@@ -33,11 +35,17 @@ data Ranking {
   limit: Limit = 10,  // how many to print
 }
 
+data Drawing {
+  size: DrawCount,  // how many draws to make
+  seed: u32 = 1,    // the same seed gives the same sample
+}
+
 type Limit = Int where it >= 1, "has to be 1 or more"
 
 Command is cli.Cli
 Listing is cli.Cli { from as "--from NUMBER", limit as "-n --limit N" }
 Ranking is cli.Cli { limit as "-n --limit N" }
+Drawing is cli.Cli { size as "-n N", seed as "--seed SEED" }
 
 fn Command.file(self) -> cli.FileOrDash {
   match self {
@@ -46,6 +54,7 @@ fn Command.file(self) -> cli.FileOrDash {
       | :show(file, _)
       | :list(file, _)
       | :top(file, _)
+      | :sample(file, _)
       | :prune(file, _) => file
   }
 }
@@ -72,6 +81,14 @@ fn list_models(diagram: Diagram, listing: Listing, print: fn([u8]) fails io.Erro
     printed += 1
     if listing.limit == printed { return }
     model = models.numbered(diagram, model.number.add(Nat.from_u64(1))) else return
+  }
+}
+
+fn print_sample(diagram: Diagram, drawing: Drawing, print: fn([u8]) fails io.Error) {
+  sample = Sample(diagram, drawing.size, drawing.seed)
+  print(report.sample_heading)
+  for drawn in sample.drawn() {
+    print(report.sample_row(sample.model(drawn), drawn.times, sample.size))
   }
 }
 
@@ -104,6 +121,7 @@ fn run(command: Command, text: Str, print: fn([u8]) fails io.Error) {
       print(report.table_heading)
       heaviest.each_heaviest(diagram, ranking.limit, model => print(report.table_row(model)))
     }
+    :sample(_, drawing) => print_sample(diagram, drawing, print)
     :prune(_, alternative) => print(pruned(tree, diagram, alternative).notation())
   }
 }

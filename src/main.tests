@@ -295,3 +295,93 @@ test "it doesn't matter how each line ends" (seed: u32, ends: [LineEnd; 4]) with
     expect run_command("list -", input: input) == run_command("list -", input: plain)
   })
 }
+
+// Returns the lines that were printed, with a space for each tab.
+fn spaced(result: CommandResult) -> List<Text> {
+  expect result.exit_code == 0 and result.stderr == ""
+  result.stdout.lines().map(line => line.replace("\t", " "))
+}
+
+test "sample prints each model that was drawn, with its share" with scenarios {
+  regions = """
+    choice région [stable: 1/3, active: 2/3]
+    choice gmm when région = active [A: 0.25, B: 0.75]
+    """
+
+  with_tool(() => {
+    expect run_command("sample - -n 7 --seed 0", input: regions) == printed("""
+      model\tdraws\tshare\tchoices
+      1\t3\t3/7\trégion=stable
+      2\t1\t1/7\trégion=active gmm=A
+      3\t3\t3/7\trégion=active gmm=B
+
+      """)
+    expect spaced(run_command("sample - -n 10", input: basin)) == [
+      "model draws share choices",
+      "3 2 0.2 source=faults north/rupture=segmented south/rupture=segmented ground_motion=BSSA14",
+      "5 1 0.1 source=faults north/rupture=segmented south/rupture=segmented "
+        + "ground_motion=CB14 basin=deep",
+      "12 1 0.1 source=faults north/rupture=segmented south/rupture=cascade south/mmax=7.8 "
+        + "ground_motion=ASK14 basin=deep",
+      "23 1 0.1 source=faults north/rupture=cascade north/mmax=7.5 south/rupture=segmented "
+        + "ground_motion=BSSA14",
+      "41 1 0.1 source=faults north/rupture=cascade north/mmax=7.8 south/rupture=segmented "
+        + "ground_motion=ASK14 basin=shallow",
+      "81 1 0.1 source=smoothed kernel=fixed ground_motion=ASK14",
+      "83 1 0.1 source=smoothed kernel=fixed ground_motion=CB14",
+      "85 1 0.1 source=smoothed kernel=adaptive ground_motion=BSSA14",
+      "86 1 0.1 source=smoothed kernel=adaptive ground_motion=CB14",
+    ]
+  })
+}
+
+fn forty_faults() -> Text {
+  uses = List.filled_by(40, at => "use fault as f{at + 1}").join("\n")
+  """
+    define fault [
+      choice rupture [segmented: 0.7, cascade: 0.3]
+      choice mmax when rupture = cascade and /deformation = geologic [7.5: 0.25, 7.8: 0.75]
+    ]
+    choice deformation [geologic: 0.4, geodetic: 0.6]
+    {uses}
+    """
+}
+
+test "a sample of 10^19 models has the numbers and choices that list gives them" with scenarios {
+  input = forty_faults()
+  numbers = ["138359688066801379", "300548215763189713", "12157665605088053352"]
+  with_tool(() => {
+    expect spaced(run_command("sample - -n 3 --seed 2027", input: input))[1..]
+      == numbers.map(number => {
+        listed = run_command("list - --from {number} -n 1", input: input).stdout
+        "{number} 1 1/3 {listed.trim_end().split('\t').list()[6]}"
+      })
+  })
+}
+
+test "sample needs a number of draws, and a seed, that are in range" with scenarios {
+  options = each(
+    "",
+    "--seed 1",
+    "-n 0",
+    "-n -1",
+    "-n 1000001",
+    "-n 1.5",
+    "-n ten",
+    "-n 10 --seed 4294967296",
+    "-n 10 --seed -1",
+    "-n 10 --seed 1e3",
+  )
+
+  with_tool(() => {
+    expect run_command("sample small {options}") is CommandResult { exit_code: 2, stdout: "", .. }
+  })
+}
+
+test "sample checks the tree, and doesn't hash a seed's leading zeros" with scenarios {
+  with_tool(() => {
+    expect run_command("sample bad -n 1") == run_command("check bad")
+    expect spaced(run_command("sample - -n 010 --seed 007", input: basin))
+      == spaced(run_command("sample - -n 10 --seed 7", input: basin))
+  })
+}

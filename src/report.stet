@@ -1,6 +1,7 @@
 // How models are printed.
 
 import big { Nat }
+import ./fraction { Fraction }
 import ./models { Model }
 
 // One model, with a line for each choice that applies.
@@ -17,6 +18,15 @@ pub const table_heading = "model\tweight\texact\tchoices\n"
 
 pub fn table_row(model: Model) -> Text {
   weight = model.weight()
-  picks = model.decisions.map(decision => "{decision.pick}").join(" ")
-  "{model.number}\t{weight.rounded()}\t{weight}\t{picks}\n"
+  "{model.number}\t{weight.rounded()}\t{weight}\t{picks(model)}\n"
+}
+
+fn picks(model: Model) -> Text { model.decisions.map(decision => "{decision.pick}").join(" ") }
+
+pub const sample_heading = "model\tdraws\tshare\tchoices\n"
+
+// A model that was drawn so many `times`, in a sample of `size` draws.
+pub fn sample_row(model: Model, times: Size, size: Size) -> Text {
+  share = Fraction(Nat.from_u64(u64(times)), Nat.from_u64(u64(size)))
+  "{model.number}\t{times}\t{share}\t{picks(model)}\n"
 }
