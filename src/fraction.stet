@@ -34,6 +34,12 @@ pub proof fn equal_just_if_same_value(a: Fraction, b: Fraction) {
   }
 }
 
+pub fn Fraction.zero() -> Fraction {
+  claim result.is_ratio(0, 1)
+
+  Fraction(Nat.zero(), Nat.from_u64(1))
+}
+
 pub fn Fraction.one() -> Fraction {
   claim result.is_ratio(1, 1)
 
@@ -69,6 +75,21 @@ pub fn parse(text: Str) -> Fraction? {
 pub fn parse_whole(digits: Str) -> Nat? { Nat.parse_decimal(digits, system.no_limit) }
 
 fn power_of_ten(exponent: Size) -> Nat { Nat.from_u64(10).pow(exponent) }
+
+// Reducing a long fraction is slow, so this adds over the least common denominator.
+pub fn Fraction.plus(self, other: Fraction) -> Fraction {
+  claim result.is_ratio(
+    @numerator.value() * other.denominator.value() + other.numerator.value() * @denominator.value(),
+    @denominator.value() * other.denominator.value(),
+  )
+
+  if @numerator.is_zero() { return other }
+  ratio = Fraction(@denominator, other.denominator)
+  Fraction(
+    @numerator.mul(ratio.denominator).add(other.numerator.mul(ratio.numerator)),
+    @denominator.mul(ratio.denominator),
+  )
+}
 
 // Cancels before it multiplies, which is far quicker than reducing a long product afterward.
 pub fn Fraction.times(self, other: Fraction) -> Fraction {
@@ -152,8 +173,9 @@ const significant_digits = 6
 
 // Rounds a weight for people to read, as in 0.0333333 or 1.5e-12.
 pub fn Fraction.rounded(self) -> Text {
-  require not @numerator.is_zero() and @numerator.compare(@denominator) <= 0
+  require @numerator.compare(@denominator) <= 0
 
+  if @numerator.is_zero() { return "0" }
   var zeros = @denominator.decimal().size - @numerator.decimal().size
   if @numerator.mul(power_of_ten(zeros)).compare(@denominator) < 0 { zeros += 1 }
   places = zeros + significant_digits - 1

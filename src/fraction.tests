@@ -25,12 +25,14 @@ test "what's printed reads back the same" (top: u16, bottom: Positive) {
 }
 
 test "arithmetic agrees with small integers" (a: u16, b: Positive, c: Positive, d: Positive) {
+  expect ratio(a, b).plus(ratio(c, d)) == ratio(u64(a) * d + u64(c) * b, u64(b) * d)
   expect ratio(a, b).times(ratio(c, d)) == ratio(u64(a) * c, u64(b) * d)
   expect ratio(a, b).over(ratio(c, d)) == ratio(u64(a) * d, u64(b) * c)
   expect ratio(a, b).compare(ratio(c, d)) == (Int(a) * d - Int(c) * b).sign()
 }
 
 test "a weight is rounded to six digits, however small it is" {
+  expect Fraction.zero().rounded() == "0"
   expect ratio(1, 1).rounded() == "1"
   expect ratio(2, 3).rounded() == "0.666667"
   expect ratio(1, 3000).rounded() == "0.000333333"

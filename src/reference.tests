@@ -127,6 +127,16 @@ fn asked(when: Test, prefix: Str) -> Seen {
   }
 }
 
+// Returns each pick that the tree offers, in the order of a tally.
+pub fn Sample.picks(self) -> List<Text> {
+  spots = @spots()
+  names = spots.map(spot => copy spot.name)
+  picks = spots
+    .sorted_by(spot => names.find(spot.name) else panic("it's one of them"))
+    .flat_map(spot => spot.arms.map(arm => "{spot.name}={arm}"))
+  Set.of(picks).keys()
+}
+
 // Returns the picks of each of `size` draws, by the rule as README.md words it.
 pub fn Sample.draws(self, size: Int, seed: u32) -> List<List<Text>> {
   spots = @spots()

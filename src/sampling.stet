@@ -17,7 +17,12 @@ pub type DrawCount = Int where 1 <= it <= 1_000_000, "has to be from 1 to 100000
 // A draw's number, from 1.
 type Draw = u32
 
-pub type Sample { diagram: read Diagram, pub readonly size: DrawCount, paths: Paths }
+pub type Sample {
+  diagram: read Diagram,
+  pub readonly size: DrawCount,
+  paths: Paths,
+  taken: SideTable<SiteId, List<Size>>,  // how many draws took each alternative
+}
 
 // `times` draws gave the same model, and `draw` is one of them.
 pub type Drawn { draw: Draw, pub readonly times: Size }
@@ -31,11 +36,12 @@ pub fn Sample.new(diagram: Diagram, size: DrawCount, seed: u32) -> Sample {
     scales: SideTable<SiteId, Scale>.filled_by(sites, site => Scale(site.weights)),
     takers: Map.of(tested.keys(), pick => (pick, BitSet.of_words(List.filled(size / 64 + 1, 0)))),
     paths: Paths(size, most_choices(diagram)),
+    taken: SideTable<SiteId, List<Size>>.filled_by(sites, site => List.filled(site.bodies.size, 0)),
   }
 
   var draws = all_draws(size)
   drawer.draw_row(diagram.expansion.top, edit draws)
-  Sample { diagram, size, paths: take drawer.paths }
+  Sample { diagram, size, paths: take drawer.paths, taken: take drawer.taken }
 }
 
 fn all_draws(size: DrawCount) -> List<Draw> { List.filled_by(size, at => Draw(at + 1)) }
@@ -48,6 +54,8 @@ pub fn Sample.drawn(self) -> List<Drawn> {
 }
 
 pub fn Sample.model(self, drawn: Drawn) -> Model { models.taking(@diagram, @paths.of(drawn.draw)) }
+
+pub fn Sample.times_taken(self, site: SiteId, position: Size) -> Size { @taken[site][position] }
 
 // Returns the most choices that any one model makes.
 fn most_choices(diagram: Diagram) -> Size {
@@ -83,6 +91,7 @@ type Drawer {
   scales: SideTable<SiteId, Scale>,
   takers: Map<Pick, BitSet>,  // the draws that took each alternative that a condition tests
   paths: Paths,
+  taken: SideTable<SiteId, List<Size>>,
 }
 
 // `draws` are those that reach the row, and they're left in any order.
@@ -105,6 +114,7 @@ fn Drawer.draw_choice(edit self, id: SiteId, edit draws: [Draw]) {
   for run in @scales[id].runs(points) {
     edit part = draws[run.start..run.end]
     for draw in part { @paths.add(draw, run.position) }
+    @taken[id][run.position] += part.size
     if edit @takers.get(site.pick(run.position)) is some(takers) {
       for draw in part { takers.add(draw) }
     }

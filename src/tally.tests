@@ -1,0 +1,46 @@
+import big { Nat }
+import ./parser
+import ./reference
+
+fn nat(number: Int) -> Nat { Nat.from_u64(u64(number)) }
+
+fn rows_of(text: Str, size: Int, seed: u32) -> List<Row> {
+  diagram = Diagram(parser.parse(text))
+  var rows = List<Row>()
+  Tally(diagram).each_row(Sample(diagram, size, seed), row => rows.push(row))
+  rows
+}
+
+test "each row has the weight of the models that take it, and the draws that do" (
+  shape: u32,
+  extra: u8,
+  seed: u32,
+) {
+  tree = reference.valid_sample(shape)
+  size = extra % 50 + 1
+  (rows, outcomes, draws) =
+    (rows_of(tree.text(), size, seed), tree.outcomes(), tree.draws(size, seed))
+  expect rows.map(row => "{row.pick}") == tree.picks()
+
+  var common = 1
+  for outcome in outcomes {
+    common *= outcome.denominator / common.gcd(outcome.denominator)
+  }
+
+  for row in rows {
+    takers = outcomes.filter(outcome => outcome.picks.has("{row.pick}"))
+    total = takers.sum(outcome => outcome.numerator * (common / outcome.denominator))
+    expect row.weight == Fraction(nat(total), nat(common))
+    expect row.draws == draws.count(picks => picks.has("{row.pick}"))
+  }
+}
+
+test "subtrees that share subtrees aren't written out" {
+  levels = List.filled_by(100, at => {
+    "define s{at + 1} [choice c{at} [x: 0.25 [use s{at}], y: 0.25 [use s{at}], z: 0.5]]"
+  })
+
+  rows = rows_of("define s0 [choice last [x: 1]] {levels.join(" ")} use s100", 8, 1)
+  expect rows.size == 301
+  expect rows[300].weight == Fraction(nat(1), nat(1).shl(100))
+}
