@@ -58,7 +58,7 @@ It also refuses a test `a = x`, even inside `not`, `and` or `or`, if every choic
 | `show FILE NUMBER` | one model. They're numbered from 1, with the first choice changing most slowly |
 | `list FILE [--from NUMBER] [-n N]` | the models in order, as tab-separated rows |
 | `top FILE [-n N]` | the 10 heaviest, or N. A tie goes to the lower number |
-| `sample FILE -n N [--seed SEED]` | the models that N balanced draws give (see Samples) |
+| `sample FILE -n N [--seed SEED] [--tally]` | the models that N balanced draws give, or how well they cover the tree (see Samples) |
 | `prune FILE CHOICE=ALTERNATIVE` | the tree without that alternative, with its siblings scaled up |
 
     $ logictree count examples/basin.tree
@@ -95,6 +95,16 @@ The exit code is 1 for a mistake in the tree, which is reported as `FILE:LINE:CO
     5	1	0.1	source=faults north/rupture=segmented south/rupture=segmented ground_motion=CB14 basin=deep
 
 Each model that was drawn has one row, in order of number. `draws` is how often it was drawn, and `share` is that divided by N, exactly. The share is the weight to give that model in a run.
+
+`--tally` prints instead a row for each alternative, by full name, even if several branches have it. Its weight is the total of all the tree's models that take it, or 0 if none does, and `draws` is how many of the N took it. A choice's rows stay together, and choices and alternatives are in the order that they first appear.
+
+    $ logictree sample examples/basin.tree -n 100 --seed 7 --tally | head -n 6
+    alternative	weight	exact	draws
+    source=faults	0.6	0.6	60
+    source=smoothed	0.4	0.4	40
+    north/rupture=segmented	0.42	0.42	42
+    north/rupture=cascade	0.18	0.18	18
+    north/mmax=7.5	0.036	0.036	4
 
 The same tree, N and seed always give the same sample, by this rule:
 1. The draws are numbered 1 to N. `H(K, NAME)` is the SHA-256 of the UTF-8 text `SEED:K:NAME`, such as `1:7:north/mmax`, read as a big-endian number. SEED and K are in decimal, without leading zeros, and NAME is a choice's full name.

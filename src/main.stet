@@ -13,6 +13,7 @@ import ./parser
 import ./prune
 import ./report
 import ./sampling { DrawCount, Sample }
+import ./tally { Tally }
 import ./tree { Mistake, Tree }
 
 // Counts, lists, samples and prunes the models of an earthquake logic tree. FILE may be - for
@@ -38,6 +39,7 @@ data Ranking {
 data Drawing {
   size: DrawCount,  // how many draws to make
   seed: u32 = 1,    // the same seed gives the same sample
+  tally: Bool,      // print each alternative's weight and draws instead
 }
 
 type Limit = Int where it >= 1, "has to be 1 or more"
@@ -92,6 +94,13 @@ fn print_sample(diagram: Diagram, drawing: Drawing, print: fn([u8]) fails io.Err
   }
 }
 
+fn print_tally(diagram: Diagram, drawing: Drawing, print: fn([u8]) fails io.Error) {
+  tally = Tally(diagram)
+  sample = Sample(diagram, drawing.size, drawing.seed)
+  print(report.tally_heading)
+  tally.each_row(sample, row => print(report.tally_row(row)))
+}
+
 fn pruned(tree: Tree, take diagram: Diagram, argument: Str) -> Tree {
   (choice, some(alternative)) = argument.cut('=')
     else fail BadRequest { message: "name what to remove as CHOICE=ALTERNATIVE" }
@@ -121,6 +130,7 @@ fn run(command: Command, text: Str, print: fn([u8]) fails io.Error) {
       print(report.table_heading)
       heaviest.each_heaviest(diagram, ranking.limit, model => print(report.table_row(model)))
     }
+    :sample(_, drawing) if drawing.tally => print_tally(diagram, drawing, print)
     :sample(_, drawing) => print_sample(diagram, drawing, print)
     :prune(_, alternative) => print(pruned(tree, diagram, alternative).notation())
   }

@@ -385,3 +385,125 @@ test "sample checks the tree, and doesn't hash a seed's leading zeros" with scen
       == spaced(run_command("sample - -n 10 --seed 7", input: basin))
   })
 }
+
+test "a tally has each alternative's weight and draws" with scenarios {
+  with_tool(() => {
+    expect run_command("sample small -n 5 --tally").stdout
+      .starts_with("alternative\tweight\texact\tdraws\nsource=faults\t0.6\t0.6\t3\n")
+    expect spaced(run_command("sample - -n 100 --seed 7 --tally", input: basin))[1..] == [
+      "source=faults 0.6 0.6 60",
+      "source=smoothed 0.4 0.4 40",
+      "north/rupture=segmented 0.42 0.42 42",
+      "north/rupture=cascade 0.18 0.18 18",
+      "north/mmax=7.5 0.036 0.036 4",
+      "north/mmax=7.8 0.108 0.108 10",
+      "north/mmax=8.1 0.036 0.036 4",
+      "south/rupture=segmented 0.42 0.42 42",
+      "south/rupture=cascade 0.18 0.18 18",
+      "south/mmax=7.5 0.036 0.036 4",
+      "south/mmax=7.8 0.108 0.108 11",
+      "south/mmax=8.1 0.036 0.036 3",
+      "kernel=fixed 0.2 0.2 20",
+      "kernel=adaptive 0.2 0.2 20",
+      "ground_motion=ASK14 0.333333 1/3 34",
+      "ground_motion=BSSA14 0.333333 1/3 33",
+      "ground_motion=CB14 0.333333 1/3 33",
+      "basin=shallow 0.1 0.1 10",
+      "basin=deep 0.3 0.3 27",
+    ]
+  })
+}
+
+test "a tally joins the branches that share a name, and has what no model takes" with scenarios {
+  input = """
+    define fault [
+      choice dip [steep: 0.6, shallow: 0.4]
+      choice rate when dip = shallow [low: 0.5, high: 0.5]
+    ]
+    define pinned [
+      choice dip [steep: 1]
+    ]
+    define size [
+      choice area when /source = faults [small: 1/3, large: 2/3]
+    ]
+    choice source [
+      faults: 0.7 [
+        choice mmax [7.0: 0.5, 7.5: 0.5]
+        use fault as west
+        use size as west
+      ]
+      smoothed: 0.3 [
+        use pinned as west
+        choice mmax [6.5: 0.9, 7.0: 0.1]
+      ]
+    ]
+    choice check when source = smoothed [quick: 0.999, full: 0.001 [use size as grid]]
+    """
+
+  with_tool(() => {
+    expect spaced(run_command("sample - --tally --seed 4294967295 -n 25", input: input))[1..] == [
+      "source=faults 0.7 0.7 17",
+      "source=smoothed 0.3 0.3 8",
+      "mmax=7.0 0.38 0.38 9",
+      "mmax=7.5 0.35 0.35 8",
+      "mmax=6.5 0.27 0.27 8",
+      "west/dip=steep 0.72 0.72 18",
+      "west/dip=shallow 0.28 0.28 7",
+      "west/rate=low 0.14 0.14 4",
+      "west/rate=high 0.14 0.14 3",
+      "west/area=small 0.233333 7/30 5",
+      "west/area=large 0.466667 7/15 12",
+      "check=quick 0.2997 0.2997 8",
+      "check=full 0.0003 0.0003 0",
+      "grid/area=small 0 0 0",
+      "grid/area=large 0 0 0",
+    ]
+  })
+}
+
+test "a tally of 10^19 models" with scenarios {
+  with_tool(() => {
+    rows = spaced(run_command("sample - -n 1001 --tally", input: forty_faults()))[1..]
+    expect rows[..2] == ["deformation=geologic 0.4 0.4 400", "deformation=geodetic 0.6 0.6 601"]
+    expect last_words(rows, "/rupture=segmented 0.7 0.7 ")
+      == "701 700 701 701 701 700 701 701 701 701 701 701 701 701 701 701 701 700 701 701 "
+        + "701 701 700 701 701 701 700 701 700 701 701 701 701 701 701 701 701 701 700 701"
+    expect last_words(rows, "/rupture=cascade 0.3 0.3 ")
+      == "300 301 300 300 300 301 300 300 300 300 300 300 300 300 300 300 300 301 300 300 "
+        + "300 300 301 300 300 300 301 300 301 300 300 300 300 300 300 300 300 300 301 300"
+    expect last_words(rows, "/mmax=7.5 0.03 0.03 ")
+      == "31 30 33 27 28 32 29 31 28 30 32 29 33 32 31 31 30 29 31 31 "
+        + "32 30 26 29 33 28 31 29 30 29 31 26 29 34 29 29 33 30 30 31"
+    expect last_words(rows, "/mmax=7.8 0.09 0.09 ")
+      == "92 92 97 80 84 95 85 90 86 90 95 87 102 96 94 91 91 90 92 92 "
+        + "98 91 81 90 99 83 95 89 93 86 92 77 86 103 87 88 102 93 90 91"
+  })
+}
+
+// Joins what follows `part`, in the rows that have it.
+fn last_words(rows: [Text], part: Str) -> Text {
+  rows.filter_map(row => row.cut_text(part).1.map(rest => "{rest}")).join(" ")
+}
+
+test "the shares add up to one, and the tally counts the rows" (shape: u32, extra: u8, seed: u32)
+    with scenarios {
+  input = reference.valid_sample(shape).text()
+  command = "sample - -n {Int(extra) + 1} --seed {seed}"
+  with_tool(() => {
+    var total = Fraction.zero(), taken = Map<Text, Int>()
+    for row in spaced(run_command(command, input: input))[1..] {
+      words = row.words().list()
+      draws = words[1].to_int() else panic("the draws are a number")
+      total = total.plus(fraction.parse(words[2]) else panic("a share is a fraction"))
+      for pick in words[3..] { taken.get_or_insert(pick, 0) += draws }
+    }
+
+    expect total == Fraction.one()
+    for row in spaced(run_command("{command} --tally", input: input))[1..] {
+      words = row.words().list()
+      expect words[3] == "{taken.swap_remove(words[0]) else 0}"
+    }
+
+    expect taken.is_empty()
+  })
+}

@@ -3,6 +3,7 @@
 import big { Nat }
 import ./fraction { Fraction }
 import ./models { Model }
+import ./tally
 
 // One model, with a line for each choice that applies.
 pub fn details(model: Model, count: Nat) -> Text {
@@ -29,4 +30,10 @@ pub const sample_heading = "model\tdraws\tshare\tchoices\n"
 pub fn sample_row(model: Model, times: Size, size: Size) -> Text {
   share = Fraction(Nat.from_u64(u64(times)), Nat.from_u64(u64(size)))
   "{model.number}\t{times}\t{share}\t{picks(model)}\n"
+}
+
+pub const tally_heading = "alternative\tweight\texact\tdraws\n"
+
+pub fn tally_row(row: tally.Row) -> Text {
+  "{row.pick}\t{row.weight.rounded()}\t{row.weight}\t{row.draws}\n"
 }
