@@ -83,7 +83,7 @@ It also refuses a test `a = x`, even inside `not`, `and` or `or`, if every choic
 
 `prune` takes a choice's full name, and removes the alternative in every branch that has it. It also drops the choices that no longer apply, and takes a test as false if its alternative is gone, or is now only in another branch. If the uses of a subtree come to differ, it prints a copy, such as `fault_2`. In a rare tree, what's left would be too tied to count (see Size), and then it's refused. To find that out, `prune` counts what's left whenever it has dropped a choice or a test from a tree with conditions, which can double its time. It never changes FILE, and its output has no comments.
 
-The exit code is 1 for a mistake in the tree, which is reported as `FILE:LINE:COLUMN: what's wrong`. It's 2 for a wrong command line, a file that can't be read, or a model or alternative that can't be shown or removed. It's 101 if the output couldn't be written.
+The exit code is 1 for a mistake in the tree, which is reported as `FILE:LINE:COLUMN: what's wrong`. It's 2 for a wrong command line, a file that can't be read, a model or alternative that can't be shown or removed, or a sample that wouldn't fit. It's 101 if the output couldn't be written.
 
 ## Samples
 
@@ -138,6 +138,20 @@ That allows, say, 19 faults in the nested shape above, one condition on 2,400 ch
 `top` keeps weights in what's left of the diagram's table, and takes longer if they don't fit.
 
 A choice that no condition touches costs nothing, so independent choices are never refused. Each still takes about 1.5 KB. So a command stays under 2 GB, unless the tree has several hundred thousand choices with its subtrees put in place.
+
+A sample's time follows the number of draws times the choices that each makes. 10,000 draws from 2,000 choices take 10 to 20 s, and their tally about 5 s. A tally takes longer if conditions tie many choices together and their exact weights run to thousands of digits.
+
+**A sample is refused if these prices add up to more than 1,700 MB.** It then prints nothing, and exits with 2. A subtree's choices count once under each label.
+
+| For | Bytes |
+|-|-|
+| each draw | 100, 4 for each choice of the model that has most, and 1 for each 8 alternatives that conditions test |
+| each choice | 1,000, and 8 times its full name's length |
+| each alternative | 250, 8 times its name's length, and 4 for each 8 bits of its choice's common denominator |
+| ties | twice what's in the Diagram table |
+| with `--tally`, the exact weight of reaching each choice, and each row of choices that's still to be followed | 2 for each 8 bits |
+
+In most trees only the first row matters. It allows a million draws from 350 choices, or 200,000 from 2,000, and the refusal says how many there's room for.
 
 ## What's proved, and what's tested
 

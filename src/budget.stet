@@ -1,8 +1,8 @@
-// Limits the memory that a tree's conditions may cost.
+// Limits the memory that a tree's conditions, or a sample, may cost.
 //
 // Nothing is measured, so a tree fares the same on every machine. All that's kept because of a
 // condition has a fixed price instead, near its size in bytes. README.md lists the prices, and
-// slow/ties.sh shows whether they still fit the data.
+// the scripts in slow/ show whether they still fit the data.
 
 import big { Nat }
 import ./condition { Condition, Pick }
@@ -70,4 +70,24 @@ pub fn count_price(count: Nat) -> Int { count.bit_length() / 8 }
 
 pub fn fraction_price(fraction: Fraction) -> Int {
   80 + count_price(fraction.numerator) + count_price(fraction.denominator)
+}
+
+// For a sample, with the tree that it's drawn from. This leaves a margin below 2 GB.
+pub const sample_limit = 1_700_000_000
+
+// A sample or its tally would be over that limit.
+pub data TooLarge { message: Text }
+
+// All that's kept of a choice while it's sampled and printed, tied or not.
+pub fn sampled_price(site: Site) -> Int {
+  each = 250 + 4 * count_price(site.weights.total)
+  1000 + 8 * site.name.size + site.alternatives.sum(name => each + 8 * name.size)
+}
+
+// A draw that may make so many `choices`, in a tree whose conditions have `tested` alternatives.
+pub fn draw_price(choices: Size, tested: Size) -> Int { 100 + 4 * choices + tested.ceil_div(8) }
+
+// A weight that a tally holds. Long numbers of many sizes take well over their length.
+pub fn tallied_price(weight: Fraction) -> Int {
+  2 * (count_price(weight.numerator) + count_price(weight.denominator))
 }

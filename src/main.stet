@@ -4,6 +4,7 @@ import big { Nat }
 import cli
 import io
 import scan
+import ./budget { TooLarge }
 import ./condition { Pick }
 import ./diagram { Diagram }
 import ./fraction
@@ -86,19 +87,19 @@ fn list_models(diagram: Diagram, listing: Listing, print: fn([u8]) fails io.Erro
   }
 }
 
+// All that may be refused is done before anything is printed.
 fn print_sample(diagram: Diagram, drawing: Drawing, print: fn([u8]) fails io.Error) {
   sample = Sample(diagram, drawing.size, drawing.seed)
-  print(report.sample_heading)
-  for drawn in sample.drawn() {
-    print(report.sample_row(sample.model(drawn), drawn.times, sample.size))
+  if drawing.tally {
+    tally = Tally(sample)
+    print(report.tally_heading)
+    tally.each_row(row => print(report.tally_row(row)))
+  } else {
+    print(report.sample_heading)
+    for drawn in sample.drawn() {
+      print(report.sample_row(sample.model(drawn), drawn.times, sample.size))
+    }
   }
-}
-
-fn print_tally(diagram: Diagram, drawing: Drawing, print: fn([u8]) fails io.Error) {
-  tally = Tally(diagram)
-  sample = Sample(diagram, drawing.size, drawing.seed)
-  print(report.tally_heading)
-  tally.each_row(sample, row => print(report.tally_row(row)))
 }
 
 fn pruned(tree: Tree, take diagram: Diagram, argument: Str) -> Tree {
@@ -130,7 +131,6 @@ fn run(command: Command, text: Str, print: fn([u8]) fails io.Error) {
       print(report.table_heading)
       heaviest.each_heaviest(diagram, ranking.limit, model => print(report.table_row(model)))
     }
-    :sample(_, drawing) if drawing.tally => print_tally(diagram, drawing, print)
     :sample(_, drawing) => print_sample(diagram, drawing, print)
     :prune(_, alternative) => print(pruned(tree, diagram, alternative).notation())
   }
@@ -159,6 +159,7 @@ fn main() -> u8 {
         complain(1, "{source}:{position.line}:{position.column}: {mistake.message}")
       }
       BadRequest(request) => complain(2, "logictree: {request.message}")
+      TooLarge(request) => complain(2, "logictree: {request.message}")
       io.Error(cause) => complain(101, "logictree: output was lost: {cause.reason}")
     }
   }

@@ -507,3 +507,11 @@ test "the shares add up to one, and the tally counts the rows" (shape: u32, extr
     expect taken.is_empty()
   })
 }
+
+test "a sample that wouldn't fit prints nothing, and says how many draws would" with scenarios {
+  input = List.filled_by(1000, at => "choice c{at} [x: 0.5, y: 0.5]").join(" ")
+  with_tool(() => {
+    expect run_command("sample - -n 1000000 {each("", "--tally")}", input: input)
+      == refused(2, "logictree: this sample wouldn't fit in 2 GB: there's room for 414256 draws")
+  })
+}

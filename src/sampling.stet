@@ -7,6 +7,7 @@ import big { Nat }
 import bitset { BitSet }
 import sha256
 import ./balance { Points, Scale }
+import ./budget { TooLarge, draw_price, sample_limit, sampled_price }
 import ./condition { Condition, Pick }
 import ./diagram { Diagram, NodeId }
 import ./expansion { Expansion, SiteId }
@@ -18,8 +19,9 @@ pub type DrawCount = Int where 1 <= it <= 1_000_000, "has to be from 1 to 100000
 type Draw = u32
 
 pub type Sample {
-  diagram: read Diagram,
+  pub readonly diagram: read Diagram,
   pub readonly size: DrawCount,
+  pub readonly room: Int,  // the bytes that are left under the limit
   paths: Paths,
   taken: SideTable<SiteId, List<Size>>,  // how many draws took each alternative
 }
@@ -27,21 +29,44 @@ pub type Sample {
 // `times` draws gave the same model, and `draw` is one of them.
 pub type Drawn { draw: Draw, pub readonly times: Size }
 
-pub fn Sample.new(diagram: Diagram, size: DrawCount, seed: u32) -> Sample {
+pub fn Sample.new(
+  diagram: Diagram,
+  size: DrawCount,
+  seed: u32,
+  limit: Int = sample_limit,
+) -> Sample {
   sites = diagram.expansion.sites
   tested = Set.of(sites.flat_map(site => site.condition.picks()))
+  width = most_choices(diagram)
+  (room, price) = (limit - tree_price(diagram), draw_price(width, tested.size))
+  if size * price > room {
+    most = max(room / price, 0)
+    fail TooLarge { message: "this sample wouldn't fit in 2 GB: there's room for {most} draws" }
+  }
+
   var drawer = Drawer {
     expansion: diagram.expansion,
     seed,
     scales: SideTable<SiteId, Scale>.filled_by(sites, site => Scale(site.weights)),
     takers: Map.of(tested.keys(), pick => (pick, BitSet.of_words(List.filled(size / 64 + 1, 0)))),
-    paths: Paths(size, most_choices(diagram)),
+    paths: Paths(size, width),
     taken: SideTable<SiteId, List<Size>>.filled_by(sites, site => List.filled(site.bodies.size, 0)),
   }
 
   var draws = all_draws(size)
   drawer.draw_row(diagram.expansion.top, edit draws)
-  Sample { diagram, size, paths: take drawer.paths, taken: take drawer.taken }
+  Sample {
+    diagram,
+    size,
+    room: room - size * price,
+    paths: take drawer.paths,
+    taken: take drawer.taken,
+  }
+}
+
+// The diagram's table counts twice, since its prices are low and a tally adds to each node.
+fn tree_price(diagram: Diagram) -> Int {
+  diagram.expansion.sites.sum(site => sampled_price(site)) + 2 * (budget.limit - diagram.room)
 }
 
 fn all_draws(size: DrawCount) -> List<Draw> { List.filled_by(size, at => Draw(at + 1)) }

@@ -48,3 +48,12 @@ test "subtrees that share subtrees aren't written out" {
   // Each use is balanced by itself, so the first six choices part all the draws.
   expect Set.of(draws.map(draw => draw.1[..6].join(" "))).size == 64
 }
+
+test "a sample is refused just if it's over the limit, by the prices in README.md" {
+  diagram = Diagram(parser.parse("choice a [x: 0.5 [choice b [p: 1]], y: 0.5 [choice c [p: 1]]]"))
+  limit = 3 * (1000 + 8) + 4 * (250 + 8) + 10 * (100 + 4 * 2)
+  expect Sample(diagram, 10, 1, limit).room == 0
+  expect Sample(diagram, 10, 1, limit - 1) fails TooLarge {
+    message: "this sample wouldn't fit in 2 GB: there's room for 9 draws",
+  }
+}

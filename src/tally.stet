@@ -1,7 +1,8 @@
 // How well a sample covers the tree: each alternative's weight, and how many draws took it.
 
+import ./budget { TooLarge, tallied_price }
 import ./condition { Pick }
-import ./diagram { Diagram, NodeId }
+import ./diagram { NodeId }
 import ./expansion { Expansion, SiteId }
 import ./fraction { Fraction }
 import ./sampling { Sample }
@@ -9,40 +10,54 @@ import ./sampling { Sample }
 // `weight` is the total of all the models that take the alternative, in any branch.
 pub data Row { pick: Pick, weight: Fraction, draws: Size }
 
-// `reach` has the total weight of the models that each site applies to.
-pub type Tally { expansion: read Expansion, reach: SideTable<SiteId, Fraction> }
+// `reach` has the total weight of the models that each site applies to, if it applies to any.
+pub type Tally { sample: read Sample, reach: SideTable<SiteId, Fraction?> }
 
 // A node passes its weight down each branch. The nodes of a branch are independent, and the weights
 // of each one's models add up to 1, so each of them gets all of the branch's weight.
-pub fn Tally.new(diagram: Diagram) -> Tally {
-  sites = diagram.expansion.sites
-  var reach = SideTable<SiteId, Fraction>.filled(sites, Fraction.zero())
+pub fn Tally.new(sample: Sample) -> Tally {
+  diagram = sample.diagram
+  var reach = SideTable<SiteId, Fraction?>.filled(diagram.expansion.sites, none)
   var waiting = SideTable<NodeId, Fraction?>.filled(diagram.nodes, none)
-  for id in diagram.roots { waiting[id] = Fraction.one() }
+  var room = sample.room
+  for id in diagram.roots { add(edit waiting[id], Fraction.one(), edit room) }
   for _, id in reverse diagram.bottom_up {
     node = diagram.nodes[id]
     weight = waiting[id].take() else panic("a node comes after one that leads to it")
-    reach[node.site] = reach[node.site].plus(weight)
+    room += tallied_price(weight)
+    add(edit reach[node.site], weight, edit room)
     for position, branch in node.branches {
       if branch.is_empty() { continue }
       passed = weight.times(diagram.expansion.sites[node.site].weights.at(position))
-      for next in branch {
-        waiting[next] = if waiting[next] is some(so_far) { so_far.plus(passed) } else { passed }
-      }
+      for next in branch { add(edit waiting[next], passed, edit room) }
     }
   }
 
-  Tally { expansion: diagram.expansion, reach }
+  Tally { sample, reach }
 }
 
-// Passes each row to `visit` as it's worked out, since an exact weight may be long.
-pub fn Tally.each_row<E>(self, sample: Sample, visit: fn(Row) fails E) {
-  for choice, sites in sites_by_name(@expansion) {
-    for alternative, offers in offers_by_name(@expansion, sites) {
+// Exact weights can take far more memory than the diagram does, so each total is charged for.
+fn add(edit total: Fraction?, weight: Fraction, edit room: Int) {
+  if total is some(before) { room += tallied_price(before) }
+  sum = if total is some(before) { before.plus(weight) } else { weight }
+  room -= tallied_price(sum)
+  if room < 0 {
+    fail TooLarge { message: "this tally's exact weights wouldn't fit in 2 GB" }
+  }
+
+  total = sum
+}
+
+// Passes each row to `visit` as it's worked out, since they may be too long to hold.
+pub fn Tally.each_row<E>(self, visit: fn(Row) fails E) {
+  expansion = @sample.diagram.expansion
+  for choice, sites in sites_by_name(expansion) {
+    for alternative, offers in offers_by_name(expansion, sites) {
       var weight = Fraction.zero(), draws = 0
       for (site, position) in offers {
-        weight = weight.plus(@reach[site].times(@expansion.sites[site].weights.at(position)))
-        draws += sample.times_taken(site, position)
+        reach = @reach[site] else continue
+        weight = weight.plus(reach.times(expansion.sites[site].weights.at(position)))
+        draws += @sample.times_taken(site, position)
       }
 
       visit(Row { pick: Pick { choice, alternative }, weight, draws })

@@ -1,13 +1,15 @@
 import big { Nat }
+import ./diagram { Diagram }
 import ./parser
 import ./reference
 
 fn nat(number: Int) -> Nat { Nat.from_u64(u64(number)) }
 
-fn rows_of(text: Str, size: Int, seed: u32) -> List<Row> {
+fn rows_of(text: Str, size: Int, seed: u32, limit: Int = budget.sample_limit) -> List<Row> {
   diagram = Diagram(parser.parse(text))
   var rows = List<Row>()
-  Tally(diagram).each_row(Sample(diagram, size, seed), row => rows.push(row))
+  sample = Sample(diagram, size, seed, limit)
+  Tally(sample).each_row(row => rows.push(row))
   rows
 }
 
@@ -43,4 +45,13 @@ test "subtrees that share subtrees aren't written out" {
   rows = rows_of("define s0 [choice last [x: 1]] {levels.join(" ")} use s100", 8, 1)
   expect rows.size == 301
   expect rows[300].weight == Fraction(nat(1), nat(1).shl(100))
+}
+
+test "weights that are too long to hold are refused, though the draws fit" {
+  long = "[x: 0.{"7".repeat(600)}, y: 0.{"2".repeat(599)}3]"
+  links = List.filled_by(30, at => "choice c{at + 1} when c{at} = x {long}")
+  chain = "choice c0 {long} {links.join(" ")}"
+  expect Sample(Diagram(parser.parse(chain)), 1, 1, 200_000) succeeds
+  expect rows_of(chain, 1, 1, 200_000) fails TooLarge { message } and message.contains("weights")
+  expect rows_of(chain, 1, 1, 700_000) == rows_of(chain, 1, 1)
 }
