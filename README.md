@@ -159,19 +159,23 @@ The proofs start from the tree once it's been read and its subtrees put in place
 
 Proved, for all inputs:
 - **The count** is what following every path would give, where a choice that doesn't apply is passed over. src/meaning.stet has that definition.
-- **A model** that's shown, listed or ranked takes one alternative of each choice that applies, and of no other. Its weight is the product of just those alternatives' weights.
-- **Numbers.** Those from 1 to the count give a model, and no others do. Different numbers give different models, in the order that they're written, and a model has the same number in `top` as in `show` and `list`. As the count is right, that leaves no model without a number, though this last step is an argument and not a claim.
+- **A model** that's shown, listed, ranked or in a sample's row takes one alternative of each choice that applies, and of no other. Its weight is the product of just those alternatives' weights.
+- **Numbers.** Those from 1 to the count give a model, and no others do. Different numbers give different models, in the order that they're written, and a model has the same number in `top` and `sample` as in `show` and `list`. As the count is right, that leaves no model without a number, though this last step is an argument and not a claim.
 - **Weights.** A choice's fractions are accepted just if they're all above 0 and add up to exactly 1, and they keep their values. The weights still add up to 1 after one is removed, and any two others keep their ratio.
-- **Fractions** are multiplied, divided and compared exactly. They're always in lowest terms, so two are equal just if their values are. Of two candidates for `top`, the one with the greater weight on record ranks first, and a tie goes to the lower number.
+- **Balance.** When a choice shares out M points, each goes to the first alternative whose running total is greater, and each alternative gets its weight times M, rounded up or down. The draws in a sample's rows add up to N. Finding and sorting the draws that a choice applies to is only tested.
+- **Fractions** are added, multiplied, divided and compared exactly. They're always in lowest terms, so two are equal just if their values are. Of two candidates for `top`, the one with the greater weight on record ranks first, and a tie goes to the lower number.
 - **Conditions.** Filling known answers into one removes those tests, and doesn't change its meaning on any path that has those answers.
 
 Those proofs rely on some facts that are checked on every call, so that a bug there would be a panic and not a wrong answer:
 - A common factor really divides both numbers.
 - While counting, each condition is settled by the time its choice is reached, no name that a condition tests is chosen twice on a path, and each part of the tree is counted before the parts that lead to it.
 - While following a path, each choice that applies is one that the counting reached, its count divides the number of models that are left, and the path ends at exactly one model.
+- Before a sample's row is printed, its draw has just as many alternatives as there are choices that apply.
 
 Only tested:
 - Putting subtrees in place, and their labels. Which models `top` picks, and their order. Which models are left in a pruned tree, their weights, and that it reads back. That the weights of all the models add up to 1. The numbers, exact weights and choices that the commands print. Each is tried on random trees, against a separate version that follows every path.
+- That a whole sample is the one that the rule gives, and is balanced at every choice, and that its printed shares add up to 1. A tally's weights and order, and that it counts the sample's rows. These are tried on random trees too.
+- That a sample stays under 2 GB, on the shapes in test/sample.sh and slow/sample.sh.
 - Line ends, on random trees, and rounding to six digits, on random weights.
 - The refusals of a condition that looks ahead, names something missing, tests another branch or is never met, and of a name that's chosen twice on a path. The random trees have all of these mistakes, and subtrees whose tests are in another branch at only some uses.
 - The limit on ties. That any limit gives the exact count or a refusal at a choice's place, and that `prune` prints nothing over it, on random trees. That the program stays under 2 GB, on the shapes in test/ties.sh and slow/ties.sh.

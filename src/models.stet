@@ -95,10 +95,13 @@ pub fn numbered(diagram: Diagram, number: Nat) -> Model? {
 pub fn taking(diagram: Diagram, positions: [u32]) -> Model {
   claim is_model(diagram.expansion, result.decisions)
   claim number_of(diagram, result.decisions) == result.number.value()
+  claim result.decisions.size == positions.size
+  claim every at, decision in result.decisions { decision.position == positions[at] }
 
   var walk = Walk(diagram)
-  for position in positions {
-    invariant identical(walk.diagram, diagram)
+  for at, position in positions {
+    invariant identical(walk.diagram, diagram) and walk.decisions.size == at
+    invariant every k, decision in walk.decisions { decision.position == positions[k] }
 
     fork = walk.next_fork() else panic("each position is for a choice that applies")
     walk.turn(fork, position)

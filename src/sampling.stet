@@ -73,6 +73,9 @@ fn all_draws(size: DrawCount) -> List<Draw> { List.filled_by(size, at => Draw(at
 
 // Returns each model that was drawn once, in order of number.
 pub fn Sample.drawn(self) -> List<Drawn> {
+  // So the shares add up to exactly one.
+  claim result.sum(drawn => drawn.times) == @size
+
   var draws = all_draws(@size)
   draws.sort_with((a, b) => @paths.of(a) < @paths.of(b))
   draws.chunks_by(draw => @paths.of(draw)).map(same => Drawn { draw: same[0], times: same.size })
