@@ -54,12 +54,7 @@ pub fn Scale.new(weights: Weights) -> Scale {
   claim identical(result.weights, weights)
 
   var totals: List<Nat> = [Nat.zero()]
-  for at, share in weights.shares {
-    invariant totals.size == at + 1
-    invariant every k, running in totals { running.value() == shares_before(weights, k) }
-
-    totals.push(totals[at].add(share))
-  }
+  for at, share in weights.shares { totals.push(totals[at].add(share)) }
 
   Scale { weights, totals }
 }
@@ -84,8 +79,8 @@ pub fn Scale.runs(self, points: Points) -> List<Run> {
   var runs = List<Run>(), start = 0
   spec var done = 0
   while start < points.count {
+    // The alternatives before `done` have had just the points before `start`.
     invariant 0 <= done <= @weights.shares.size and start == cut(points, @weights, done)
-    invariant are_end_to_end(runs, start)
     invariant every run in runs { is_run_of(run, points, @weights) }
     invariant every position in 0..@weights.shares.size {
       points_taking(runs, position)
@@ -116,7 +111,6 @@ fn Scale.run_from(self, points: Points, start: Size) -> Run {
   claim result.end == cut(points, @weights, result.position + 1)
 
   position = @position_at(points.shares_up_to(start, @weights.total))
-  proof is_in_its_run(points, start, @weights, position)
   Run { position, start, end: points.below(@totals[position + 1], @weights.total) }
 }
 

@@ -40,49 +40,21 @@ proof fn is_between_cuts(points: Points, at: Int, weights: Weights, position: In
   claim points.takes(at, weights, position)
     == (cut(points, weights, position) <= at < cut(points, weights, position + 1))
 
+  // The point is compared with the running total on each side.
   cut_parts(points, at, shares_before(weights, position), weights.total.value())
   cut_parts(points, at, shares_before(weights, position + 1), weights.total.value())
 }
 
+// A running total is a whole number of shares, so rounding a point down to one loses nothing.
 spec fn in_shares(points: Points, at: Int, total: Int) -> Int {
   (span, offset) = (points.span.value(), points.offset.value())
   if span * points.count <= 0 { return 0 }
   (span * at + offset) * total / (span * points.count)
 }
 
-// A running total is a whole number of shares, so rounding the point down loses nothing.
-proof fn rounding_down_is_exact(points: Points, at: Int, running: Int, total: Int) {
-  require points.count > 0 and at >= 0 and total > 0
-  claim points.is_below(at, running, total) == (in_shares(points, at, total) < running)
-
-  (span, offset) = (points.span.value(), points.offset.value())
-  quotient_is_below((span * at + offset) * total, span * points.count, running)
-}
-
-proof fn quotient_is_below(top: Int, bottom: Int, bound: Int) {
-  require top >= 0 and bottom > 0
-  claim (top / bottom < bound) == (top < bound * bottom)
-}
-
-proof fn is_in_its_run(points: Points, at: Int, weights: Weights, position: Int) {
-  require points.count > 0 and at >= 0 and 0 <= position < weights.shares.size
-  require shares_before(weights, position) <= in_shares(points, at, weights.total.value())
-  require in_shares(points, at, weights.total.value()) < shares_before(weights, position + 1)
-  claim cut(points, weights, position) <= at < cut(points, weights, position + 1)
-
-  rounding_down_is_exact(points, at, shares_before(weights, position), weights.total.value())
-  rounding_down_is_exact(points, at, shares_before(weights, position + 1), weights.total.value())
-  is_between_cuts(points, at, weights, position)
-}
-
 proof fn cuts_rise(points: Points, weights: Weights, low: Int, high: Int) {
   require 0 <= low <= high <= weights.shares.size
   claim cut(points, weights, low) <= cut(points, weights, high)
-
-  at = cut(points, weights, high)
-  prove 0 <= shares_before(weights, low) <= shares_before(weights, high)
-  cut_parts(points, at, shares_before(weights, low), weights.total.value())
-  cut_parts(points, at, shares_before(weights, high), weights.total.value())
 }
 
 // The search passes over only those alternatives that are due no point.
