@@ -146,7 +146,7 @@ A sample's time follows the number of draws times the choices that each makes. 1
 | For | Bytes |
 |-|-|
 | each draw | 100, 4 for each choice of the model that has most, and 1 for each 8 alternatives that conditions test |
-| each choice | 1,000, and 8 times its full name's length |
+| each choice | 1,000, 8 times its full name's length, and 3 times its condition's price |
 | each alternative | 250, 8 times its name's length, and 4 for each 8 bits of its choice's common denominator |
 | ties | twice what's in the Diagram table |
 | with `--tally`, the exact weight of reaching each choice, and each row of choices that's still to be followed | 2 for each 8 bits |

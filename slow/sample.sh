@@ -21,6 +21,7 @@ nested_and_independent() { nested "$1"; independent 400; }
 
 try_shape 0 independent 500
 try_shape 0 independent 800000
+try_shape 0 labeled 1000
 try_shape 2000 nested_and_independent 19
 
 echo "a tally needs a weight for each choice, which may be far longer than its count"

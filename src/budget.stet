@@ -81,7 +81,8 @@ pub data TooLarge { message: Text }
 // All that's kept of a choice while it's sampled and printed, tied or not.
 pub fn sampled_price(site: Site) -> Int {
   each = 250 + 4 * count_price(site.weights.total)
-  1000 + 8 * site.name.size + site.alternatives.sum(name => each + 8 * name.size)
+  alternatives = site.alternatives.sum(name => each + 8 * name.size)
+  1000 + 8 * site.name.size + 3 * condition_price(site.condition) + alternatives
 }
 
 // A draw that may make so many `choices`, in a tree whose conditions have `tested` alternatives.

@@ -57,3 +57,10 @@ test "a sample is refused just if it's over the limit, by the prices in README.m
     message: "this sample wouldn't fit in 2 GB: there's room for 9 draws",
   }
 }
+
+test "conditions and ties are charged for too" {
+  diagram = Diagram(parser.parse("choice a [x: 1] choice b when a = x [p: 1]"))
+  ties = 3 * (16 + 25 + 25) + 2 * (budget.limit - diagram.room)
+  limit = 2 * (1000 + 8) + 2 * (250 + 8) + ties + (100 + 4 * 2 + 1)
+  expect Sample(diagram, 1, 1, limit).room == 0
+}

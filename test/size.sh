@@ -12,6 +12,10 @@ try_tree() {
   [ "$(cut -f 1 out | tail -n +2)" = "$2" ]
   "$PROGRAM" top "$1" > out
   [ "$(wc -l < out)" -eq 11 ]
+  "$PROGRAM" sample "$1" -n 20 > out
+  [ "$(awk 'NR > 1 { draws += $2 } END { print draws }' out)" -eq 20 ]
+  "$PROGRAM" sample "$1" -n 20 --tally > out
+  [ "$(awk '/^c0=/ { draws += $4 } END { print draws }' out)" -eq 20 ]
   "$PROGRAM" prune "$1" c0=x > pruned
   [ "$("$PROGRAM" count pruned)" = "$3" ]
 }

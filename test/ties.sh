@@ -24,7 +24,8 @@ echo "every command gives the same refusal"
 labeled 20000 > tree
 refused 'n[0-9]*/s' check tree
 mv err expected
-for command in 'count tree' 'show tree 1' 'list tree' 'top tree' 'prune tree f1=x'; do
+for command in 'count tree' 'show tree 1' 'list tree' 'top tree' 'sample tree -n 1' \
+    'prune tree f1=x'; do
   refused 'n[0-9]*/s' $command
   cmp err expected
 done
