@@ -139,7 +139,7 @@ That allows, say, 19 faults in the nested shape above, one condition on 2,400 ch
 
 A choice that no condition touches costs nothing, so independent choices are never refused. Each still takes about 1.5 KB. So a command stays under 2 GB, unless the tree has several hundred thousand choices with its subtrees put in place.
 
-A sample's time follows the number of draws times the choices that each makes. 10,000 draws from 2,000 choices take 10 to 20 s, and their tally about 5 s. A tally takes longer if conditions tie many choices together and their exact weights run to thousands of digits.
+A sample's time follows the number of draws times the choices and tests on each one's path. 10,000 draws from 2,000 choices take 10 to 20 s, and their tally about 5 s. The largest that are allowed take several minutes. A tally takes longer if conditions tie many choices together and their exact weights run to thousands of digits.
 
 **A sample is refused if these prices add up to more than 1,700 MB.** It then prints nothing, and exits with 2. A subtree's choices count once under each label.
 
@@ -162,7 +162,7 @@ Proved, for all inputs:
 - **A model** that's shown, listed, ranked or in a sample's row takes one alternative of each choice that applies, and of no other. Its weight is the product of just those alternatives' weights.
 - **Numbers.** Those from 1 to the count give a model, and no others do. Different numbers give different models, in the order that they're written, and a model has the same number in `top` and `sample` as in `show` and `list`. As the count is right, that leaves no model without a number, though this last step is an argument and not a claim.
 - **Weights.** A choice's fractions are accepted just if they're all above 0 and add up to exactly 1, and they keep their values. The weights still add up to 1 after one is removed, and any two others keep their ratio.
-- **Balance.** When a choice shares out M points, each goes to the first alternative whose running total is greater, and each alternative gets its weight times M, rounded up or down. The draws in a sample's rows add up to N. Finding and sorting the draws that a choice applies to is only tested.
+- **Balance.** When a choice shares out M points, each goes to the first alternative whose running total is greater, and each alternative gets its weight times M, rounded up or down. The draws in a sample's rows add up to N. Finding the draws that a choice applies to, and giving each its point, is only tested.
 - **Fractions** are added, multiplied, divided and compared exactly. They're always in lowest terms, so two are equal just if their values are. Of two candidates for `top`, the one with the greater weight on record ranks first, and a tie goes to the lower number.
 - **Conditions.** Filling known answers into one removes those tests, and doesn't change its meaning on any path that has those answers.
 
