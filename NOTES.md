@@ -1,7 +1,7 @@
 # Notes
 
 ## Open questions
-None.
+- **Should rounded shares still add up to exactly one?** The ticket for `--places` asks for each share to be rounded, but rule 10 says that they add up to one, and they can't always do both. Three thirds would be 0.33 each, and the basin example with `-n 300 --places 4` would add up to 0.9998. They're used as weights, so rule 10 is kept: in just those samples, as few shares as possible are rounded the other way, and two models with the same draws may then differ by one in the last place. If each should always be the nearest, rule 10 has to leave out `--places`.
 
 ## Rules that must always hold
 1. The weights at every choice add up to exactly one, in a tree that's read and in a tree that's printed. Nothing is rounded.
@@ -13,9 +13,11 @@ None.
 7. A test that only another branch could make true is never silently accepted, and `prune` never prints one. That includes `a = x` under another of `a`'s own alternatives. In a subtree, it's refused just if it's in another branch, in either sense, at every use.
 8. However its conditions tie its choices, a tree is either answered exactly or refused with a reason, before its ties have taken 2 GB. That depends on the tree alone, so it always fares the same.
 9. In a sample, each alternative of every choice is taken by its weight times the number of draws that the choice applies to, rounded up or down.
-10. Every draw is a complete model, under the number that `show` gives it, and the shares add up to exactly one.
+10. Every draw is a complete model, under the number that `show` gives it, and the shares add up to exactly one, with `--places` too.
 11. The same tree, N and seed always give the same sample, by the rule in README.md, and the tally counts that very sample.
 12. A sample takes no time that follows the number of models. One that wouldn't fit in 2 GB prints nothing and exits with 2.
+13. With `--places`, each printed share is above zero, and differs from draws divided by N by less than one in its last place.
+14. `--places` never changes which models are drawn, or how often.
 
 ## Other rules
 - A weight of 0 is refused, and so are weights that only nearly add up to one, such as 0.333 three times. Write 1/3.
@@ -34,6 +36,7 @@ None.
 - In a sample, choices of one full name in different branches are each balanced over their own draws, even if they're uses of one subtree.
 - Both forms of `sample` are charged for the same draws. A tally that's refused for its exact weights is refused only after the draws are made.
 - N and SEED may be given with leading zeros, which aren't hashed.
+- Too few places for N, and `--places` with `--tally`, are mistakes in the command line, so they're reported before the tree is read.
 - A rounded weight has six significant digits, and a tie goes to the even one.
 - Models are numbered afresh in a pruned tree.
 - Names are case-sensitive, and compared byte for byte. The input is UTF-8, and may start with a byte-order mark.
