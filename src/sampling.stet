@@ -16,7 +16,7 @@ import ./models { Model }
 pub type DrawCount = Int where 1 <= it <= 1_000_000, "has to be from 1 to 1000000"
 
 // A draw's number, from 1.
-type Draw = u32
+pub type Draw = u32
 
 pub type Sample {
   pub readonly diagram: read Diagram,
@@ -26,8 +26,8 @@ pub type Sample {
   taken: SideTable<SiteId, List<Size>>,  // how many draws took each alternative
 }
 
-// `times` draws gave the same model, and `draw` is one of them.
-pub type Drawn { draw: Draw, pub readonly times: Size }
+// `times` draws gave the same model, and `draw` is the first of them.
+pub data Drawn { draw: Draw, times: Size }
 
 pub fn Sample.new(
   diagram: Diagram,
