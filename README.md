@@ -58,7 +58,7 @@ It also refuses a test `a = x`, even inside `not`, `and` or `or`, if every choic
 | `show FILE NUMBER` | one model. They're numbered from 1, with the first choice changing most slowly |
 | `list FILE [--from NUMBER] [-n N]` | the models in order, as tab-separated rows |
 | `top FILE [-n N]` | the 10 heaviest, or N. A tie goes to the lower number |
-| `sample FILE -n N [--seed SEED] [--tally]` | the models that N balanced draws give, or how well they cover the tree (see Samples) |
+| `sample FILE -n N [--seed SEED] [--places D] [--tally]` | the models that N balanced draws give, or how well they cover the tree (see Samples) |
 | `prune FILE CHOICE=ALTERNATIVE` | the tree without that alternative, with its siblings scaled up |
 
     $ logictree count examples/basin.tree
@@ -95,6 +95,16 @@ The exit code is 1 for a mistake in the tree, which is reported as `FILE:LINE:CO
     5	1	0.1	source=faults north/rupture=segmented south/rupture=segmented ground_motion=CB14 basin=deep
 
 Each model that was drawn has one row, in order of number. `draws` is how often it was drawn, and `share` is that divided by N, exactly. The share is the weight to give that model in a run.
+
+`--places D` writes each share as a plain decimal with exactly D places, from 1 to 12, and changes nothing else. So that no share is zero, N may be at most 10 to the power D. A larger N exits with 2, and says how many places it needs. `--places` with `--tally` exits with 2 too.
+
+    $ logictree sample examples/basin.tree -n 3 --places 4 | cut -f 1-3
+    model	draws	share
+    5	1	0.3334
+    21	1	0.3333
+    85	1	0.3333
+
+The rounded shares still add up to exactly 1. Each is the nearest decimal whenever those add up to 1, and is always off by less than one in its last place. All are rounded down, and then those that lost the most are rounded up, until the total is 1. A tie goes to the model with the lowest-numbered draw (see the rule below), so models with the same `draws` may differ in the last place. With few places, that can be much of a small share, so ask for several more than N needs.
 
 `--tally` prints instead a row for each alternative, by full name, even if several branches have it. Its weight is the total of all the tree's models that take it, or 0 if none does, and `draws` is how many of the N took it. A choice's rows stay together, and choices and alternatives are in the order that they first appear.
 

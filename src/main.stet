@@ -2,6 +2,7 @@
 
 import big { Nat }
 import cli
+import decimal
 import io
 import scan
 import ./budget { TooLarge }
@@ -14,6 +15,7 @@ import ./parser
 import ./prune
 import ./report
 import ./sampling { DrawCount, Sample }
+import ./shares { Places }
 import ./tally { Tally }
 import ./tree { Mistake, Tree }
 
@@ -40,6 +42,7 @@ data Ranking {
 data Drawing {
   size: DrawCount,  // how many draws to make
   seed: u32 = 1,    // the same seed gives the same sample
+  places: Places?,  // round the shares to D decimal places, from 1 to 12, with N at most 10^D
   tally: Bool,      // print each alternative's weight and draws instead
 }
 
@@ -48,7 +51,10 @@ type Limit = Int where it >= 1, "has to be 1 or more"
 Command is cli.Cli
 Listing is cli.Cli { from as "--from NUMBER", limit as "-n --limit N" }
 Ranking is cli.Cli { limit as "-n --limit N" }
-Drawing is cli.Cli { size as "-n N", seed as "--seed SEED" }
+
+Drawing is cli.Cli {
+  size as "-n N", seed as "--seed SEED", places as "--places D"
+}
 
 fn Command.file(self) -> cli.FileOrDash {
   match self {
@@ -60,6 +66,15 @@ fn Command.file(self) -> cli.FileOrDash {
       | :sample(file, _)
       | :prune(file, _) => file
   }
+}
+
+// Returns why the options can't go together, if they can't.
+fn Drawing.conflict(self) -> Text? {
+  places = try @places
+  if @tally { return "--places can't go with --tally, which has no shares" }
+  needed = shares.places_needed(@size)
+  if places >= needed { return none }
+  "-n {@size} needs at least {needed} places, so that no share is rounded to zero"
 }
 
 // The tree is sound, but it doesn't have what the command line asks for.
@@ -95,9 +110,18 @@ fn print_sample(diagram: Diagram, drawing: Drawing, print: fn([u8]) fails io.Err
     print(report.tally_heading)
     tally.each_row(row => print(report.tally_row(row)))
   } else {
+    rows = sample.drawn()
     print(report.sample_heading)
-    for drawn in sample.drawn() {
-      print(report.sample_row(sample.model(drawn), drawn.times, sample.size))
+    if drawing.places is some(places) {
+      for at, units in shares.rounded(rows, places) {
+        share = decimal.text(units, places)
+        print(report.sample_row(sample.model(rows[at]), rows[at].times, share))
+      }
+    } else {
+      for drawn in rows {
+        share = report.exact_share(drawn.times, sample.size)
+        print(report.sample_row(sample.model(drawn), drawn.times, share))
+      }
     }
   }
 }
@@ -144,6 +168,10 @@ fn with_line_feeds(take text: Text) -> Text {
 
 fn main() -> u8 {
   command = cli.read<Command>("logictree") catch e { return cli.report(e) }
+  if command is :sample(_, drawing) and drawing.conflict() is some(reason) {
+    return complain(2, "logictree: {reason}")
+  }
+
   file = command.file()
   bytes = io.reader_or_stdin(file.path()).read_all() catch e {
     return complain(2, "logictree: {e.unquoted()}")

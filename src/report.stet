@@ -26,9 +26,12 @@ fn picks(model: Model) -> Text { model.decisions.map(decision => "{decision.pick
 
 pub const sample_heading = "model\tdraws\tshare\tchoices\n"
 
-// A model that was drawn so many `times`, in a sample of `size` draws.
-pub fn sample_row(model: Model, times: Size, size: Size) -> Text {
-  share = Fraction(Nat.from_u64(u64(times)), Nat.from_u64(u64(size)))
+// The share of a model that was drawn so many `times`, in a sample of `size` draws.
+pub fn exact_share(times: Size, size: Size) -> Text {
+  "{Fraction(Nat.from_u64(u64(times)), Nat.from_u64(u64(size)))}"
+}
+
+pub fn sample_row(model: Model, times: Size, share: Str) -> Text {
   "{model.number}\t{times}\t{share}\t{picks(model)}\n"
 }
 
