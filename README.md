@@ -173,6 +173,7 @@ Proved, for all inputs:
 - **Numbers.** Those from 1 to the count give a model, and no others do. Different numbers give different models, in the order that they're written, and a model has the same number in `top` and `sample` as in `show` and `list`. As the count is right, that leaves no model without a number, though this last step is an argument and not a claim.
 - **Weights.** A choice's fractions are accepted just if they're all above 0 and add up to exactly 1, and they keep their values. The weights still add up to 1 after one is removed, and any two others keep their ratio.
 - **Balance.** When a choice shares out M points, each goes to the first alternative whose running total is greater, and each alternative gets its weight times M, rounded up or down. The draws in a sample's rows add up to N. Finding the draws that a choice applies to, and giving each its point, is only tested.
+- **Rounded shares.** The shares that `--places` works out add up to exactly 1, and each is off by less than one in its last place. None is zero if N is at most 10 to the power D, and the places that an N is said to need are the fewest for which it is.
 - **Fractions** are added, multiplied, divided and compared exactly. They're always in lowest terms, so two are equal just if their values are. Of two candidates for `top`, the one with the greater weight on record ranks first, and a tie goes to the lower number.
 - **Conditions.** Filling known answers into one removes those tests, and doesn't change its meaning on any path that has those answers.
 
@@ -185,6 +186,7 @@ Those proofs rely on some facts that are checked on every call, so that a bug th
 Only tested:
 - Putting subtrees in place, and their labels. Which models `top` picks, and their order. Which models are left in a pruned tree, their weights, and that it reads back. That the weights of all the models add up to 1. The numbers, exact weights and choices that the commands print. Each is tried on random trees, against a separate version that follows every path.
 - That a whole sample is the one that the rule gives, and is balanced at every choice, and that its printed shares add up to 1. A tally's weights and order, and that it counts the sample's rows. These are tried on random trees too.
+- That `--places` prints those shares in their own rows and changes nothing else, on random trees. That they're the nearest that add up to 1, on random draws. Its ties and its refusals, by examples.
 - That a sample stays under 2 GB, on the shapes in test/sample.sh and slow/sample.sh.
 - Line ends, on random trees, and rounding to six digits, on random weights.
 - The refusals of a condition that looks ahead, names something missing, tests another branch or is never met, and of a name that's chosen twice on a path. The random trees have all of these mistakes, and subtrees whose tests are in another branch at only some uses.

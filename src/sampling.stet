@@ -75,6 +75,7 @@ fn all_draws(size: DrawCount) -> List<Draw> { List.filled_by(size, at => Draw(at
 pub fn Sample.drawn(self) -> List<Drawn> {
   // So the shares add up to exactly one.
   claim result.sum(drawn => drawn.times) == @size
+  claim every drawn in result { drawn.times > 0 }
 
   var draws = all_draws(@size)
   draws.sort_with((a, b) => @paths.of(a) < @paths.of(b))
