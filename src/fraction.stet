@@ -125,6 +125,8 @@ proof fn product_is_in_lowest_terms(a: Fraction, b: Fraction, left: Fraction, ri
   // Neither numerator shares a factor with either denominator, so nor do their products.
   factors.product_is_coprime(p, r, q)
   factors.product_is_coprime(p, r, s)
+
+  // The next step needs the denominators first.
   factors.coprime_either_way(p * r, q)
   factors.coprime_either_way(p * r, s)
 

@@ -42,6 +42,8 @@ proof fn is_between_cuts(points: Points, at: Int, weights: Weights, position: In
 
   // The point is compared with the running total on each side.
   cut_parts(points, at, shares_before(weights, position), weights.total.value())
+
+  // This is the far side.
   cut_parts(points, at, shares_before(weights, position + 1), weights.total.value())
 }
 
@@ -91,6 +93,8 @@ proof fn dues_are_rounded(points: Points, weights: Weights) {
     is_rounding(due(points, weights, position), share.value() * points.count, weights.total.value())
   } by {
     prove shares_before(weights, position + 1) == shares_before(weights, position) + share.value()
+
+    // An alternative's points lie between two cuts that are one share apart.
     gap_is_rounded(points, shares_before(weights, position), share.value(), weights.total.value())
   }
 }
