@@ -165,17 +165,18 @@ In most trees only the first row matters. It allows a million draws from 350 cho
 
 ## What's proved, and what's tested
 
-The proofs start from the tree once it's been read and its subtrees put in place, and end before anything is printed. They cover every answer that's given, but not that the program finishes without a panic.
+The proofs start from the tree once it's been read and its subtrees put in place, and end before anything is printed. They don't show that the program finishes without a panic, or how long it takes.
 
 Proved, for all inputs:
 - **The count** is what following every path would give, where a choice that doesn't apply is passed over. src/meaning.stet has that definition.
 - **A model** that's shown, listed, ranked or in a sample's row takes one alternative of each choice that applies, and of no other. Its weight is the product of just those alternatives' weights.
 - **Numbers.** Those from 1 to the count give a model, and no others do. Different numbers give different models, in the order that they're written, and a model has the same number in `top` and `sample` as in `show` and `list`. As the count is right, that leaves no model without a number, though this last step is an argument and not a claim.
-- **Weights.** A choice's fractions are accepted just if they're all above 0 and add up to exactly 1, and they keep their values. The weights still add up to 1 after one is removed, and any two others keep their ratio.
-- **Balance.** When a choice shares out M points, each goes to the first alternative whose running total is greater, and each alternative gets its weight times M, rounded up or down. The draws in a sample's rows add up to N. Finding the draws that a choice applies to, and giving each its point, is only tested.
-- **Rounded shares.** The shares that `--places` works out add up to exactly 1, and each is off by less than one in its last place. None is zero if N is at most 10 to the power D, and the places that an N is said to need are the fewest for which it is.
-- **Fractions** are added, multiplied, divided and compared exactly. They're always in lowest terms, so two are equal just if their values are. Of two candidates for `top`, the one with the greater weight on record ranks first, and a tie goes to the lower number.
-- **Conditions.** Filling known answers into one removes those tests, and doesn't change its meaning on any path that has those answers.
+- **Weights.** A choice's fractions are accepted just if they're all above 0 and add up to exactly 1, and they keep their values. When one is removed, the rest still add up to 1, and any two keep their ratio. That `prune` removes the right one is only tested.
+- **Balance.** When a choice shares out M draws, each alternative gets its weight times M, rounded up or down, by step 4 of the rule under Samples. The draws in a sample's rows add up to N. Finding the draws that a choice applies to, putting them in order and recording what each took are only tested.
+- **Rounded shares.** The shares that `--places` works out add up to exactly 1, and each differs from draws divided by N by less than one in its last place. None is zero if N is at most 10 to the power D. The number of places that a refusal asks for is the smallest such D. That a larger N is refused is only tested.
+- **Fractions** are added, multiplied, divided and compared exactly. They're always in lowest terms, so two are equal just if their values are.
+- **Ranking.** Given two weights, `top` puts the greater first, and a tie goes to the lower number. Working out those weights is only tested, and so is that `top` finds the heaviest models.
+- **Conditions.** When a test's answer is known, as it is once `prune` has removed its alternative, the test is taken out of its condition. The shorter condition means the same on every path that has that answer. Which tests `prune` takes as false is only tested.
 
 Those proofs rely on some facts that are checked on every call, so that a bug there would be a panic and not a wrong answer:
 - A common factor really divides both numbers.
