@@ -1,7 +1,7 @@
 # Notes
 
 ## Open questions
-- **Should rounded shares still add up to exactly one?** The ticket for `--places` asks for each share to be rounded, but rule 10 says that they add up to one, and they can't always do both. Three thirds would be 0.33 each, and the basin example with `-n 300 --places 4` would add up to 0.9998. They're used as weights, so rule 10 is kept: in just those samples, as few shares as possible are rounded the other way, and two models with the same draws may then differ by one in the last place. If each should always be the nearest, rule 10 has to leave out `--places`.
+None.
 
 ## Rules that must always hold
 1. The weights at every choice add up to exactly one, in a tree that's read and in a tree that's printed. Nothing is rounded.

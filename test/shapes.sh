@@ -9,6 +9,22 @@ repeat() { seq "$1" | sed "s|.*|$2|"; }
 # that a bug can't use up the machine's memory.
 run() {
   "$PROGRAM" "$@" > out 2> err &
+  watch "$@"
+}
+
+# Like `run`, for the command that follows $1, whose reader stops after so many rows.
+run_for_rows() {
+  rm -f pipe
+  mkfifo pipe
+  head -n $(($1 + 1)) < pipe > out &
+  shift
+  "$PROGRAM" "$@" > pipe 2> err &
+  watch "$@"
+  wait
+}
+
+# Waits for the command that was started last.
+watch() {
   while kilobytes=$(grep -s VmRSS "/proc/$!/status" | tr -cd 0-9) && [ -n "$kilobytes" ]; do
     if [ "$kilobytes" -ge 1953125 ]; then echo "$* reached 2 GB"; kill $!; break; fi
     sleep 0.05
