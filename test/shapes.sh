@@ -1,4 +1,4 @@
-# Trees whose conditions tie their choices together, and what to expect of them.
+# Large trees, and what to expect of them.
 
 halves='[x: 0.5, y: 0.5]'
 
@@ -53,6 +53,8 @@ refused() {
   IFS=': ' read -r _ line column name _ < err
   sed -n "${line}p" tree | cut -c "$column"- | grep -q "^choice ${name##*/} "
 }
+
+flat() { repeat "$1" 'choice c& [lo: 0.185, mid: 0.63, hi: 0.185]'; }
 
 # Some faults, and then one choice under which each gets a slip rate.
 nested() {
