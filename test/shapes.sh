@@ -23,10 +23,12 @@ run_for_rows() {
   wait
 }
 
-# Waits for the command that was started last.
+# Waits for the command that was started last, and sets `peak` to the most kilobytes that it held.
 watch() {
+  peak=0
   while kilobytes=$(grep -s VmRSS "/proc/$!/status" | tr -cd 0-9) && [ -n "$kilobytes" ]; do
     if [ "$kilobytes" -ge 1953125 ]; then echo "$* reached 2 GB"; kill $!; break; fi
+    if [ "$kilobytes" -gt "$peak" ]; then peak=$kilobytes; fi
     sleep 0.05
   done
 
@@ -55,6 +57,32 @@ refused() {
 }
 
 flat() { repeat "$1" 'choice c& [lo: 0.185, mid: 0.63, hi: 0.185]'; }
+
+# So many independent choices and uses of `fault`, whose widths and weights the seed $2 draws. Their
+# names start with $3.
+varied() {
+  awk -v count="$1" -v seed="$2" -v name="${3-v}" "$draw"'
+    BEGIN {
+      for (i = 1; i <= count; i++) {
+        if (below(4) < seed % 3) { print "use fault as " name i; continue }
+        printf "choice %s%d [", name, i
+        left = 1000
+        for (k = 1 + below(3); k > 0; k--) {
+          share = 1 + below(300)
+          left -= share
+          printf "a%d: %d/1000, ", k, share
+        }
+        print "z: " left "/1000]"
+      }
+    }'
+}
+
+# For awk, whose own random numbers differ between machines.
+draw='function below(n) { state = (state * 16807 + seed * 7919) % 2147483647; return state % n }'
+
+# Goes before a tree that may use it.
+fault='define fault [choice r [s: 0.713, c: 0.287] choice m when r = c [lo: 0.37, hi: 0.63]]
+use fault'
 
 # Some faults, and then one choice under which each gets a slip rate.
 nested() {

@@ -8,3 +8,15 @@ flat 10000 > tree
 "$PROGRAM" top tree -n 200 > expected
 run_for_rows 200 top tree -n 1000000
 cmp out expected
+
+echo "on drawn trees, memory follows the rows that have been printed, and not those asked for"
+for seed in 1 2 3; do
+  { echo "$fault"; varied $((seed * seed * 200)) "$seed"; } > tree
+  run top tree -n 400
+  mv out expected
+  needed=$peak
+  run_for_rows 400 top tree -n 999999999
+  cmp out expected
+  echo "seed $seed: $peak KB, against $needed KB"
+  [ "$peak" -le $((needed + 30000)) ]
+done
