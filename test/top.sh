@@ -20,3 +20,10 @@ for seed in 1 2 3; do
   echo "seed $seed: $peak KB, against $needed KB"
   [ "$peak" -le $((needed + 30000)) ]
 done
+
+echo "10,000 choices under one alternative are ranked in seconds, as they are by themselves"
+flat 10000 > tree
+{ echo source=smoothed; "$PROGRAM" top tree -n 9 | sed '1d; s/.*\t/source=faults /'; } > expected
+echo "choice source [faults: 0.6 [$(flat 10000)], smoothed: 0.4]" > tree
+timeout 30 "$PROGRAM" top tree > out
+tail -n +2 out | cut -f 4 | cmp - expected
