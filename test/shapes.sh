@@ -23,18 +23,28 @@ run_for_rows() {
   wait
 }
 
-# Waits for the command that was started last, and sets `peak` to the most kilobytes that it held.
+# Waits for the command that was started last. Sets `peak` to the most kilobytes that it held, and
+# `ticks` to the hundredths of a second that it spent on a processor.
 watch() {
   peak=0
+  ticks=0
   while kilobytes=$(grep -s VmRSS "/proc/$!/status" | tr -cd 0-9) && [ -n "$kilobytes" ]; do
     if [ "$kilobytes" -ge 1953125 ]; then echo "$* reached 2 GB"; kill $!; break; fi
     if [ "$kilobytes" -gt "$peak" ]; then peak=$kilobytes; fi
+    if spent=$(cut -d ' ' -f 14 "/proc/$!/stat" 2> /dev/null); then ticks=$spent; fi
     sleep 0.05
   done
 
   code=0
   wait $! || code=$?
   cat err
+}
+
+# The last command succeeded, in about the $1 ticks that another took.
+took_about() {
+  echo "$ticks ticks, against $1"
+  [ "$code" -eq 0 ]
+  [ "$ticks" -le $((3 * $1 + 100)) ]
 }
 
 # The file `tree` has $1 models.

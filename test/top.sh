@@ -27,3 +27,20 @@ flat 10000 > tree
 echo "choice source [faults: 0.6 [$(flat 10000)], smoothed: 0.4]" > tree
 timeout 30 "$PROGRAM" top tree > out
 tail -n +2 out | cut -f 4 | cmp - expected
+
+echo "drawn choices take about as long to rank, however they're nested"
+for seed in 1 2 3; do
+  many=$(varied 3000 "$seed")
+  echo "$fault $many" > tree
+  run top tree -n 30
+  alone=$ticks
+  for nested in \
+      "choice s [x: 0.6 [$many], y: 0.4]" \
+      "choice s [x: 0.1, y: 0.9 [choice t [x: 0.7 [$many], y: 0.3]]]" \
+      "choice s $halves choice t when s = y [x: 1 [$many]]" \
+      "define all [$many] choice s [x: 0.3 [use all], y: 0.3, z: 0.4 [use all as n]]"; do
+    echo "$fault $nested" > tree
+    run top tree -n 30
+    took_about "$alone"
+  done
+done
