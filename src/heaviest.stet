@@ -3,16 +3,21 @@
 // Every model that hasn't been found yet turns off from one that has, at some choice. So each
 // turning is a candidate, ranked by the heaviest model that lies beyond it, and that weight is
 // known exactly. Of the turnings at one choice, each waits until the one before it has been found.
+// So does each of the turnings off one model, which leaves one candidate at most for each model.
 
 import big { Nat }
 import ./budget { fraction_price }
 import ./diagram { Diagram, NodeId }
 import ./fraction { Fraction }
-import ./models { Model, Walk }
+import ./models { Fork, Model, Walk }
 
 // The models that share their first `depth` decisions with the one numbered `first`. `ratio` is the
-// weight of their heaviest over that of the tree's, which is far shorter than the weight itself.
-data Candidate { ratio: Fraction, first: Nat, depth: Size }
+// weight of their heaviest over that of the tree's, which is often far shorter than the weight.
+data Candidate { ratio: Fraction, first: Nat, depth: Size, parent: Parent? = none }
+
+// The model that a candidate turns off from, which took the branch at `position` of `node` instead.
+// `depth` is that of the candidate that it was found as.
+data Parent { node: NodeId, position: Size, depth: Size }
 
 // A node's branches, in the order of their heaviest models. `next` has the one after each position.
 data Order { best: Size, heaviest: Fraction, next: List<Step?> }
@@ -38,34 +43,76 @@ pub fn each_heaviest<E>(diagram: Diagram, limit: Int, visit: fn(Model) fails E) 
     Candidate { ratio: Fraction.one(), first: Nat.from_u64(1), depth: 0 },
     ranks_before,
   )
-  for found in 0..limit {
+  for found in 1..=limit {
     candidate = candidates.pop(ranks_before) else return
     var walk = Walk(diagram)
-    while walk.next_fork() is some(fork) {
-      position = if fork.depth < candidate.depth {
-        walk.toward(fork, candidate.first)
-      } else {
-        orders.best[fork.node]
-      }
+    child = orders.best_turning(edit walk, candidate.depth, none, (so_far, fork) => {
+      if fork.depth < candidate.depth { so_far.toward(fork, candidate.first) } else { none }
+    })
 
-      // The turnings above the candidate's own are already taken care of.
-      if fork.depth + 1 >= candidate.depth
-          and orders.step_after(fork.node, position) is some(step) {
-        turning = Candidate {
-          ratio: candidate.ratio.times(step.ratio),
-          first: walk.first_by(fork, step.position),
-          depth: fork.depth + 1,
-        }
+    model = walk.finish()
+    visit(model)
+    if found == limit { return }
 
-        candidates.push(turning, ranks_before)
-        trim(edit candidates, limit - found - 1)
-      }
-
-      walk.turn(fork, position)
+    if child is some(turning) {
+      candidates.push(turning.scaled(candidate.ratio), ranks_before)
     }
 
-    visit(walk.finish())
+    if orders.sibling_after(candidate, model) is some(next) { candidates.push(next, ranks_before) }
+    trim(edit candidates, limit - found)
   }
+}
+
+// Returns the next best turning off a candidate's parent. `model` is the candidate's heaviest.
+fn Orders.sibling_after(self, candidate: Candidate, model: Model) -> Candidate? {
+  parent = try candidate.parent
+  step = @step_after(parent.node, parent.position) else panic("the candidate took that step")
+  taken = Candidate { ratio: step.ratio, first: candidate.first, depth: candidate.depth }
+  var walk = Walk(@diagram)
+  next = try @best_turning(edit walk, parent.depth, taken, (_, fork) => {
+    if fork.depth + 1 == candidate.depth { return parent.position }
+    if fork.depth < candidate.depth { model.decisions[fork.depth].position } else { none }
+  })
+
+  next.scaled(candidate.ratio.over(step.ratio))
+}
+
+// Walks to the end of a model, by the branch that `forced` gives or else by the best. Returns the
+// best turning off it that ranks below `after`, and both have ratios to that model's own weight.
+fn Orders.best_turning(
+  self,
+  edit walk: Walk,
+  depth: Size,
+  after: Candidate?,
+  forced: fn(Walk, Fork) -> Size?,
+) -> Candidate? {
+  var best: Candidate? = none
+  while walk.next_fork() is some(fork) {
+    position = forced(walk, fork) else @best[fork.node]
+
+    // The turnings above the model's own, at `depth`, are already taken care of.
+    if fork.depth + 1 >= depth and @step_after(fork.node, position) is some(step) {
+      turning = Candidate {
+        ratio: step.ratio,
+        first: walk.first_by(fork, step.position),
+        depth: fork.depth + 1,
+        parent: Parent { node: fork.node, position, depth },
+      }
+
+      is_better = best.map(other => ranks_before(turning, other)) else true
+      if is_better and (after.map(other => ranks_before(other, turning)) else true) {
+        best = turning
+      }
+    }
+
+    walk.turn(fork, position)
+  }
+
+  best
+}
+
+fn Candidate.scaled(self, factor: Fraction) -> Candidate {
+  Candidate { ..self, ratio: @ratio.times(factor) }
 }
 
 // Saves memory by dropping candidates that rank too low to be reached.
