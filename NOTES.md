@@ -18,6 +18,7 @@ None.
 12. A sample takes no time that follows the number of models. One that wouldn't fit in 2 GB prints nothing and exits with 2.
 13. With `--places`, each printed share is above zero, and differs from draws divided by N by less than one in its last place.
 14. `--places` never changes which models are drawn, or how often.
+15. A large N never takes `top` over 2 GB, and is never refused for being large. Its rows are the heaviest, in order, with none skipped. If it has no room to go on, it stops after a whole row, exits with 2 and says how many it printed. That point depends on the tree and N alone.
 
 ## Other rules
 - A weight of 0 is refused, and so are weights that only nearly add up to one, such as 0.333 three times. Write 1/3.

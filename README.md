@@ -83,7 +83,7 @@ It also refuses a test `a = x`, even inside `not`, `and` or `or`, if every choic
 
 `prune` takes a choice's full name, and removes the alternative in every branch that has it. It also drops the choices that no longer apply, and takes a test as false if its alternative is gone, or is now only in another branch. If the uses of a subtree come to differ, it prints a copy, such as `fault_2`. In a rare tree, what's left would be too tied to count (see Size), and then it's refused. To find that out, `prune` counts what's left whenever it has dropped a choice or a test from a tree with conditions, which can double its time. It never changes FILE, and its output has no comments.
 
-The exit code is 1 for a mistake in the tree, which is reported as `FILE:LINE:COLUMN: what's wrong`. It's 2 for a wrong command line, a file that can't be read, a model or alternative that can't be shown or removed, or a sample that wouldn't fit. It's 101 if the output couldn't be written.
+The exit code is 1 for a mistake in the tree, which is reported as `FILE:LINE:COLUMN: what's wrong`. It's 2 for a wrong command line, a file that can't be read, a model or alternative that can't be shown or removed, a sample that wouldn't fit, or a `top` that has no room for more rows. It's 101 if the output couldn't be written.
 
 ## Samples
 
@@ -162,6 +162,8 @@ A sample's time follows the number of draws times the choices and tests on each 
 | with `--tally`, the exact weight of reaching each choice, and each row of choices that's still to be followed | 2 for each 8 bits |
 
 In most trees only the first row matters. It allows a million draws from 350 choices, or 200,000 from 2,000, and the refusal says how many there's room for.
+
+**`top` stops early if it has no room to go on.** Its memory follows the rows that it has printed, so N may be as large as you like. Each row leaves at most one more model waiting. That costs 200 bytes, and 2 for each 8 bits of its number and of its weight's ratio to the heaviest. Those that N can't reach are dropped from time to time. There's room for 1,700 MB of them, less the prices above of the choices, the alternatives (without their denominators) and the ties, but always for 100 MB. Past that, `top` stops after a whole row, exits with 2, and says how many rows it had room for. Those rows are still the heaviest, in order, and the same tree and N always stop at the same row.
 
 ## What's proved, and what's tested
 

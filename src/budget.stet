@@ -1,4 +1,4 @@
-// Limits the memory that a tree's conditions, or a sample, may cost.
+// Limits the memory that a tree's conditions, a sample or a ranking may cost.
 //
 // Nothing is measured, so a tree fares the same on every machine. All that's kept because of a
 // condition has a fixed price instead, near its size in bytes. README.md lists the prices, and
@@ -72,23 +72,41 @@ pub fn fraction_price(fraction: Fraction) -> Int {
   80 + count_price(fraction.numerator) + count_price(fraction.denominator)
 }
 
-// For a sample, with the tree that it's drawn from. This leaves a margin below 2 GB.
-pub const sample_limit = 1_700_000_000
+// For a sample or a ranking, with its tree. This leaves a margin below 2 GB.
+pub const command_limit = 1_700_000_000
 
-// A sample or its tally would be over that limit.
+// A sample, its tally or a ranking would be over that limit.
 pub data TooLarge { message: Text }
 
-// All that's kept of a choice while it's sampled and printed, tied or not.
-pub fn sampled_price(site: Site) -> Int {
-  each = 250 + 4 * count_price(site.weights.total)
-  alternatives = site.alternatives.sum(name => each + 8 * name.size)
+// All that's kept of a tree while its models are printed, given the room that's left in its
+// diagram's table. That counts twice, since its prices are low and a tally adds to each node.
+pub fn tree_price(sites: [Site], diagram_room: Int) -> Int {
+  sites.sum(site => site_price(site)) + 2 * (limit - diagram_room)
+}
+
+fn site_price(site: Site) -> Int {
+  alternatives = site.alternatives.sum(name => 250 + 8 * name.size)
   1000 + 8 * site.name.size + 3 * condition_price(site.condition) + alternatives
+}
+
+// For a ranking's candidates. No tree is refused for its size, so even the largest leaves some.
+pub fn ranking_room(sites: [Site], diagram_room: Int) -> Int {
+  max(command_limit - tree_price(sites, diagram_room), 100_000_000)
+}
+
+pub fn candidate_price(ratio: Fraction, number: Nat) -> Int {
+  200 + held_price(ratio) + 2 * count_price(number)
+}
+
+// The running totals of a choice's weights, by which a sample's draws are shared out.
+pub fn scale_price(site: Site) -> Int {
+  4 * count_price(site.weights.total) * site.alternatives.size
 }
 
 // A draw that may make so many `choices`, in a tree whose conditions have `tested` alternatives.
 pub fn draw_price(choices: Size, tested: Size) -> Int { 100 + 4 * choices + tested.ceil_div(8) }
 
-// A weight that a tally holds. Long numbers of many sizes take well over their length.
-pub fn tallied_price(weight: Fraction) -> Int {
+// A weight that's held for a while. Long numbers of many sizes take well over their length.
+pub fn held_price(weight: Fraction) -> Int {
   2 * (count_price(weight.numerator) + count_price(weight.denominator))
 }

@@ -151,6 +151,7 @@ pub fn Fraction.compare(self, other: Fraction) -> Int {
   claim -1 <= result <= 1
   claim (result < 0) == @is_below(other) and (result > 0) == other.is_below(self)
 
+  if @denominator == other.denominator { return @numerator.compare(other.numerator) }
   @numerator.mul(other.denominator).compare(other.numerator.mul(@denominator))
 }
 

@@ -6,7 +6,8 @@
 // So does each of the turnings off one model, which leaves one candidate at most for each model.
 
 import big { Nat }
-import ./budget { fraction_price }
+import sorted
+import ./budget { TooLarge, candidate_price, fraction_price }
 import ./diagram { Diagram, NodeId }
 import ./fraction { Fraction }
 import ./models { Fork, Model, Walk }
@@ -35,16 +36,20 @@ fn ranks_before(a: Candidate, b: Candidate) -> Bool {
   order > 0 or (order == 0 and a.first.compare(b.first) < 0)
 }
 
-// Passes the `limit` heaviest models to `visit`, with the heaviest first.
-pub fn each_heaviest<E>(diagram: Diagram, limit: Int, visit: fn(Model) fails E) {
+// Passes the `limit` heaviest models to `visit`, with the heaviest first. It fails between two of
+// them if it would need more than `bytes` to go on, which is by default all that the tree leaves.
+pub fn each_heaviest<E>(
+  diagram: Diagram,
+  limit: Int,
+  bytes: Int? = none,
+  visit: fn(Model) fails E,
+) {
   orders = Orders(diagram)
-  var candidates = Heap<Candidate>()
-  candidates.push(
-    Candidate { ratio: Fraction.one(), first: Nat.from_u64(1), depth: 0 },
-    ranks_before,
-  )
+  room = bytes else budget.ranking_room(diagram.expansion.sites, orders.room)
+  var queue = Queue {}
+  queue.push(Candidate { ratio: Fraction.one(), first: Nat.from_u64(1), depth: 0 })
   for found in 1..=limit {
-    candidate = candidates.pop(ranks_before) else return
+    candidate = queue.pop() else return
     var walk = Walk(diagram)
     child = orders.best_turning(edit walk, candidate.depth, none, (so_far, fork) => {
       if fork.depth < candidate.depth { so_far.toward(fork, candidate.first) } else { none }
@@ -54,12 +59,13 @@ pub fn each_heaviest<E>(diagram: Diagram, limit: Int, visit: fn(Model) fails E) 
     visit(model)
     if found == limit { return }
 
-    if child is some(turning) {
-      candidates.push(turning.scaled(candidate.ratio), ranks_before)
-    }
+    if child is some(turning) { queue.push(turning.scaled(candidate.ratio)) }
 
-    if orders.sibling_after(candidate, model) is some(next) { candidates.push(next, ranks_before) }
-    trim(edit candidates, limit - found)
+    if orders.sibling_after(candidate, model) is some(next) { queue.push(next) }
+    queue.trim(limit - found)
+    if queue.price > room {
+      fail TooLarge { message: "more rows wouldn't fit in 2 GB: there was room for {found} rows" }
+    }
   }
 }
 
@@ -115,16 +121,32 @@ fn Candidate.scaled(self, factor: Fraction) -> Candidate {
   Candidate { ..self, ratio: @ratio.times(factor) }
 }
 
+fn Candidate.price(self) -> Int { candidate_price(@ratio, @first) }
+
+// `price` is the total of the candidates'.
+type Queue { candidates: Heap<Candidate> = Heap(), price: Int = 0 }
+
+fn Queue.push(edit self, take candidate: Candidate) {
+  @price += candidate.price()
+  @candidates.push(candidate, ranks_before)
+}
+
+fn Queue.pop(edit self) -> Candidate? {
+  candidate = try @candidates.pop(ranks_before)
+  @price -= candidate.price()
+  candidate
+}
+
 // Saves memory by dropping candidates that rank too low to be reached.
-fn trim(edit candidates: Heap<Candidate>, wanted: Int) {
-  if candidates.size / 2 <= wanted { return }
+fn Queue.trim(edit self, wanted: Int) {
+  if @candidates.size / 2 <= wanted { return }
 
-  var kept = Heap<Candidate>()
-  while kept.size < wanted and candidates.pop(ranks_before) is some(candidate) {
-    kept.push(candidate, ranks_before)
-  }
-
-  candidates = kept
+  // This is done in place, as there may be no room for a second heap.
+  var kept = replace(edit @candidates, Heap()).into_list()
+  sorted.select_nth(edit kept, wanted, ranks_before)
+  kept.truncate(wanted)
+  @price = kept.sum(candidate => candidate.price())
+  @candidates = Heap.of(kept, ranks_before)
 }
 
 // Exact weights can take far more memory than the diagram does. So a node's order is only kept
@@ -133,6 +155,7 @@ type Orders {
   diagram: read Diagram,
   best: SideTable<NodeId, Size>,
   kept: SideTable<NodeId, Order?>,
+  room: Int,
 }
 
 fn Orders.new(diagram: Diagram) -> Orders {
@@ -140,15 +163,15 @@ fn Orders.new(diagram: Diagram) -> Orders {
     diagram,
     best: SideTable<NodeId, Size>.filled(diagram.nodes, 0),
     kept: SideTable<NodeId, Order?>.filled(diagram.nodes, none),
+    room: diagram.room,
   }
 
-  var room = diagram.room
   for id in diagram.bottom_up {
     order = orders.work_out(id)
     orders.best[id] = order.best
     price = order.price()
-    if price <= room {
-      room -= price
+    if price <= orders.room {
+      orders.room -= price
       orders.kept[id] = order
     }
   }

@@ -57,3 +57,45 @@ test "they're found with no room at all" {
   tree = "choice a [x: 0.6 [choice b [p: 0.45 [choice c [p: 0.1, q: 0.9]], q: 0.55]], y: 0.4]"
   expect heaviest("choice top [x: 0.3, y: 0.7 [{tree}]]", 9, 0) == ["1", "5", "4", "3", "2"]
 }
+
+// Returns the numbers that were found with so much room for candidates, and why it stopped early.
+fn ranked_within(text: Str, limit: Int, bytes: Int) -> (List<Text>, Text?) {
+  var numbers = List<Text>()
+  diagram = Diagram(parser.parse(text))
+  each_heaviest(diagram, limit, bytes, model => numbers.push("{model.number}")) catch e {
+    return (numbers, e.message)
+  }
+
+  (numbers, none)
+}
+
+test "with any room, none is skipped, and a stop says how many were found" (
+  seed: u32,
+  extra: u8,
+  bytes: u16,
+) {
+  (text, limit) = (reference.valid_sample(seed).text(), Int(extra) + 1)
+  all = heaviest(text, limit)
+  (numbers, reason) = ranked_within(text, limit, bytes % 4000)
+  expect numbers == all.first_items(numbers.size)
+  if numbers == all {
+    expect reason is none
+  } else {
+    expect reason == "more rows wouldn't fit in 2 GB: there was room for {numbers.size} rows"
+  }
+}
+
+test "a row needs room for one candidate, however many choices it has or rows are wanted" {
+  tree = List.filled_by(100, at => "choice c{at} [x: 0.75, y: 0.25]").join(" ")
+
+  // A number has up to 100 bits, and a ratio is 1/3 or 1/9.
+  expect ranked_within(tree, 50, 50 * (200 + 2 * 12)).1 is none
+  expect ranked_within(tree, 999_999_999, 50 * (200 + 2 * 12)).0.size > 50
+}
+
+test "a ranking stops just if its candidates are over the room, by the prices in README.md" {
+  tree = "choice a [x: 0.999, y: 0.001]"
+  expect ranked_within(tree, 2, 202).0 == ["1", "2"]
+  expect ranked_within(tree, 2, 201).0 == ["1"]
+  expect ranked_within(tree, 1, 0).1 is none
+}

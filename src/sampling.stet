@@ -7,7 +7,7 @@ import big { Nat }
 import bitset { BitSet }
 import sha256
 import ./balance { Points, Scale }
-import ./budget { TooLarge, draw_price, sample_limit, sampled_price }
+import ./budget { TooLarge, command_limit, draw_price, scale_price }
 import ./condition { Condition, Pick }
 import ./diagram { Diagram, NodeId }
 import ./expansion { Expansion, SiteId }
@@ -33,7 +33,7 @@ pub fn Sample.new(
   diagram: Diagram,
   size: DrawCount,
   seed: u32,
-  limit: Int = sample_limit,
+  limit: Int = command_limit,
 ) -> Sample {
   sites = diagram.expansion.sites
   tested = Set.of(sites.flat_map(site => site.condition.picks()))
@@ -64,9 +64,9 @@ pub fn Sample.new(
   }
 }
 
-// The diagram's table counts twice, since its prices are low and a tally adds to each node.
 fn tree_price(diagram: Diagram) -> Int {
-  diagram.expansion.sites.sum(site => sampled_price(site)) + 2 * (budget.limit - diagram.room)
+  sites = diagram.expansion.sites
+  budget.tree_price(sites, diagram.room) + sites.sum(site => scale_price(site))
 }
 
 fn all_draws(size: DrawCount) -> List<Draw> { List.filled_by(size, at => Draw(at + 1)) }

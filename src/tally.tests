@@ -5,7 +5,7 @@ import ./reference
 
 fn nat(number: Int) -> Nat { Nat.from_u64(u64(number)) }
 
-fn rows_of(text: Str, size: Int, seed: u32, limit: Int = budget.sample_limit) -> List<Row> {
+fn rows_of(text: Str, size: Int, seed: u32, limit: Int = budget.command_limit) -> List<Row> {
   diagram = Diagram(parser.parse(text))
   var rows = List<Row>()
   sample = Sample(diagram, size, seed, limit)

@@ -66,6 +66,20 @@ refused() {
   sed -n "${line}p" tree | cut -c "$column"- | grep -q "^choice ${name##*/} "
 }
 
+# `top` stops early on the file `tree`, after so many `rows`.
+out_of_room() {
+  run top tree -n 999999999
+  [ "$code" -eq 2 ]
+  rows=$(($(wc -l < out) - 1))
+  [ "$(cat err)" = "logictree: more rows wouldn't fit in 2 GB: there was room for $rows rows" ]
+}
+
+# Each of the $1 times $1 heaviest models leaves a light one waiting, which has the choices $2.
+left_behind() {
+  echo "choice a [$(repeat "$1" "&: 1/$1")] choice b [$(repeat "$1" "&: 1/$1")]"
+  echo "choice rare [no: 0.9, yes: 0.1 [${2-}]]"
+}
+
 flat() { repeat "$1" 'choice c& [lo: 0.185, mid: 0.63, hi: 0.185]'; }
 
 # So many independent choices and uses of `fault`, whose widths and weights the seed $2 draws. Their

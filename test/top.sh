@@ -44,3 +44,12 @@ for seed in 1 2 3; do
     took_about "$alone"
   done
 done
+
+echo "when there's no room to go on, it stops after a whole row, and says how many there were"
+left_behind 1000 "$(flat 10000)" > tree
+out_of_room
+[ "$rows" -eq 46924 ]
+awk -v rows="$rows" 'BEGIN {
+  for (i = 0; i < rows; i++) print "a=" int(i / 1000) + 1 " b=" i % 1000 + 1 " rare=no"
+}' > expected
+tail -n +2 out | cut -f 4 | cmp - expected
