@@ -12,3 +12,46 @@ echo "choice r [$(equal 100000)] choice m when $(repeat 49999 'r = a& or') r = a
 echo "a wide choice with a condition on another"
 echo "choice r [$(equal 50000)] choice s when not r = a1 [$(equal 50000)]" > tree
 [ "$(timeout 15 "$PROGRAM" count tree)" = 2499950001 ]
+
+# Prints a condition on the $1 alternatives of r, which the seed $2 draws. It picks some in runs, and
+# writes each run in one of several ways. The file `picked` gets the number of them.
+drawn_condition() {
+  awk -v width="$1" -v seed="$2" "$draw"'
+    BEGIN {
+      split("( ;not (not ;(g = x or g = y) and (;not not (", starts, ";")
+      split(" or ; and not ; or ; or not not ", joints, ";")
+      for (i = 1; i <= width; i++) {
+        if (below(3) == 0) continue
+        if (!picked++ || below(2000) == 0) {
+          way = 1 + below(4)
+          printf "%s", (picked > 1 ? ") or " : "") starts[way]
+        } else printf "%s", joints[way]
+        print "r = a" i
+      }
+      print ")"
+      print picked > "picked"
+    }'
+}
+
+echo "drawn conditions on a wide choice add little to the time, wherever they are"
+width=20000
+for seed in 1 2 3 4 5 6 7 8; do
+  condition=$(drawn_condition $width "$seed")
+  later=$((seed % 2 ? width : 3))
+  models=$((2 * (width + $(cat picked) * (later - 1))))
+  under=
+  if [ $((seed / 2 % 2)) -eq 1 ]; then
+    under="[choice k $halves choice j when k = x $halves]"
+    models=$((3 * models))
+  fi
+
+  around='%s'
+  if [ "$seed" -gt 4 ]; then around='choice outer [x: 1 [%s]]'; fi
+  before="choice r [$(equal $width "$under")] choice g $halves"
+  printf "%s $around" "$before" "choice m [$(equal $later)]" > tree
+  run count tree
+  plain=$ticks
+  printf "%s $around" "$before" "choice m when $condition [$(equal $later)]" > tree
+  answered $models
+  took_about "$plain"
+done
