@@ -114,6 +114,11 @@ pub proof fn only_what_it_asks_matters(condition: Condition, a: SpecSet<Pick>, b
   }
 }
 
+// Whether it makes no difference to the condition which of the two a path takes.
+pub spec fn Condition.treats_alike(self, a: Pick, b: Pick) -> Bool {
+  every taken: SpecSet<Pick> { @holds(taken.with_key(a)) == @holds(taken.with_key(b)) }
+}
+
 pub spec fn agrees(known: Map<Pick, Bool>, taken: SpecSet<Pick>) -> Bool {
   every pick, is_taken in known { taken.has(pick) == is_taken }
 }

@@ -9,7 +9,7 @@ import ./branches { check_tests }
 import ./budget { Budget, branch_price, count_price, group_price, node_price }
 import ./expansion { Expansion, SiteId, expand }
 import ./meaning { tree_count }
-import ./pending { Group, Pool }
+import ./pending { Group, Part, Pool }
 import ./tree { Mistake, Tree }
 
 pub type Diagram {
@@ -85,17 +85,19 @@ fn Frontier.node(edit self, number: Size, edit budget: Budget) -> Node {
 
   group = copy @ids.key_at(number)
   site = @pool.first_site(group)
-  var branches = List<List<NodeId>>()
+  leaders = @pool.leaders(group)
+  var branches = List<List<NodeId>>(), later = Map<Size, List<NodeId>>()
   for position in 0..@pool.alternatives_at(site) {
     invariant @grew_from(old self) and branches.size == position
     invariant every at, branch in branches {
-      stands_for(branch, @counts(), (old @pool).count_after(group, at))
+      stands_for(branch, @counts(), (old @pool).count_after(group, at, :whole))
     }
 
+    invariant @are_later(later, group)
+
     spec before = self
-    rest = @pool.after(group, position, edit budget)
-    proof pending.counts_are_kept(before.pool, @pool, before.ids.keys())
-    branch = @ids_of(rest, edit budget)
+    proof pending.parts_are_kept(old @pool, @pool, group)
+    branch = @branch(group, position, leaders.get(position), edit later, edit budget)
     if @pool.tied_site(group) is some(tied) {
       budget.spend(:diagram, branch_price(branch.size), tied)
     }
@@ -110,6 +112,56 @@ fn Frontier.node(edit self, number: Size, edit budget: Budget) -> Node {
   }
 
   Node { site, branches, is_tied: @pool.tied_site(group) is not none }
+}
+
+// `later` has the nodes that follow each leader so far, leaving out those that are nested under it.
+fn Frontier.branch(
+  edit self,
+  group: Group,
+  position: Size,
+  leader: Size?,
+  edit later: Map<Size, List<NodeId>>,
+  edit budget: Budget,
+) -> List<NodeId> {
+  proved require @pool.has(group) and @are_later(later, group)
+  proved require if leader is some(first) { @pool.follows(group, position, first) }
+  claim if succeeds { @grew_from(old self) and @are_later(later, group) }
+  claim if succeeds {
+    stands_for(result, @counts(), (old @pool).count_after(group, position, :whole))
+  }
+
+  part: Part = if leader is none { :whole } else { :nested }
+  own = @after(group, position, part, edit budget)
+  proof later_are_kept(old self, self, later, group)
+  first = leader else return own
+  if not later.has(first) {
+    spec before = self
+    nodes = @after(group, first, :later, edit budget)
+    proof later_are_kept(before, self, later, group)
+    proof value_is_kept(before.counts(), @counts(), own)
+    later[first] = nodes
+  }
+
+  proof values_multiply(own, later[first], @counts())
+  own + later[first]
+}
+
+fn Frontier.after(
+  edit self,
+  group: Group,
+  position: Size,
+  part: Part,
+  edit budget: Budget,
+) -> List<NodeId> {
+  proved require @pool.has(group)
+  claim if succeeds {
+    @grew_from(old self)
+      and stands_for(result, @counts(), (old @pool).count_after(group, position, part))
+  }
+
+  rest = @pool.after(group, position, part, edit budget)
+  proof pending.counts_are_kept(old @pool, @pool, @ids.keys())
+  @ids_of(rest, edit budget)
 }
 
 fn Frontier.ids_of(edit self, groups: [Group], edit budget: Budget) -> List<NodeId> {

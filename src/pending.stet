@@ -8,6 +8,7 @@ import graph
 import ./budget { Budget, name_price, pick_price, rewritten_price }
 import ./condition { Condition, Pick }
 import ./expansion { Expansion, Site, SiteId }
+import ./kinds { Kinds }
 import ./meaning {
   Member, Sequel, Shape, count_alike, in_groups, leaves_alone, model_count, product, shape_at,
   written_out,
@@ -46,12 +47,21 @@ pub spec fn Pool.count(self, group: [PendingId]) -> Int {
   model_count(row_of(@shapes, group), SpecSet<Pick>())
 }
 
-// How many of them take the alternative at `position` of its first choice.
-pub spec fn Pool.count_after(self, group: [PendingId], position: Int) -> Int {
+// Of the choices that follow an alternative: all, those that are nested under it, or the later
+// ones.
+pub type Part = whole | nested | later
+
+// How many models that part has, after the alternative at `position` of a group's first choice.
+pub spec fn Pool.count_after(self, group: [PendingId], position: Int, part: Part) -> Int {
   row = row_of(@shapes, group)
   first = row.first() else return 0
   arm = first.arms.get(position) else return 0
-  model_count(arm.body + row[1..], SpecSet<Pick>().with_key(arm.pick))
+  taken = SpecSet<Pick>().with_key(arm.pick)
+  match part {
+    :whole => model_count(arm.body + row[1..], taken)
+    :nested => model_count(arm.body, taken)
+    :later => model_count(row[1..], taken)
+  }
 }
 
 pub spec fn Pool.joint_count(self, groups: [Group]) -> Int {
@@ -120,8 +130,8 @@ pub fn Pool.tied_site(self, group: Group) -> read Site? {
 pub fn Pool.first_site(self, group: Group) -> SiteId {
   proved require @has(group)
   claim Int(result) < @tree().sites.size
-  claim @count(group)
-    == range_list(0, @tree().sites[result].alternatives.size).sum(at => @count_after(group, at))
+  claim @count(group) == range_list(0, @tree().sites[result].alternatives.size)
+    .sum(at => @count_after(group, at, :whole))
 
   first = @entries[group[0]].pending
   if not first.condition.is_constant(true) { panic("no condition looks ahead") }
@@ -130,21 +140,131 @@ pub fn Pool.first_site(self, group: Group) -> SiteId {
 }
 
 // Returns what's left of a group once its first choice has taken the alternative at `position`.
-pub fn Pool.after(edit self, group: Group, position: Size, edit budget: Budget) -> List<Group> {
+pub fn Pool.after(
+  edit self,
+  group: Group,
+  position: Size,
+  part: Part,
+  edit budget: Budget,
+) -> List<Group> {
   proved require @has(group)
   claim if succeeds {
     @grew_from(old self) and every rest in result { @has(rest) }
   }
 
   claim if succeeds {
-    @joint_count(result) == (old self).count_after(group, position)
+    @joint_count(result) == (old self).count_after(group, position, part)
   }
 
   first = @entries[group[0]].pending
-  row = first.bodies[position] + group[1..]
-  prove row_of(@shapes, row)
-    == @shapes[Int(group[0])].arms[position].body + row_of(@shapes, group)[1..]
+  body = first.bodies[position]
+  row: List<PendingId> = match part {
+    :whole => body + group[1..]
+    :nested => body
+    :later => group[1..]
+  }
+
+  prove row_of(@shapes, body) == @shapes[Int(group[0])].arms[position].body
+  prove row_of(@shapes, group[1..]) == row_of(@shapes, group)[1..]
+  prove row_of(@shapes, body + group[1..]) == row_of(@shapes, body) + row_of(@shapes, group)[1..]
   @regroup(row, @expansion.sites[first.site].pick(position), edit budget)
+}
+
+// Finds the alternatives of a group's first choice that leave its later choices alike. Each
+// position is mapped to the first of its kind, unless what's nested there is tied to the later
+// choices.
+pub fn Pool.leaders(self, group: Group) -> Map<Size, Size> {
+  proved require @has(group)
+  claim every position, leader in result { @follows(group, position, leader) }
+
+  first = @entries[group[0]].pending
+  site = @expansion.sites[first.site]
+
+  // There would seldom be any work to share.
+  if group.size == 1 or first.bodies.size <= 2 { return Map() }
+
+  var kinds = Kinds(site.name), done = Set<PendingId>()
+  @part_by(group[1..], edit kinds, edit done)
+  names = @names_in(group[1..])
+  var leaders = Map<Size, Size>(), by_kind = Map<List<Size>, Size>()
+  for position, body in first.bodies {
+    invariant every follower, leader in leaders { @follows(group, follower, leader) }
+    invariant every kind, leader in by_kind {
+      leader < first.bodies.size and kinds.kind(meaning.pick_of(site, leader)) == kind
+    }
+
+    if body.any(id => @entries[id].answers.any(name => names.has(name))) { continue }
+    leader = by_kind.get_or_insert(kinds.of(site.pick(position)), position)
+    proof follows_its_kind(self, group, kinds, names, position, leader)
+    leaders[position] = leader
+  }
+
+  leaders
+}
+
+pub spec fn Pool.follows(self, group: [PendingId], position: Int, leader: Int) -> Bool {
+  @count_after(group, position, :whole)
+    == @count_after(group, position, :nested) * @count_after(group, leader, :later)
+}
+
+// Returns the choices that could tie a row to another.
+fn Pool.names_in(self, row: [PendingId]) -> Set<Text> {
+  claim are_named(row_of(@shapes, row), result, @asked)
+
+  var names = Set<Text>()
+  for at, id in row {
+    invariant every done in row[..at] {
+      Int(done) < @entries.size
+        and (every pick in @entries[done].asks { names.has(pick.choice) })
+        and every name in @entries[done].answers { names.has(name) }
+    }
+
+    for pick in @entries[id].asks { names.add(pick.choice) }
+    names.extend(@entries[id].answers)
+  }
+
+  names
+}
+
+// Parts the alternatives that a condition in or under the row may tell apart.
+fn Pool.part_by(self, row: [PendingId], edit kinds: Kinds, edit done: Set<PendingId>) {
+  proved require every id in done { respects(shape_at(@shapes, Int(id)), kinds) }
+  claim every id in done { respects(shape_at(@shapes, Int(id)), kinds) }
+  claim kinds.refines(old kinds) and every id in row { respects(shape_at(@shapes, Int(id)), kinds) }
+
+  for at, id in row {
+    invariant every seen in done { respects(shape_at(@shapes, Int(seen)), kinds) }
+    invariant kinds.refines(old kinds)
+    invariant every seen in row[..at] { respects(shape_at(@shapes, Int(seen)), kinds) }
+
+    if done.has(id) { continue }
+    entry = @entries[id]
+    if not entry.involves(kinds.choice) {
+      proof respects_if_unasked(self, id, kinds)
+      continue
+    }
+
+    spec start = kinds
+    kinds.part_by(entry.pending.condition)
+    spec parted = kinds
+    for k, body in entry.pending.bodies {
+      invariant every seen in done { respects(shape_at(@shapes, Int(seen)), kinds) }
+      invariant kinds.refines(parted)
+      invariant every earlier in entry.pending.bodies[..k] {
+        every seen in earlier { respects(shape_at(@shapes, Int(seen)), kinds) }
+      }
+
+      @part_by(body, edit kinds, edit done)
+    }
+
+    proof respects_by_parts(self, id, kinds)
+    prove kinds.refines(start)
+    done.add(id)
+  }
+}
+
+fn Entry.involves(self, choice: Str) -> Bool {
+  @asks.any(pick => pick.choice == choice) or @answers.has(choice)
 }
 
 // Fills in what's now known, drops the choices that can't apply, and groups the others.

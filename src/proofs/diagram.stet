@@ -52,6 +52,43 @@ proof fn one_more_factor(ids: [NodeId], counts: [Int]) {
     == value_of(ids[..ids.size - 1], counts) * (counts.get(Int(ids[ids.size - 1])) else 0)
 }
 
+proof fn values_multiply(a: [NodeId], b: [NodeId], counts: [Int]) {
+  claim value_of(a + b, counts) == value_of(a, counts) * value_of(b, counts)
+
+  if b.size > 0 {
+    values_multiply(a, b[..b.size - 1], counts)
+    one_more_factor(b, counts)
+    one_more_factor(a + b, counts)
+    prove (a + b)[..a.size + b.size - 1] == a + b[..b.size - 1]
+  }
+}
+
+spec fn Frontier.are_later(self, later: Map<Size, List<NodeId>>, group: Group) -> Bool {
+  every leader, ids in later {
+    stands_for(ids, @counts(), @pool.count_after(group, leader, :later))
+  }
+}
+
+proof fn later_are_kept(
+  before: Frontier,
+  after: Frontier,
+  later: Map<Size, List<NodeId>>,
+  group: Group,
+) {
+  require after.grew_from(before) and before.pool.has(group) and before.are_later(later, group)
+  claim after.pool.has(group) and after.are_later(later, group)
+  claim every leader: Int {
+    after.pool.count_after(group, leader, :later) == before.pool.count_after(group, leader, :later)
+  }
+
+  pending.parts_are_kept(before.pool, after.pool, group)
+  prove every _, ids in later {
+    stands_for(ids, after.counts(), value_of(ids, before.counts()))
+  } by {
+    value_is_kept(before.counts(), after.counts(), ids)
+  }
+}
+
 spec data Expected { counts: List<Int> }
 
 spec fn are_right_so_far(counts: [Nat], expected: [Int]) -> Bool {

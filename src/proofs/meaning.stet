@@ -71,6 +71,65 @@ pub proof fn only_what_is_asked_matters(row: [Shape], a: SpecSet<Pick>, b: SpecS
   }
 }
 
+// Whether no condition in or under this choice can tell the two apart.
+pub spec fn Shape.treats_alike(self, a: Pick, b: Pick) -> Bool {
+  @condition.treats_alike(a, b) and every arm in @arms {
+    every nested in arm.body { nested.treats_alike(a, b) }
+  }
+}
+
+pub proof fn unasked_are_alike(shape: Shape, a: Pick, b: Pick) {
+  require not shape.asks(a) and not shape.asks(b)
+  claim shape.treats_alike(a, b)
+
+  prove every taken: SpecSet<Pick> {
+    shape.condition.holds(taken.with_key(a)) == shape.condition.holds(taken.with_key(b))
+  } by {
+    condition.only_what_it_asks_matters(shape.condition, taken.with_key(a), taken.with_key(b))
+  }
+
+  prove every arm in shape.arms {
+    every nested in arm.body { nested.treats_alike(a, b) }
+  } by {
+    unasked_are_alike(nested, a, b)
+  }
+}
+
+// `with_a` and `with_b` each add one of the two to what's `taken`.
+pub proof fn either_will_do(
+  row: [Shape],
+  a: Pick,
+  b: Pick,
+  taken: SpecSet<Pick>,
+  with_a: SpecSet<Pick>,
+  with_b: SpecSet<Pick>,
+) {
+  require every shape in row { shape.treats_alike(a, b) }
+  require every pick: Pick { with_a.has(pick) == taken.with_key(a).has(pick) }
+  require every pick: Pick { with_b.has(pick) == taken.with_key(b).has(pick) }
+  claim model_count(row, with_a) == model_count(row, with_b)
+  decreases choices_in(row)
+
+  first = row.first() else return
+  steps_are_smaller(row)
+  condition.only_what_it_asks_matters(first.condition, with_a, taken.with_key(a))
+  condition.only_what_it_asks_matters(first.condition, with_b, taken.with_key(b))
+  either_will_do(row[1..], a, b, taken, with_a, with_b)
+  prove every arm in first.arms {
+    model_count(arm.body + row[1..], with_a.with_key(arm.pick))
+      == model_count(arm.body + row[1..], with_b.with_key(arm.pick))
+  } by {
+    either_will_do(
+      arm.body + row[1..],
+      a,
+      b,
+      taken.with_key(arm.pick),
+      with_a.with_key(arm.pick),
+      with_b.with_key(arm.pick),
+    )
+  }
+}
+
 // No choice in or under `shape` can change an answer that's known.
 pub spec fn leaves_alone(shape: Shape, known: Map<Pick, Bool>) -> Bool {
   every pick, _ in known { not shape.offers(pick) }
@@ -293,6 +352,29 @@ pub proof fn counts_multiply(
   }
 
   scaled_by_every_branch(first.shape, all, own, model_count(other, taken), taken)
+}
+
+pub proof fn rows_multiply(a: [Shape], b: [Shape], taken: SpecSet<Pick>) {
+  require every earlier in a {
+    every later in b { not feeds(earlier, later) }
+  }
+
+  claim model_count(a + b, taken) == model_count(a, taken) * model_count(b, taken)
+
+  members = all_in(a, 0) + all_in(b, 1)
+  prove every low in 0..=1 {
+    every high in 1..=2 {
+      in_groups(members, low, high)
+        == (if low == 0 { a } else { [] }) + if high == 2 { b } else { [] }
+    }
+  } by {
+    in_groups_joined(all_in(a, 0), all_in(b, 1), low, high)
+    in_one_group(a, 0, low, high)
+    in_one_group(b, 1, low, high)
+  }
+
+  prove in_groups(members, 0, 1) == a and in_groups(members, 1, 2) == b
+  counts_multiply(members, 0, 1, 2, taken)
 }
 
 proof fn scaled_by_every_branch(
