@@ -55,3 +55,14 @@ for seed in 1 2 3 4 5 6 7 8; do
   answered $models
   took_about "$plain"
 done
+
+echo "100,000 alternatives whose ratios all have different denominators"
+ratios=$(seq 99999 | awk '{ printf "a%d: 1/%.0f\n", $1, $1 * ($1 + 1) }')
+echo "choice r [$ratios z: 1/100000]" > tree
+answered 100000
+
+echo "100,000 alternatives, with 100,000 choices under the first"
+echo "choice r [first: 1/100000 [$(flat 100000)] $(repeat 99999 'a&: 1/100000')]" > tree
+run count tree
+[ "$code" -eq 0 ]
+[ "$("$PROGRAM" list tree --from "$(cat out)" | tail -n +2 | cut -f 4)" = r=a99999 ]
