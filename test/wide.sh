@@ -66,3 +66,32 @@ echo "choice r [first: 1/100000 [$(flat 100000)] $(repeat 99999 'a&: 1/100000')]
 run count tree
 [ "$code" -eq 0 ]
 [ "$("$PROGRAM" list tree --from "$(cat out)" | tail -n +2 | cut -f 4)" = r=a99999 ]
+
+# Prints $1 alternatives in an order that the seed $2 draws, as it does their weights: the gaps in a
+# falling row of unit fractions. Three of them use the subtree s.
+drawn_alternatives() {
+  awk -v width="$1" -v seed="$2" "$draw"'
+    BEGIN {
+      low = 1
+      for (i = 1; i < width; i++) {
+        high = low + 1 + below(seed)
+        place = seed % 2 ? below(width) : i
+        printf "%d a%d: %d/%.0f %s\n", place, i, high - low, low * high, i <= 3 ? "[use s]" : ""
+        low = high
+      }
+      print width " z: 1/" low
+    }' | sort -n | cut -d ' ' -f 2-
+}
+
+echo "on drawn wide choices, memory follows the number of choices and alternatives"
+for seed in 1 2 3; do
+  nested=$((seed * 3000))
+  echo "$fault define s [$(varied $nested "$seed")]" > tree
+  echo "choice w [$(drawn_alternatives $width "$seed")]" >> tree
+  for command in 'count tree' 'list tree -n 3' 'top tree' 'prune tree w=a2'; do
+    run $command
+    echo "seed $seed, $command: $peak KB"
+    [ "$code" -eq 0 ]
+    [ "$peak" -le $((2 * width + 6 * nested)) ]
+  done
+done
