@@ -14,13 +14,13 @@ pub data Run { position: Size, start: Size, end: Size }
 // `totals` has the shares before each alternative, and then all of them. A choice in a subtree may
 // be drawn in many branches, so this is worked out once and then searched.
 pub type Scale { weights: read Weights, totals: List<Nat> }
-  claim @totals.size == @weights.shares.size + 1
+  claim @totals.size == @weights.fractions.size + 1
   claim every at, running in @totals { running.value() == shares_before(@weights, at) }
 
 spec fn shares_before(weights: Weights, position: Int) -> Int {
-  require 0 <= position <= weights.shares.size
+  require 0 <= position <= weights.fractions.size
 
-  weights.shares[..position].sum(share => share.value())
+  weights.shares()[..position].sum()
 }
 
 // Whether the point at `at` is less than running / total.
@@ -30,7 +30,7 @@ spec fn Points.is_below(self, at: Int, running: Int, total: Int) -> Bool {
 
 // The alternative at `position` is the first whose running total is greater than the point.
 spec fn Points.takes(self, at: Int, weights: Weights, position: Int) -> Bool {
-  0 <= position < weights.shares.size
+  0 <= position < weights.fractions.size
     and not @is_below(at, shares_before(weights, position), weights.total.value())
     and @is_below(at, shares_before(weights, position + 1), weights.total.value())
 }
@@ -54,7 +54,7 @@ pub fn Scale.new(weights: Weights) -> Scale {
   claim identical(result.weights, weights)
 
   var totals: List<Nat> = [Nat.zero()]
-  for at, share in weights.shares { totals.push(totals[at].add(share)) }
+  for at in 0..weights.fractions.size { totals.push(totals[at].add(weights.share(at))) }
 
   Scale { weights, totals }
 }
@@ -68,21 +68,17 @@ pub fn Scale.runs(self, points: Points) -> List<Run> {
   }
 
   // The harm to rule out: a lumpy sample, in which an alternative is off by a whole draw or more.
-  claim every position, share in @weights.shares {
-    is_rounding(
-      points_taking(result, position),
-      share.value() * points.count,
-      @weights.total.value(),
-    )
+  claim every position, share in @weights.shares() {
+    is_rounding(points_taking(result, position), share * points.count, @weights.total.value())
   }
 
   var runs = List<Run>(), start = 0
   spec var done = 0
   while start < points.count {
     // The alternatives before `done` have had just the points before `start`.
-    invariant 0 <= done <= @weights.shares.size and start == cut(points, @weights, done)
+    invariant 0 <= done <= @weights.fractions.size and start == cut(points, @weights, done)
     invariant every run in runs { is_run_of(run, points, @weights) }
-    invariant every position in 0..@weights.shares.size {
+    invariant every position in 0..@weights.fractions.size {
       points_taking(runs, position)
         == if position < done { due(points, @weights, position) } else { 0 }
     }
@@ -106,7 +102,7 @@ pub fn Scale.runs(self, points: Points) -> List<Run> {
 }
 
 fn Scale.run_from(self, points: Points, start: Size) -> Run {
-  claim result.position < @weights.shares.size and result.start == start
+  claim result.position < @weights.fractions.size and result.start == start
   claim cut(points, @weights, result.position) <= start < result.end
   claim result.end == cut(points, @weights, result.position + 1)
 
@@ -116,7 +112,7 @@ fn Scale.run_from(self, points: Points, start: Size) -> Run {
 
 // Returns the first alternative whose running total is greater than `shares`.
 fn Scale.position_at(self, shares: Nat) -> Size {
-  claim result < @weights.shares.size
+  claim result < @weights.fractions.size
   claim shares_before(@weights, result) <= shares.value() < shares_before(@weights, result + 1)
 
   next = @totals.partition_point(running => running.compare(shares) <= 0)

@@ -50,9 +50,9 @@ spec fn is_rest_of_model(
 
 spec fn Decision.is_offered_by(self, site: Site) -> Bool {
   @position < site.bodies.size
-    and @position < site.weights.shares.size
+    and @position < site.weights.fractions.size
     and @pick == pick_of(site, @position)
-    and @weight.is_ratio(site.weights.shares[@position].value(), site.weights.total.value())
+    and @weight.is_ratio(site.weights.shares()[@position], site.weights.total.value())
 }
 
 pub fn Model.weight(self) -> Fraction {

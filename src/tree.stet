@@ -28,7 +28,7 @@ pub data Choice {
   condition: Condition,
   alternatives: List<Alternative>,
   weights: Weights,
-} where alternatives.size == weights.shares.size
+} where alternatives.size == weights.fractions.size
 
 // `items` follow only on the paths that take this alternative.
 pub data Alternative { name: Text, items: List<Item> }

@@ -1,104 +1,133 @@
 // The weights at one choice.
 
+part proofs/weights
+
 import big { Nat }
 import ./factors { divide_exactly }
 import ./fraction { Fraction }
 
-// Each weight is a whole share of the total, so removing one leaves the others' ratios alone.
-pub type Weights { pub readonly shares: List<Nat>, pub readonly total: Nat }
+// Each weight is a whole share of the total, so removing one leaves the others' ratios alone. The
+// shares aren't kept, as each is about as long as all the denominators together.
+pub type Weights { pub readonly fractions: List<Fraction>, pub readonly total: Nat }
+  claim are_over(@fractions, @total.value())
+
   // The weights add up to exactly one, and none of them is zero.
-  claim @total.value() == @shares.sum(share => share.value())
+  claim @total.value() == shares_of(@fractions, @total.value()).sum()
   claim @total.value() > 0
-  claim every share in @shares { share.value() > 0 }
+  claim every share in shares_of(@fractions, @total.value()) { share > 0 }
 
 pub type WeightsError = zero(position: Int) | wrong_sum(Fraction)
 
-spec fn Weights.are(self, written: [Fraction]) -> Bool {
-  @shares.size == written.size
-    and every at, weight in written { weight.is_ratio(@shares[at].value(), @total.value()) }
+pub spec fn Weights.shares(self) -> [Int] { shares_of(@fractions, @total.value()) }
+
+spec fn shares_of(fractions: [Fraction], total: Int) -> [Int] {
+  fractions.map(each => share_of(each, total))
+}
+
+spec fn share_of(weight: Fraction, total: Int) -> Int {
+  weight.numerator.value() * total / weight.denominator.value()
+}
+
+// Whether each is a whole share of `total`.
+spec fn are_over(fractions: [Fraction], total: Int) -> Bool {
+  every each in fractions { each.is_ratio(share_of(each, total), total) }
 }
 
 pub fn Weights.new(written: [Fraction]) -> Weights {
   // Weights that are off are never rescaled to fit.
-  claim if succeeds { result.are(written) }
+  claim if succeeds { result.fractions == written }
 
   // And weights that are right are never refused.
   claim every right: Weights {
-    if right.are(written) { succeeds }
+    if right.fractions == written { succeeds }
   }
 
-  total = common_denominator(written)
-  var shares = List<Nat>(), sum = Nat.zero()
-  for position, weight in written {
-    invariant shares.size == position and sum.value() == shares.sum(share => share.value())
-
-    if weight.numerator.is_zero() { fail WeightsError.zero(position) }
-    share = weight.numerator.mul(divide_exactly(total, weight.denominator))
-    sum = sum.add(share)
-    shares.push(share)
+  if written.find_where(weight => weight.numerator.is_zero()) is some(position) {
+    prove every total: Int { shares_of(written, total)[position] == 0 }
+    fail WeightsError.zero(position)
   }
 
+  (sum, total) = add_up(written)
   prove every right: Weights {
-    if right.are(written) { sum.value() == total.value() }
+    if right.fractions == written { sum.value() == total.value() }
   } by {
-    same_sum(right, written, shares, total.value())
+    same_sum(written, total.value(), right.total.value())
   }
 
   if sum.compare(total) != 0 { fail WeightsError.wrong_sum(Fraction(sum, total)) }
-  Weights { shares, total }
+  proof are_above_zero(written, total.value())
+  Weights { fractions: written, total }
 }
 
-// Weights that add up to one over some denominator do over any other.
-proof fn same_sum(right: Weights, written: [Fraction], shares: [Nat], total: Int) {
-  require right.are(written) and shares.size == written.size
-  require every at, share in shares { written[at].is_ratio(share.value(), total) }
-  claim shares.sum(share => share.value()) == total
+// Returns the sum over the least common denominator, and that denominator. Adding each half first
+// keeps most of the numbers short.
+fn add_up(fractions: [Fraction]) -> (Nat, Nat) {
+  claim result.1.value() > 0 and are_over(fractions, result.1.value())
+  claim result.0.value() == shares_of(fractions, result.1.value()).sum()
 
-  sums_are_in_proportion(shares, right.shares, right.total.value(), total)
-}
+  if fractions.is_empty() { return (Nat.zero(), Nat.from_u64(1)) }
+  if fractions is [only] { return (only.numerator, only.denominator) }
 
-proof fn sums_are_in_proportion(a: [Nat], b: [Nat], j: Int, k: Int) {
-  require a.size == b.size and every at, each in a { each.value() * j == b[at].value() * k }
-  claim a.sum(each => each.value()) * j == b.sum(each => each.value()) * k
-
-  if a.size > 0 {
-    sums_are_in_proportion(a[..a.size - 1], b[..a.size - 1], j, k)
-  }
-}
-
-fn common_denominator(fractions: [Fraction]) -> Nat {
-  var common = Nat.from_u64(1)
-  for each in fractions {
-    common = common.mul(Fraction(common, each.denominator).denominator)
-  }
-
-  common
+  (left, right) = (fractions[..fractions.size / 2], fractions[fractions.size / 2..])
+  (left_sum, left_total) = add_up(left)
+  (right_sum, right_total) = add_up(right)
+  common = left_total.gcd(right_total)
+  left_scale = divide_exactly(right_total, common)
+  right_scale = divide_exactly(left_total, common)
+  total = left_total.mul(left_scale)
+  proof scaled_up(left, left_total.value(), left_scale.value(), total.value())
+  proof scaled_up(right, right_total.value(), right_scale.value(), total.value())
+  prove shares_of(fractions, total.value())
+    == shares_of(left, total.value()) + shares_of(right, total.value())
+  (left_sum.mul(left_scale).add(right_sum.mul(right_scale)), total)
 }
 
 pub fn Weights.at(self, position: Size) -> Fraction {
-  require position < @shares.size
-  claim result.is_ratio(@shares[position].value(), @total.value())
+  require position < @fractions.size
+  claim result.is_ratio(@shares()[position], @total.value())
 
-  Fraction(@shares[position], @total)
+  @fractions[position]
+}
+
+pub fn Weights.share(self, position: Size) -> Nat {
+  require position < @fractions.size
+  claim result.value() == @shares()[position]
+
+  weight = @fractions[position]
+  divide_exactly(weight.numerator.mul(@total), weight.denominator)
 }
 
 // Removes one weight, and scales the others up to add up to one again.
 pub fn Weights.without(self, position: Size) -> Weights {
-  require position < @shares.size and @shares.size >= 2
+  require position < @fractions.size and @fractions.size >= 2
 
   // Every other share is as it was, and so is the ratio of any two.
-  claim result.shares == @shares[..position] + @shares[position + 1..]
+  claim result.shares() == @shares()[..position] + @shares()[position + 1..]
 
-  var shares = @shares
-  removed = shares.remove(position)
-  total = @total.checked_sub(removed) else panic("a share is part of the total")
-  Weights { shares, total }
+  spec shares = @shares()[..position] + @shares()[position + 1..]
+  total = @total.checked_sub(@share(position)) else panic("a share is part of the total")
+  prove total.value() == shares.sum()
+  scale = Fraction(@total, total)
+  kept = @fractions[..position] + @fractions[position + 1..]
+  var fractions = List<Fraction>()
+  for at, weight in kept {
+    invariant are_over(fractions, total.value())
+      and shares_of(fractions, total.value()) == shares[..at]
+
+    scaled = weight.times(scale)
+    proof keeps_its_share(weight, scale, scaled, shares[at], @total.value(), total.value())
+    fractions.push(scaled)
+  }
+
+  Weights { fractions, total }
 }
 
 // The harm to rule out, in terms of the weights that are printed: a modeler who trusted one
 // alternative three times as much as another still does after a third is removed.
 pub proof fn removal_preserves_ratios(before: Weights, removed: Size, a: Size, b: Size) {
-  require removed < before.shares.size and a < before.shares.size and b < before.shares.size
+  require removed < before.fractions.size
+    and a < before.fractions.size
+    and b < before.fractions.size
   require a != removed and b != removed
 
   claim if before.without(removed) returns after
@@ -119,8 +148,8 @@ pub proof fn removal_preserves_ratios(before: Weights, removed: Size, a: Size, b
       old_b,
       new_a,
       new_b,
-      before.shares[a].value(),
-      before.shares[b].value(),
+      before.shares()[a],
+      before.shares()[b],
       before.total.value(),
       after.total.value(),
     )

@@ -3,7 +3,7 @@ fn weights(written: Str) -> Weights {
 }
 
 fn shown(weights: Weights) -> Text {
-  List.filled_by(weights.shares.size, at => "{weights.at(at)}").join(" ")
+  List.filled_by(weights.fractions.size, at => "{weights.at(at)}").join(" ")
 }
 
 test "weights that add up to one are kept as they were written" {

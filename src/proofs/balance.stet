@@ -18,25 +18,25 @@ proof fn cut_parts(points: Points, at: Int, running: Int, total: Int) {
 
 // How many points take an alternative before the one at `position`.
 spec fn cut(points: Points, weights: Weights, position: Int) -> Int {
-  require 0 <= position <= weights.shares.size
+  require 0 <= position <= weights.fractions.size
 
   count_below(points, shares_before(weights, position), weights.total.value())
 }
 
 spec fn due(points: Points, weights: Weights, position: Int) -> Int {
-  require 0 <= position < weights.shares.size
+  require 0 <= position < weights.fractions.size
 
   cut(points, weights, position + 1) - cut(points, weights, position)
 }
 
 spec fn is_run_of(run: Run, points: Points, weights: Weights) -> Bool {
-  run.position < weights.shares.size
+  run.position < weights.fractions.size
     and run.start == cut(points, weights, run.position)
     and run.end == cut(points, weights, run.position + 1)
 }
 
 proof fn is_between_cuts(points: Points, at: Int, weights: Weights, position: Int) {
-  require 0 <= position < weights.shares.size
+  require 0 <= position < weights.fractions.size
   claim points.takes(at, weights, position)
     == (cut(points, weights, position) <= at < cut(points, weights, position + 1))
 
@@ -55,13 +55,13 @@ spec fn in_shares(points: Points, at: Int, total: Int) -> Int {
 }
 
 proof fn cuts_rise(points: Points, weights: Weights, low: Int, high: Int) {
-  require 0 <= low <= high <= weights.shares.size
+  require 0 <= low <= high <= weights.fractions.size
   claim cut(points, weights, low) <= cut(points, weights, high)
 }
 
 // The search passes over only those alternatives that are due no point.
 proof fn none_between(points: Points, weights: Weights, done: Int, run: Run) {
-  require 0 <= done <= weights.shares.size and run.position < weights.shares.size
+  require 0 <= done <= weights.fractions.size and run.position < weights.fractions.size
   require cut(points, weights, run.position) <= run.start < cut(points, weights, run.position + 1)
   require run.start == cut(points, weights, done)
   claim done <= run.position and run.start == cut(points, weights, run.position)
@@ -75,27 +75,27 @@ proof fn none_between(points: Points, weights: Weights, done: Int, run: Run) {
 }
 
 proof fn none_left(points: Points, weights: Weights, done: Int) {
-  require 0 <= done <= weights.shares.size and cut(points, weights, done) >= points.count
+  require 0 <= done <= weights.fractions.size and cut(points, weights, done) >= points.count
   claim cut(points, weights, done) == points.count
-  claim every position in done..weights.shares.size { due(points, weights, position) == 0 }
+  claim every position in done..weights.fractions.size { due(points, weights, position) == 0 }
 
-  prove cut(points, weights, weights.shares.size) == points.count
-  prove every position in done..=weights.shares.size {
+  prove cut(points, weights, weights.fractions.size) == points.count
+  prove every position in done..=weights.fractions.size {
     cut(points, weights, position) == points.count
   } by {
     cuts_rise(points, weights, done, position)
-    cuts_rise(points, weights, position, weights.shares.size)
+    cuts_rise(points, weights, position, weights.fractions.size)
   }
 }
 
 proof fn dues_are_rounded(points: Points, weights: Weights) {
-  claim every position, share in weights.shares {
-    is_rounding(due(points, weights, position), share.value() * points.count, weights.total.value())
+  claim every position, share in weights.shares() {
+    is_rounding(due(points, weights, position), share * points.count, weights.total.value())
   } by {
-    prove shares_before(weights, position + 1) == shares_before(weights, position) + share.value()
+    prove shares_before(weights, position + 1) == shares_before(weights, position) + share
 
     // An alternative's points lie between two cuts that are one share apart.
-    gap_is_rounded(points, shares_before(weights, position), share.value(), weights.total.value())
+    gap_is_rounded(points, shares_before(weights, position), share, weights.total.value())
   }
 }
 
