@@ -10,16 +10,17 @@ import ./budget { Budget, branch_price, count_price, group_price, node_price }
 import ./expansion { Expansion, SiteId, expand }
 import ./meaning { tree_count }
 import ./pending { Group, Part, Pool }
+import ./totals { Total }
 import ./tree { Mistake, Tree }
 
 pub type Diagram {
   pub readonly expansion: Expansion,
   pub readonly nodes: List<Node>,
   pub readonly roots: List<NodeId>,
-  pub readonly bottom_up: List<NodeId>,  // every node, after all those that it leads to
-  pub readonly room: Int,                // the bytes that its table has left in the budget
-  counts: SideTable<NodeId, Nat>,        // of each node's models
-  before: SideTable<NodeId, List<Nat>>,  // how many of those come before each of its branches
+  pub readonly bottom_up: List<NodeId>,    // every node, after all those that it leads to
+  pub readonly room: Int,                  // the bytes that its table has left in the budget
+  counts: SideTable<NodeId, Nat>,          // of each node's models
+  before: SideTable<NodeId, List<Total>>,  // how many of those come before each of its branches
 }
   claim @counts.items.size == @nodes.size
   claim every at, node in @nodes { adds_up(node, values(@counts.items), at) }
@@ -62,7 +63,7 @@ pub fn Diagram.new(tree: Tree, limit: Int = budget.limit) -> Diagram {
     proof_only(Expected { counts: frontier.counts() }),
   )
   before =
-    SideTable<NodeId, List<Nat>>.filled_by(nodes, node => running_totals(counts, node.branches))
+    SideTable<NodeId, List<Total>>.filled_by(nodes, node => running_totals(counts, node.branches))
   Diagram { expansion, nodes, roots, bottom_up, room: left.left_in(:diagram), counts, before }
 }
 
@@ -262,12 +263,12 @@ fn count_nodes(
 }
 
 // Returns how many models come before each branch.
-fn running_totals(counts: SideTable<NodeId, Nat>, branches: [List<NodeId>]) -> List<Nat> {
+fn running_totals(counts: SideTable<NodeId, Nat>, branches: [List<NodeId>]) -> List<Total> {
   claim are_running_totals(result, branches, values(counts.items))
 
-  var totals = List.filled(branches.size, Nat.zero())
+  var totals = List.filled(branches.size, Total.zero())
   for at in 1..branches.size {
-    totals[at] = totals[at - 1].add(product(counts, branches[at - 1]))
+    totals[at] = totals[at - 1].plus(product(counts, branches[at - 1]))
   }
 
   totals
@@ -300,7 +301,7 @@ pub fn Diagram.count_of(self, independent: [NodeId]) -> Nat {
 }
 
 // Returns how many of a node's models come before each of its branches.
-pub fn Diagram.counts_before(self, id: NodeId) -> [Nat] {
+pub fn Diagram.counts_before(self, id: NodeId) -> [Total] {
   claim Int(id) < @nodes.size and result.size == @nodes[id].branches.size
   claim every at, count in result {
     count.value() == @nodes[id].branches[..at].sum(branch => @value_of(branch))

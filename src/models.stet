@@ -10,6 +10,7 @@ import ./expansion { Expansion, Site, SiteId }
 import ./factors { divide_exactly }
 import ./fraction { Fraction }
 import ./meaning { pick_of, product, tree_count }
+import ./totals
 
 // `decisions` has only the choices that apply. Other modules can't make or change a model, so
 // what's proved of `Walk.finish` holds of every one that's printed.
@@ -216,7 +217,7 @@ fn Walk.fork(self, node: NodeId) -> Fork {
 pub fn Walk.first_by(self, fork: Fork, position: Size) -> Nat {
   claim result.value() == @first.value() + fork.skips(@diagram, position)
 
-  @first.add(fork.others.mul(@diagram.counts_before(fork.node)[position]))
+  @first.add(fork.others.mul(@diagram.counts_before(fork.node)[position].whole()))
 }
 
 // Returns the alternative that leads to the model with this number.
@@ -229,8 +230,7 @@ pub fn Walk.toward(self, fork: Fork, number: Nat) -> Size {
 
   skipped = number.checked_sub(@first) else panic("the path so far leads to that model")
   within_node = skipped.div_rem(fork.others) else panic("every node has a model")
-  counts = @diagram.counts_before(fork.node)
-  counts.partition_point(before => before.compare(within_node.quotient) <= 0) - 1
+  totals.count_up_to(@diagram.counts_before(fork.node), within_node.quotient) - 1
 }
 
 // Takes the alternative at `position`.

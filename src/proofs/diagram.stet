@@ -24,7 +24,7 @@ spec fn adds_up(node: Node, counts: [Int], at: Int) -> Bool {
     and every branch in node.branches { are_within(branch, counts) }
 }
 
-spec fn are_running_totals(totals: [Nat], branches: [List<NodeId>], counts: [Int]) -> Bool {
+spec fn are_running_totals(totals: [Total], branches: [List<NodeId>], counts: [Int]) -> Bool {
   totals.size == branches.size and every at, total in totals {
     total.value() == branches[..at].sum(branch => value_of(branch, counts))
   }
