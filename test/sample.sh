@@ -40,3 +40,8 @@ timeout 30 "$PROGRAM" sample tree -n 100000 > out
 [ "$(total 2)" -eq 100000 ]
 timeout 30 "$PROGRAM" sample tree -n 100000 --tally > out
 [ "$(grep -c '^b=[0-9]*.2e-5.0\.00002.[0-9]*$' out)" -eq 50000 ]
+
+echo "100 draws from 100,000 choices take seconds"
+flat 100000 > tree
+timeout 45 "$PROGRAM" sample tree -n 100 > out
+[ "$(total 2 'c100000=mid')" -eq 63 ]
