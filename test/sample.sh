@@ -45,3 +45,15 @@ echo "100 draws from 100,000 choices take seconds"
 flat 100000 > tree
 timeout 45 "$PROGRAM" sample tree -n 100 > out
 [ "$(total 2 'c100000=mid')" -eq 63 ]
+
+echo "on drawn trees, the time follows the draws times the choices"
+seed=0
+for around in '%s' 'choice s [x: 0.9 [%s], y: 0.1]' "choice s $halves choice t when s = y [x: 1 [%s]]"; do
+  seed=$((seed + 1))
+  printf "%s $around" "$fault" "$(varied 500 $seed)" > tree
+  sampled -n 6000
+  few=$ticks
+  printf "%s $around" "$fault" "$(varied 60000 $seed)" > tree
+  sampled -n 50
+  took_about "$few"
+done
