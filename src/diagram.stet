@@ -274,16 +274,17 @@ fn running_totals(counts: SideTable<NodeId, Nat>, branches: [List<NodeId>]) -> L
   totals
 }
 
+// Multiplying each half first keeps most of the numbers short.
 fn product(counts: SideTable<NodeId, Nat>, independent: [NodeId]) -> Nat {
   claim result.value() == value_of(independent, values(counts.items))
 
-  var product = Nat.from_u64(1)
-  for at, id in independent {
-    proof one_more_factor(independent[..at + 1], values(counts.items))
-    product = product.mul(counts[id])
-  }
+  if independent.is_empty() { return Nat.from_u64(1) }
+  if independent is [only] { return counts[only] }
 
-  product
+  (left, right) = (independent[..independent.size / 2], independent[independent.size / 2..])
+  proof values_multiply(left, right, values(counts.items))
+  prove left + right == independent
+  product(counts, left).mul(product(counts, right))
 }
 
 // Returns the number of complete models.
