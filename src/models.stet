@@ -10,10 +10,11 @@ import ./expansion { Expansion, Site, SiteId }
 import ./factors { divide_exactly }
 import ./fraction { Fraction }
 import ./meaning { pick_of, product, tree_count }
+import ./ranges { Range }
 import ./totals
 
 // `decisions` has only the choices that apply. Other modules can't make or change a model, so
-// what's proved of `Walk.finish` holds of every one that's printed.
+// what's proved of `Trail.finish` holds of every one that's printed.
 pub type Model { pub readonly number: Nat, pub readonly decisions: List<Decision> }
 
 // The alternative at `position` of a site was taken.
@@ -82,7 +83,7 @@ pub fn numbered(diagram: Diagram, number: Nat) -> Model? {
 
   var walk = Walk(diagram)
   while walk.next_fork() is some(fork) {
-    invariant identical(walk.diagram, diagram) and walk.leads_to(number.value())
+    invariant identical(walk.trail.diagram, diagram) and walk.leads_to(number.value())
 
     position = walk.toward(fork, number)
     proof ranges_meet(fork, diagram, walk.reachable.value(), position)
@@ -99,17 +100,47 @@ pub fn taking(diagram: Diagram, positions: [u32]) -> Model {
   claim result.decisions.size == positions.size
   claim every at, decision in result.decisions { decision.position == positions[at] }
 
-  var walk = Walk(diagram)
-  for at, position in positions {
-    invariant identical(walk.diagram, diagram) and walk.decisions.size == at
-    invariant every k, decision in walk.decisions { decision.position == positions[k] }
+  var trail = Trail(diagram), range = Range(Nat.from_u64(1), diagram.count())
 
-    fork = walk.next_fork() else panic("each position is for a choice that applies")
-    walk.turn(fork, position)
+  // The nodes that were made ready since the range was new, so it's already cut finely enough.
+  var recent = Set<NodeId>()
+  for at, position in positions {
+    invariant identical(trail.diagram, diagram) and trail.decisions.size == at
+    invariant every k, decision in trail.decisions { decision.position == positions[k] }
+    invariant if range.is_even() { trail.is_numbered(range.start(), range.count()) }
+
+    node = trail.next_node() else panic("each position is for a choice that applies")
+    branch = diagram.nodes[node].branches[position]
+    count = diagram.count_of([node])
+    if not recent.has(node) { range.cut(count) }
+    spec before = range
+    range.narrow(count, diagram.counts_before(node)[position].whole(), diagram.count_of(branch))
+    spec earlier = trail
+    trail.turn(node, position)
+    prove if range.is_even() { trail.is_numbered(range.start(), range.count()) } by {
+      renumbered(
+        diagram,
+        earlier.decisions,
+        earlier.offered,
+        before.start(),
+        before.count(),
+        node,
+        trail.decisions[at],
+      )
+    }
+
+    if range.is_due() {
+      (first, reachable) = range.bounds()
+      range = Range(first, reachable)
+      recent = Set()
+    } else {
+      recent.extend(branch)
+    }
   }
 
-  if walk.next_fork() is not none { panic("each choice that applies has a position") }
-  walk.finish()
+  if trail.next_node() is not none { panic("each choice that applies has a position") }
+  (number, reachable) = range.bounds()
+  trail.finish(number, reachable)
 }
 
 // The harm to rule out: that a model is listed twice, or that two of them answer to one number.
@@ -148,103 +179,158 @@ spec fn turns_off_earlier(a: [Decision], b: [Decision]) -> Bool {
   }
 }
 
-// One path, partway down. The sites give the order of the choices, and the nodes say which of them
-// apply.
+// A path, with the numbers of the models that it can still lead to.
 pub type Walk {
-  diagram: read Diagram,
-  decisions: List<Decision> = [],
-  taken: Set<Pick> = Set(),
-  upcoming: List<SiteId>,  // with the next one last
-  ready: Map<SiteId, NodeId>,
-  first: Nat,  // the lowest number of a model that begins with the decisions so far
-  reachable: Nat,  // how many do
-  offered: ProofOnly<List<NodeId>>,  // every node that has been ready
-  path: ProofOnly<SpecSet<Pick>> = proof_only(SpecSet<Pick>()),
+  trail: Trail,
+  first: Nat,      // the lowest of them
+  reachable: Nat,  // how many there are
 }
-  claim is_same_set(@taken, @path)
-  claim is_on_a_model(@diagram.expansion, @decisions, @upcoming.reversed(), @path)
-  claim is_latest(@diagram, @ready, @offered)
-  claim is_numbered_from(@diagram, @decisions, @offered, @first.value(), @reachable.value())
+  claim @trail.is_numbered(@first.value(), @reachable.value())
 
 // A choice that a path has reached, after `depth` others. Each model of its node goes with every
 // combination of the other nodes that are ready, and `others` is the number of those.
 pub data Fork { node: NodeId, depth: Size, others: Nat }
 
 pub fn Walk.new(diagram: Diagram) -> Walk {
-  claim identical(result.diagram, diagram)
+  claim identical(result.trail.diagram, diagram)
   claim result.first.value() == 1 and result.reachable.value() == tree_count(diagram.expansion)
+
+  Walk { trail: Trail(diagram), first: Nat.from_u64(1), reachable: diagram.count() }
+}
+
+// Passes over the choices that don't apply. Returns none at the end of the path.
+pub fn Walk.next_fork(edit self) -> Fork? {
+  claim identical(@trail.diagram, old @trail.diagram)
+    and @first == old @first
+    and @reachable == old @reachable
+  claim if result is some(fork) { @is_at(fork) } else { @trail.upcoming.size == 0 }
+
+  node = try @trail.next_node()
+  @fork(node)
+}
+
+fn Walk.fork(self, node: NodeId) -> Fork {
+  claim result.node == node and divides(result, @trail.diagram, @reachable.value())
+
+  Fork {
+    node,
+    depth: @trail.decisions.size,
+    others: divide_exactly(@reachable, @trail.diagram.count_of([node])),
+  }
+}
+
+// Returns the lowest number of a model that goes on by the alternative at `position`.
+pub fn Walk.first_by(self, fork: Fork, position: Size) -> Nat {
+  claim result.value() == @first.value() + fork.skips(@trail.diagram, position)
+
+  @first.add(fork.others.mul(@trail.diagram.counts_before(fork.node)[position].whole()))
+}
+
+// Returns the alternative that leads to the model with this number.
+pub fn Walk.toward(self, fork: Fork, number: Nat) -> Size {
+  proved require @is_at(fork)
+  claim result < fork.width(@trail.diagram)
+  claim @first.value() + fork.skips(@trail.diagram, result) <= number.value()
+  claim result + 1 == fork.width(@trail.diagram)
+    or number.value() < @first.value() + fork.skips(@trail.diagram, result + 1)
+
+  skipped = number.checked_sub(@first) else panic("the trail so far leads to that model")
+  within_node = skipped.div_rem(fork.others) else panic("every node has a model")
+  totals.count_up_to(@trail.diagram.counts_before(fork.node), within_node.quotient) - 1
+}
+
+// Takes the alternative at `position`.
+pub fn Walk.turn(edit self, fork: Fork, position: Size) {
+  proved require @is_at(fork)
+  claim identical(@trail.diagram, old @trail.diagram)
+  claim position < fork.width(@trail.diagram)
+    and @first.value() == (old @first).value() + fork.skips(@trail.diagram, position)
+    and @reachable.value() == fork.keeps(@trail.diagram, position)
+
+  first = @first_by(fork, position)
+  reachable =
+    fork.others.mul(@trail.diagram.count_of(@trail.diagram.nodes[fork.node].branches[position]))
+  @trail.turn(fork.node, position)
+  proof renumbered(
+    @trail.diagram,
+    (old @trail).decisions,
+    (old @trail).offered,
+    @first.value(),
+    @reachable.value(),
+    fork.node,
+    @trail.decisions[@trail.decisions.size - 1],
+  )
+
+  @first = first
+  @reachable = reachable
+}
+
+pub fn Walk.finish(take self) -> Model {
+  proved require @trail.upcoming.size == 0
+  claim is_model(@trail.diagram.expansion, result.decisions)
+  claim number_of(@trail.diagram, result.decisions) == result.number.value()
+  claim result.number == @first and @reachable.value() == 1
+
+  Walk { trail, first, reachable } = take self
+  trail.finish(first, reachable)
+}
+
+// One path, partway down. The sites give the order of the choices, and the nodes say which of them
+// apply.
+type Trail {
+  diagram: read Diagram,
+  decisions: List<Decision> = [],
+  taken: Set<Pick> = Set(),
+  upcoming: List<SiteId>,  // with the next one last
+  ready: Map<SiteId, NodeId>,
+  offered: ProofOnly<List<NodeId>>,  // every node that has been ready
+  picks: ProofOnly<SpecSet<Pick>> = proof_only(SpecSet<Pick>()),
+}
+  claim is_same_set(@taken, @picks)
+  claim is_on_a_model(@diagram.expansion, @decisions, @upcoming.reversed(), @picks)
+  claim is_latest(@diagram, @ready, @offered)
+
+fn Trail.new(diagram: Diagram) -> Trail {
+  claim identical(result.diagram, diagram) and result.decisions.size == 0
+  claim result.is_numbered(1, diagram.value_of(diagram.roots))
 
   var ready = Map<SiteId, NodeId>()
   make_ready(diagram, edit ready, diagram.roots, proof_only([]))
-  Walk {
+  Trail {
     diagram,
     upcoming: diagram.expansion.top.reversed(),
     ready,
-    first: Nat.from_u64(1),
-    reachable: diagram.count(),
     offered: proof_only(diagram.roots),
   }
 }
 
 // Passes over the choices that don't apply. Returns none at the end of the path.
-pub fn Walk.next_fork(edit self) -> Fork? {
-  claim identical(@diagram, old @diagram) and @first == old @first and @reachable == old @reachable
-  claim if result is some(fork) { @is_at(fork) } else { @upcoming.size == 0 }
+fn Trail.next_node(edit self) -> NodeId? {
+  claim identical(@diagram, old @diagram)
+    and @decisions == old @decisions
+    and @offered == old @offered
+  claim if result is some(node) { @is_at(node) } else { @upcoming.size == 0 }
 
   while @upcoming.last() is some(site) {
     if @diagram.expansion.sites[site].condition.is_met(@taken) {
-      return @fork(@ready.get(site) else panic("a choice that applies has a node"))
+      return @ready.get(site) else panic("a choice that applies has a node")
     }
 
-    proof passed_over(@diagram.expansion, @decisions, @upcoming, @path)
+    proof passed_over(@diagram.expansion, @decisions, @upcoming, @picks)
     _ = @upcoming.pop()
   }
 
   none
 }
 
-fn Walk.fork(self, node: NodeId) -> Fork {
-  claim result.node == node and divides(result, @diagram, @reachable.value())
-
-  Fork {
-    node,
-    depth: @decisions.size,
-    others: divide_exactly(@reachable, @diagram.count_of([node])),
-  }
-}
-
-// Returns the lowest number of a model that goes on by the alternative at `position`.
-pub fn Walk.first_by(self, fork: Fork, position: Size) -> Nat {
-  claim result.value() == @first.value() + fork.skips(@diagram, position)
-
-  @first.add(fork.others.mul(@diagram.counts_before(fork.node)[position].whole()))
-}
-
-// Returns the alternative that leads to the model with this number.
-pub fn Walk.toward(self, fork: Fork, number: Nat) -> Size {
-  proved require @is_at(fork)
-  claim result < fork.width(@diagram)
-  claim @first.value() + fork.skips(@diagram, result) <= number.value()
-  claim result + 1 == fork.width(@diagram)
-    or number.value() < @first.value() + fork.skips(@diagram, result + 1)
-
-  skipped = number.checked_sub(@first) else panic("the path so far leads to that model")
-  within_node = skipped.div_rem(fork.others) else panic("every node has a model")
-  totals.count_up_to(@diagram.counts_before(fork.node), within_node.quotient) - 1
-}
-
 // Takes the alternative at `position`.
-pub fn Walk.turn(edit self, fork: Fork, position: Size) {
-  proved require @is_at(fork)
-  claim identical(@diagram, old @diagram)
-  claim position < fork.width(@diagram)
-    and @first.value() == (old @first).value() + fork.skips(@diagram, position)
-    and @reachable.value() == fork.keeps(@diagram, position)
+fn Trail.turn(edit self, node: NodeId, position: Size) {
+  proved require @is_at(node)
+  claim identical(@diagram, old @diagram) and @has_turned(old self, node, position)
 
-  first = @first_by(fork, position)
-  id = @upcoming.pop() else panic("a fork is at a choice")
+  id = @upcoming.pop() else panic("a node is at a choice")
   site = @diagram.expansion.sites[id]
-  branch = @diagram.nodes[fork.node].branches[position]
+  branch = @diagram.nodes[node].branches[position]
   decision = Decision {
     site: id,
     position,
@@ -252,26 +338,25 @@ pub fn Walk.turn(edit self, fork: Fork, position: Size) {
     weight: site.weights.at(position),
   }
 
-  proof turned(@diagram.expansion, @decisions, old @upcoming, @path, decision)
-  proof renumbered(
-    @diagram,
-    @decisions,
-    @offered,
-    @first.value(),
-    @reachable.value(),
-    fork,
-    decision,
-  )
-
+  proof turned(@diagram.expansion, @decisions, old @upcoming, @picks, decision)
   @taken.add(decision.pick)
-  @path = proof_only(@path.with_key(decision.pick))
+  @picks = proof_only(@picks.with_key(decision.pick))
   @decisions.push(decision)
   @upcoming.append(site.bodies[position].reversed())
   _ = @ready.swap_remove(id)
   make_ready(@diagram, edit @ready, branch, @offered)
   @offered = proof_only(@offered + branch)
-  @first = first
-  @reachable = fork.others.mul(@diagram.count_of(branch))
+}
+
+fn Trail.finish(take self, take number: Nat, reachable: Nat) -> Model {
+  proved require @upcoming.size == 0 and @is_numbered(number.value(), reachable.value())
+  claim is_model(@diagram.expansion, result.decisions)
+  claim number_of(@diagram, result.decisions) == result.number.value()
+  claim result.number == number and result.decisions == @decisions and reachable.value() == 1
+
+  if reachable.to_u64() != 1 { panic("a whole path is one model") }
+  proof finished(@diagram, @decisions, @picks, @offered, number.value())
+  Model { number, decisions: take @decisions }
 }
 
 fn make_ready(
@@ -288,15 +373,4 @@ fn make_ready(
 
     ready[diagram.nodes[node].site] = node
   }
-}
-
-pub fn Walk.finish(take self) -> Model {
-  proved require @upcoming.size == 0
-  claim is_model(@diagram.expansion, result.decisions)
-  claim number_of(@diagram, result.decisions) == result.number.value()
-  claim result.number == @first and @reachable.value() == 1
-
-  if @reachable.to_u64() != 1 { panic("a whole path is one model") }
-  proof finished(@diagram, @decisions, @path, @offered, @first.value())
-  Model { number: take @first, decisions: take @decisions }
 }

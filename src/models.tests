@@ -33,3 +33,26 @@ test "a model among 10^40 is found by the digits of its number" {
   model = try numbered(diagram, (try fraction.parse_whole(wanted)).add(nat(1)))
   expect model.decisions.map(decision => decision.pick.alternative).join("") == wanted
 }
+
+// The counts have thousands of bits, so `taking` starts several ranges, with nodes left ready.
+test "a long path's turns give the number that it was found by" {
+  fault = """
+    define fault [choice r [x: 0.5, y: 0.25 [choice k [p: 0.5, q: 0.5]], z: 0.25]]
+    define slip [choice m when r = x or k = p [a: 0.5, b: 0.25, c: 0.25]]
+    """
+
+  faults = List.filled_by(500, at => "use fault as f{at}").join(" ")
+  slips = faults.replace("fault", "slip")
+  pairs = List.filled_by(500, at => "use fault as g{at} use slip as g{at}").join(" ")
+  tree = each(
+    "{faults} {pairs} {slips}",
+    "choice s [x: 0.5 [{pairs}], y: 0.5 [{pairs}]] {faults} {slips}",
+  )
+  diagram = Diagram(parser.parse("{fault} {tree}"))
+  count = diagram.count()
+  for step in 1..=23 {
+    number = (try count.mul(nat(step)).div_rem(nat(23))).quotient
+    model = try numbered(diagram, number)
+    expect taking(diagram, model.decisions.map(decision => u32(decision.position))) == model
+  }
+}

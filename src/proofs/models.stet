@@ -244,12 +244,28 @@ spec fn divides(fork: Fork, diagram: Diagram, reachable: Int) -> Bool {
     and fork.others.value() * count == reachable
 }
 
-pub spec fn Walk.is_at(self, fork: Fork) -> Bool {
+spec fn Trail.is_at(self, node: NodeId) -> Bool {
   id = @upcoming.last() else return false
   site = @diagram.expansion.sites.get(Int(id)) else return false
-  site.condition.holds(@path)
-    and @ready.get(id) == fork.node
-    and divides(fork, @diagram, @reachable.value())
+  site.condition.holds(@picks) and @ready.get(id) == node
+}
+
+spec fn Trail.has_turned(self, before: Trail, node: NodeId, position: Int) -> Bool {
+  last = @decisions.last() else return false
+  made = @diagram.nodes.get(Int(node)) else return false
+  branch = made.branches.get(position) else return false
+  @decisions == before.decisions + [last]
+    and last.position == position
+    and node_for(@diagram, before.offered, last.site) == node
+    and @offered == before.offered + branch
+}
+
+spec fn Trail.is_numbered(self, first: Int, reachable: Int) -> Bool {
+  is_numbered_from(@diagram, @decisions, @offered, first, reachable)
+}
+
+pub spec fn Walk.is_at(self, fork: Fork) -> Bool {
+  @trail.is_at(fork.node) and divides(fork, @trail.diagram, @reachable.value())
 }
 
 spec fn Walk.leads_to(self, number: Int) -> Bool {
@@ -271,23 +287,22 @@ proof fn renumbered(
   offered: [NodeId],
   first: Int,
   reachable: Int,
-  fork: Fork,
+  node: NodeId,
   decision: Decision,
 ) {
   require is_numbered_from(diagram, decisions, offered, first, reachable) and reachable >= 0
-  require divides(fork, diagram, reachable) and decision.position < fork.width(diagram)
-  require node_for(diagram, offered, decision.site) == fork.node
-  claim is_numbered_from(
-    diagram,
-    decisions + [decision],
-    offered + diagram.nodes[fork.node].branches[decision.position],
-    first + fork.skips(diagram, decision.position),
-    fork.keeps(diagram, decision.position),
-  )
+  require Int(node) < diagram.nodes.size and diagram.value_of([node]) > 0
 
-  branch = diagram.nodes[fork.node].branches[decision.position]
-  start = first + fork.skips(diagram, decision.position)
-  size = fork.keeps(diagram, decision.position)
+  spec branches = diagram.nodes[node].branches
+
+  require decision.position < branches.size and node_for(diagram, offered, decision.site) == node
+
+  spec branch = branches[decision.position]
+  spec others = reachable / diagram.value_of([node])
+  spec start = first + others * models_before(diagram, branches, decision.position)
+  spec size = others * diagram.value_of(branch)
+  claim is_numbered_from(diagram, decisions + [decision], offered + branch, start, size)
+
   prove every ending: Ending {
     if offset(diagram, offered + branch, size, ending.decisions) is some(before) {
       number_of(diagram, decisions + [decision] + ending.decisions) == start + before
