@@ -17,7 +17,7 @@ import ./models { Fork, Model, Walk }
 data Candidate { ratio: Fraction, first: Nat, depth: Size, parent: Parent? = none }
 
 // The model that a candidate turns off from, which took the branch at `position` of `node` instead.
-// `depth` is that of the candidate that it was found as.
+// `depth` is that of the candidate that it was found as. The last of its turnings does without it.
 data Parent { node: NodeId, position: Size, depth: Size }
 
 // A node's branches, in the order of their heaviest models. `next` has the one after each position.
@@ -92,7 +92,7 @@ fn Orders.best_turning(
   after: Candidate?,
   forced: fn(Walk, Fork) -> Size?,
 ) -> Candidate? {
-  var best: Candidate? = none
+  var best: Candidate? = none, left = 0
   while walk.next_fork() is some(fork) {
     position = forced(walk, fork) else @best[fork.node]
 
@@ -105,15 +105,16 @@ fn Orders.best_turning(
         parent: Parent { node: fork.node, position, depth },
       }
 
-      is_better = best.map(other => ranks_before(turning, other)) else true
-      if is_better and (after.map(other => ranks_before(other, turning)) else true) {
-        best = turning
+      if after.map(other => ranks_before(other, turning)) else true {
+        left += 1
+        if best.map(other => ranks_before(turning, other)) else true { best = turning }
       }
     }
 
     walk.turn(fork, position)
   }
 
+  if left == 1 and edit best is some(last) { last.parent = none }
   best
 }
 
