@@ -20,7 +20,7 @@ pub data Site {
   name: Text,
   condition: Condition,  // with full names
   alternatives: List<Text>,
-  weights: Weights,
+  weights: Frozen<Weights>,
   bodies: List<List<SiteId>>,  // what's nested under each alternative
 } where bodies.size == alternatives.size
 

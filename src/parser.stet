@@ -103,7 +103,7 @@ fn Parser.choice(edit self, offset: Size) -> Choice {
     fail Mistake { offset, message }
   }
 
-  Choice { offset, name, condition, alternatives, weights }
+  Choice { offset, name, condition, alternatives, weights: Frozen.of(weights) }
 }
 
 // `not` binds most tightly, then `and`, and then `or`.

@@ -141,7 +141,7 @@ fn Pruner.choice(edit self, choice: Choice, prefix: Str) -> Choice? {
   var alternatives = List<Alternative>(), weights = choice.weights
   for position, alternative in choice.alternatives {
     if Pick { choice: choice.name, alternative: alternative.name }.in_full(prefix) == @removed {
-      weights = choice.weights.without(position)
+      weights = Frozen.of(choice.weights.without(position))
       @changes += 1
     } else {
       alternatives.push(Alternative {

@@ -27,7 +27,7 @@ pub data Choice {
   name: Text,
   condition: Condition,
   alternatives: List<Alternative>,
-  weights: Weights,
+  weights: Frozen<Weights>,  // shared with the choice's sites
 } where alternatives.size == weights.fractions.size
 
 // `items` follow only on the paths that take this alternative.
