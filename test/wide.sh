@@ -67,6 +67,12 @@ run count tree
 [ "$code" -eq 0 ]
 [ "$("$PROGRAM" list tree --from "$(cat out)" | tail -n +2 | cut -f 4)" = r=a99999 ]
 
+echo "top on 100,000 alternatives that all lead to one long weight"
+echo "choice r [$(equal 100000)] choice m when not r = a1 [x: 1 [$(flat 15000)]]" > tree
+run top tree -n 3
+[ "$code" -eq 0 ]
+[ "$(tail -n +2 out | cut -f 4 | cut -d ' ' -f 1 | tr '\n' ' ')" = 'r=a1 r=a2 r=a3 ' ]
+
 # Prints $1 alternatives in an order that the seed $2 draws, as it does their weights: the gaps in a
 # falling row of unit fractions. Three of them use the subtree s.
 drawn_alternatives() {
