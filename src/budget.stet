@@ -94,6 +94,9 @@ pub fn ranking_room(sites: [Site], diagram_room: Int) -> Int {
   max(command_limit - tree_price(sites, diagram_room), 100_000_000)
 }
 
+// For the weights of one choice's branches, while a ranking sorts them.
+pub const sorting_limit = 400_000_000
+
 pub fn candidate_price(ratio: Fraction, number: Nat) -> Int {
   200 + held_price(ratio) + 2 * count_price(number)
 }

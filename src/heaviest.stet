@@ -184,9 +184,17 @@ fn Orders.step_after(self, id: NodeId, position: Size) -> Step? {
   if @kept[id] is some(order) { order.next[position] } else { @work_out(id).next[position] }
 }
 
+// Every branch of a wide choice may have a long weight, so only so many of those are held too.
 fn Orders.work_out(self, id: NodeId) -> Order {
   width = @diagram.nodes[id].branches.size
-  Order(List.filled_by(width, position => @heaviest_by(id, position)))
+  var held = List<Fraction>(), room = budget.sorting_limit
+  while held.size < width and room > 0 {
+    weight = @heaviest_by(id, held.size)
+    room -= fraction_price(weight)
+    held.push(weight)
+  }
+
+  Order(width, position => held.get(position) else @heaviest_by(id, position))
 }
 
 // Returns the weight of the heaviest of a node's models that take the branch at `position`.
@@ -214,15 +222,15 @@ fn Order.price(self) -> Int {
 }
 
 // The sort is stable, so a tie goes to the branch that's written first.
-fn Order.new(weights: [Fraction]) -> Order {
-  var positions: List<Size> = List.filled_by(weights.size, position => position)
-  positions.sort_with((a, b) => weights[a].compare(weights[b]) > 0)
+fn Order.new(width: Size, weight: fn(Size) -> Fraction) -> Order {
+  var positions: List<Size> = List.filled_by(width, position => position)
+  positions.sort_with((a, b) => weight(a).compare(weight(b)) > 0)
 
-  var next = List<Step?>.filled(weights.size, none)
+  var next = List<Step?>.filled(width, none)
   for rank in 1..positions.size {
     (before, position) = (positions[rank - 1], positions[rank])
-    next[before] = Step { position, ratio: weights[position].over(weights[before]) }
+    next[before] = Step { position, ratio: weight(position).over(weight(before)) }
   }
 
-  Order { best: positions[0], heaviest: weights[positions[0]], next }
+  Order { best: positions[0], heaviest: weight(positions[0]), next }
 }
