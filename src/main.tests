@@ -626,3 +626,173 @@ test "the basin example's rounded shares add up to one" with scenarios {
       == ["5 1 0.3334", "21 1 0.3333", "85 1 0.3333"]
   })
 }
+
+fn flat(count: Size) -> Text {
+  List.filled_by(count, at => "choice c{at + 1} [lo: 0.185, mid: 0.63, hi: 0.185]").join("\n")
+}
+
+test "a large N ranks all of a small tree" with scenarios {
+  with_tool(() => {
+    expect run_command("top - -n 999999999", input: flat(3)) == printed("""
+      model\tweight\texact\tchoices
+      14\t0.250047\t0.250047\tc1=mid c2=mid c3=mid
+      5\t0.0734265\t0.0734265\tc1=lo c2=mid c3=mid
+      11\t0.0734265\t0.0734265\tc1=mid c2=lo c3=mid
+      13\t0.0734265\t0.0734265\tc1=mid c2=mid c3=lo
+      15\t0.0734265\t0.0734265\tc1=mid c2=mid c3=hi
+      17\t0.0734265\t0.0734265\tc1=mid c2=hi c3=mid
+      23\t0.0734265\t0.0734265\tc1=hi c2=mid c3=mid
+      2\t0.0215618\t0.02156175\tc1=lo c2=lo c3=mid
+      4\t0.0215618\t0.02156175\tc1=lo c2=mid c3=lo
+      6\t0.0215618\t0.02156175\tc1=lo c2=mid c3=hi
+      8\t0.0215618\t0.02156175\tc1=lo c2=hi c3=mid
+      10\t0.0215618\t0.02156175\tc1=mid c2=lo c3=lo
+      12\t0.0215618\t0.02156175\tc1=mid c2=lo c3=hi
+      16\t0.0215618\t0.02156175\tc1=mid c2=hi c3=lo
+      18\t0.0215618\t0.02156175\tc1=mid c2=hi c3=hi
+      20\t0.0215618\t0.02156175\tc1=hi c2=lo c3=mid
+      22\t0.0215618\t0.02156175\tc1=hi c2=mid c3=lo
+      24\t0.0215618\t0.02156175\tc1=hi c2=mid c3=hi
+      26\t0.0215618\t0.02156175\tc1=hi c2=hi c3=mid
+      1\t0.00633162\t0.006331625\tc1=lo c2=lo c3=lo
+      3\t0.00633162\t0.006331625\tc1=lo c2=lo c3=hi
+      7\t0.00633162\t0.006331625\tc1=lo c2=hi c3=lo
+      9\t0.00633162\t0.006331625\tc1=lo c2=hi c3=hi
+      19\t0.00633162\t0.006331625\tc1=hi c2=lo c3=lo
+      21\t0.00633162\t0.006331625\tc1=hi c2=lo c3=hi
+      25\t0.00633162\t0.006331625\tc1=hi c2=hi c3=lo
+      27\t0.00633162\t0.006331625\tc1=hi c2=hi c3=hi
+
+      """)
+  })
+}
+
+test "top ranks the choices and uses that are nested under one alternative" with scenarios {
+  nested = "choice source [faults: 0.6 [{flat(6)}], smoothed: 0.4]"
+  used = """
+    define f [choice r [s: 0.7, c: 0.3] choice m when r = c [lo: 0.2, mid: 0.6, hi: 0.2]]
+    choice source [smoothed: 0.126, faults: 0.874 [
+      use f as a use f as b use f as c choice k [x: 0.5, y: 0.5]]]
+    """
+
+  with_tool(() => {
+    expect run_command("top -", input: nested) == printed("""
+      model\tweight\texact\tchoices
+      730\t0.4\t0.4\tsource=smoothed
+      365\t0.0375141\t0.0375141013254\tsource=faults c1=mid c2=mid c3=mid c4=mid c5=mid c6=mid
+      122\t0.011016\t0.0110160456273\tsource=faults c1=lo c2=mid c3=mid c4=mid c5=mid c6=mid
+      284\t0.011016\t0.0110160456273\tsource=faults c1=mid c2=lo c3=mid c4=mid c5=mid c6=mid
+      338\t0.011016\t0.0110160456273\tsource=faults c1=mid c2=mid c3=lo c4=mid c5=mid c6=mid
+      356\t0.011016\t0.0110160456273\tsource=faults c1=mid c2=mid c3=mid c4=lo c5=mid c6=mid
+      362\t0.011016\t0.0110160456273\tsource=faults c1=mid c2=mid c3=mid c4=mid c5=lo c6=mid
+      364\t0.011016\t0.0110160456273\tsource=faults c1=mid c2=mid c3=mid c4=mid c5=mid c6=lo
+      366\t0.011016\t0.0110160456273\tsource=faults c1=mid c2=mid c3=mid c4=mid c5=mid c6=hi
+      368\t0.011016\t0.0110160456273\tsource=faults c1=mid c2=mid c3=mid c4=mid c5=hi c6=mid
+
+      """)
+    expect run_command("top - -n 12", input: used) == printed("""
+      model\tweight\texact\tchoices
+      2\t0.149891\t0.149891\tsource=faults a/r=s b/r=s c/r=s k=x
+      3\t0.149891\t0.149891\tsource=faults a/r=s b/r=s c/r=s k=y
+      1\t0.126\t0.126\tsource=smoothed
+      6\t0.0385434\t0.0385434\tsource=faults a/r=s b/r=s c/r=c c/m=mid k=x
+      7\t0.0385434\t0.0385434\tsource=faults a/r=s b/r=s c/r=c c/m=mid k=y
+      18\t0.0385434\t0.0385434\tsource=faults a/r=s b/r=c b/m=mid c/r=s k=x
+      19\t0.0385434\t0.0385434\tsource=faults a/r=s b/r=c b/m=mid c/r=s k=y
+      66\t0.0385434\t0.0385434\tsource=faults a/r=c a/m=mid b/r=s c/r=s k=x
+      67\t0.0385434\t0.0385434\tsource=faults a/r=c a/m=mid b/r=s c/r=s k=y
+      4\t0.0128478\t0.0128478\tsource=faults a/r=s b/r=s c/r=c c/m=lo k=x
+      5\t0.0128478\t0.0128478\tsource=faults a/r=s b/r=s c/r=c c/m=lo k=y
+      8\t0.0128478\t0.0128478\tsource=faults a/r=s b/r=s c/r=c c/m=hi k=x
+
+      """)
+  })
+}
+
+test "alternatives that one condition treats alike may differ for another" with scenarios {
+  input = """
+    choice r [a1: 1/6 a2: 1/6 a3: 1/6 a4: 1/6 a5: 1/6 a6: 1/6]
+    choice m when r = a5 or r = a1 or r = a2 or r = a5 [x: 0.5, y: 0.5]
+    choice s when not r = a1 and (r = a2 or r = a3 or m = y) [p: 0.25, q: 0.75]
+    """
+
+  with_tool(() => {
+    expect run_command("list -", input: input) == printed("""
+      model\tweight\texact\tchoices
+      1\t0.0833333\t1/12\tr=a1 m=x
+      2\t0.0833333\t1/12\tr=a1 m=y
+      3\t0.0208333\t1/48\tr=a2 m=x s=p
+      4\t0.0625\t0.0625\tr=a2 m=x s=q
+      5\t0.0208333\t1/48\tr=a2 m=y s=p
+      6\t0.0625\t0.0625\tr=a2 m=y s=q
+      7\t0.0416667\t1/24\tr=a3 s=p
+      8\t0.125\t0.125\tr=a3 s=q
+      9\t0.166667\t1/6\tr=a4
+      10\t0.0833333\t1/12\tr=a5 m=x
+      11\t0.0208333\t1/48\tr=a5 m=y s=p
+      12\t0.0625\t0.0625\tr=a5 m=y s=q
+      13\t0.166667\t1/6\tr=a6
+
+      """)
+  })
+}
+
+test "a sample of 60 choices has its models' long numbers" with scenarios {
+  numbers = [
+    "7109705783937389512739132125",
+    "21217430893265564125972788194",
+    "21717447680920164496784219228",
+    "32004694387169117618561965799",
+  ]
+
+  with_tool(() => {
+    expect spaced(run_command("sample - -n 4 --seed 5", input: flat(60)))[1..]
+      == numbers.map(number => {
+        listed = run_command("list - --from {number} -n 1", input: flat(60)).stdout
+        "{number} 1 0.25 {listed.trim().cut_last('\t').1 else panic("a row has columns")}"
+      })
+  })
+}
+
+// So many alternatives, with the weights 1/2, 1/6, 1/12 and so on.
+fn falling(count: Size) -> Text {
+  List.filled_by(count, at => "a{at + 1}: 1/{(at + 1) * (at + 2)}").join(" ")
+}
+
+test "weights with many denominators are tallied, and have to add up exactly" with scenarios {
+  nearly = "choice r [{falling(199)} z: {"9".repeat(30)}/2{"0".repeat(32)}]"
+  with_tool(() => {
+    expect run_command("count -", input: nearly)
+      == refused(1, "<stdin>:1:1: the weights of r add up to 0.{"9".repeat(32)}5, not 1")
+    expect run_command("sample - -n 100 --tally", input: "choice r [{falling(11)} z: 1/12]")
+      == printed("""
+        alternative\tweight\texact\tdraws
+        r=a1\t0.5\t0.5\t50
+        r=a2\t0.166667\t1/6\t16
+        r=a3\t0.0833333\t1/12\t9
+        r=a4\t0.05\t0.05\t5
+        r=a5\t0.0333333\t1/30\t3
+        r=a6\t0.0238095\t1/42\t2
+        r=a7\t0.0178571\t1/56\t2
+        r=a8\t0.0138889\t1/72\t2
+        r=a9\t0.0111111\t1/90\t1
+        r=a10\t0.00909091\t1/110\t1
+        r=a11\t0.00757576\t1/132\t0
+        r=z\t0.0833333\t1/12\t9
+
+        """)
+  })
+}
+
+test "three rounded thirds add up to one" with scenarios {
+  input = "choice g [a: 1/3, b: 1/3, c: 1/3]"
+  with_tool(() => {
+    expect run_command("sample - -n 3 --seed 2 --places 2", input: input) == printed("""
+      model\tdraws\tshare\tchoices
+      1\t1\t0.34\tg=a
+      2\t1\t0.33\tg=b
+      3\t1\t0.33\tg=c
+
+      """)
+  })
+}
