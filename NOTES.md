@@ -35,6 +35,7 @@ None.
 - A subtree that pruning copies is judged by its own uses, so the copy may lose a test that the other keeps.
 - Sheer size isn't limited, only ties are. So 30 subtrees that each use the one before under two labels can use up the memory.
 - In a sample, choices of one full name in different branches are each balanced over their own draws, even if they're uses of one subtree.
+- Where `top` stops may differ with N, since a smaller N lets it drop more of what it holds.
 - Both forms of `sample` are charged for the same draws. A tally that's refused for its exact weights is refused only after the draws are made.
 - N and SEED may be given with leading zeros, which aren't hashed.
 - Too few places for N, and `--places` with `--tally`, are mistakes in the command line, so they're reported before the tree is read.

@@ -124,11 +124,15 @@ The same tree, N and seed always give the same sample, by this rule:
 
 ## Size
 
-Ten thousand independent choices, a chain of a thousand conditions, or a list of a hundred thousand alternatives, take about a second at most. A choice may be inside 2,000 brackets and uses, counting those in the subtrees that lead to it, and a condition may nest as deep.
+Ten thousand independent choices, a chain of a thousand conditions, or a list of a hundred thousand alternatives, take a second or two at most. That's so whether or not the choices are nested under an alternative, and however many denominators the weights have. A choice may be inside 2,000 brackets and uses, counting those in the subtrees that lead to it, and a condition may nest as deep.
 
 Time and memory don't follow the number of models. They follow the number of choices, counting each use of a subtree, except where conditions tie many choices together:
 - **They can grow with the square** of the number that are tied. A chain of 4,000 conditions takes 2 s, and so do 4,000 alternatives that each have a `when` of their own. One condition on 2,000 choices takes 500 MB.
 - **They can double** with each choice whose answer has to be remembered together with the others. Say that 18 faults come first, and each has a later choice that depends on it. That takes seconds, and hundreds of MB, if those later choices are all nested under one choice after the faults, if they all test one too, or if a last condition tests them all. To avoid it, write what they share first, and each dependent choice right after its fault.
+
+A long condition on one wide choice is quick too. Alternatives that are in just the same lists of tests, such as `r = a or r = b` or `not r = a and not r = b`, are worked out together, and so are those in none. Only one that's tested in a way of its own, as in `r = a and g = x or r = b and g = y` where `g` comes after `r`, or that has a choice under it that's tested later, takes time for the whole condition and the choice that has it.
+
+Each model that's printed takes time for the choices and tests on its path, about a millisecond for 50,000 tests. In `show`, `list` and `top`, which give its exact weight, that grows with the square of its choices: a tenth of a second for 10,000, and 6 s for 100,000. `top` may take as long once more before its first row.
 
 **A tree is refused if its conditions would put more than 600 MB in any of counting's three tables.** Every command then prints nothing, exits with 1, and names one of the choices that are `tied together`. The size isn't measured. It's reckoned from the tree by these prices, so a tree fares the same on every machine:
 
@@ -147,9 +151,9 @@ That allows, say, 19 faults in the nested shape above, one condition on 2,400 ch
 
 `top` keeps weights in what's left of the diagram's table, and takes longer if they don't fit.
 
-A choice that no condition touches costs nothing, so independent choices are never refused. Each still takes about 1.5 KB. So a command stays under 2 GB, unless the tree has several hundred thousand choices with its subtrees put in place.
+A choice that no condition touches costs nothing, so independent choices are never refused. Each still takes about 2 KB, and a wide one about 0.5 KB for each alternative. So a command stays under 2 GB, unless the tree has several hundred thousand choices with its subtrees put in place.
 
-A sample's time follows the number of draws times the choices and tests on each one's path. 10,000 draws from 2,000 choices take 10 to 20 s, and their tally about 5 s. The largest that are allowed take several minutes. A tally takes longer if conditions tie many choices together and their exact weights run to thousands of digits.
+A sample's time follows the number of draws times the choices and tests on each one's path. 10,000 draws from 2,000 choices take 10 to 20 s, as do 1,000 from 20,000 and 200 from 100,000, and their tally takes about 5 s. The largest that are allowed take several minutes. A tally takes longer if conditions tie many choices together and their exact weights run to thousands of digits.
 
 **A sample is refused if these prices add up to more than 1,700 MB.** It then prints nothing, and exits with 2. A subtree's choices count once under each label.
 
@@ -161,7 +165,7 @@ A sample's time follows the number of draws times the choices and tests on each 
 | ties | twice what's in the Diagram table |
 | with `--tally`, the exact weight of reaching each choice, and each row of choices that's still to be followed | 2 for each 8 bits |
 
-In most trees only the first row matters. It allows a million draws from 350 choices, or 200,000 from 2,000, and the refusal says how many there's room for.
+In most trees only the first row matters. It allows a million draws from 350 choices, or 200,000 from 2,000, and the refusal says how many there's room for. A choice with 100,000 different denominators leaves room for none.
 
 **`top` stops early if it has no room to go on.** Its memory follows the rows that it has printed, so N may be as large as you like. Each row leaves at most one more model waiting. That costs 200 bytes, and 2 for each 8 bits of its number and of its weight's ratio to the heaviest. Those that N can't reach are dropped from time to time. There's room for 1,700 MB of them, less the prices above of the choices, the alternatives (without their denominators) and the ties, but always for 100 MB. Past that, `top` stops after a whole row, exits with 2, and says how many rows it had room for. Those rows are still the heaviest, in order, and the same tree and N always stop at the same row.
 
@@ -183,7 +187,7 @@ Proved, for all inputs:
 Those proofs rely on some facts that are checked on every call, so that a bug there would be a panic and not a wrong answer:
 - A common factor really divides both numbers.
 - While counting, each condition is settled by the time its choice is reached, no name that a condition tests is chosen twice on a path, and each part of the tree is counted before the parts that lead to it.
-- While following a path, each choice that applies is one that the counting reached, its count divides the number of models that are left, and the path ends at exactly one model.
+- While following a path, each choice that applies is one that the counting reached, its count divides the number of models that are left, and the path ends at exactly one model. A sample checks those divisions for several choices at once.
 - Before a sample's row is printed, its draw has just as many alternatives as there are choices that apply.
 
 Only tested:
@@ -191,6 +195,8 @@ Only tested:
 - That a whole sample is the one that the rule gives, and is balanced at every choice, and that its printed shares add up to 1. A tally's weights and order, and that it counts the sample's rows. These are tried on random trees too.
 - That `--places` prints those shares in their own rows and changes nothing else, on random trees. That they're the nearest that add up to 1, on random draws. Its ties and its refusals, by examples.
 - That a sample stays under 2 GB, on the shapes in test/sample.sh and slow/sample.sh.
+- That `top` skips no row and says where it stopped, with any room, on random trees. That it stays under 2 GB, on the shapes in test/top.sh and slow/top.sh.
+- How time and memory grow, on the fixed and drawn shapes in test/top.sh, test/wide.sh and test/sample.sh.
 - Line ends, on random trees, and rounding to six digits, on random weights.
 - The refusals of a condition that looks ahead, names something missing, tests another branch or is never met, and of a name that's chosen twice on a path. The random trees have all of these mistakes, and subtrees whose tests are in another branch at only some uses.
 - The limit on ties. That any limit gives the exact count or a refusal at a choice's place, and that `prune` prints nothing over it, on random trees. That the program stays under 2 GB, on the shapes in test/ties.sh and slow/ties.sh.

@@ -60,7 +60,6 @@ pub fn each_heaviest<E>(
     if found == limit { return }
 
     if child is some(turning) { queue.push(turning.scaled(candidate.ratio)) }
-
     if orders.sibling_after(candidate, model) is some(next) { queue.push(next) }
     queue.trim(limit - found)
     if queue.price > room {
