@@ -283,7 +283,6 @@ fn product(counts: SideTable<NodeId, Nat>, independent: [NodeId]) -> Nat {
 
   (left, right) = (independent[..independent.size / 2], independent[independent.size / 2..])
   proof values_multiply(left, right, values(counts.items))
-  prove left + right == independent
   product(counts, left).mul(product(counts, right))
 }
 

@@ -188,7 +188,6 @@ pub fn Pool.leaders(self, group: Group) -> Map<Size, Size> {
   names = @names_in(group[1..])
   var leaders = Map<Size, Size>(), by_kind = Map<List<Size>, Size>()
   for position, body in first.bodies {
-    invariant every follower, leader in leaders { @follows(group, follower, leader) }
     invariant every kind, leader in by_kind {
       leader < first.bodies.size and kinds.kind(meaning.pick_of(site, leader)) == kind
     }

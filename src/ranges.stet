@@ -70,6 +70,5 @@ pub fn Range.bounds(self) -> (Nat, Nat) {
   claim @is_even() and result.0.value() == @start() and result.1.value() == @count()
 
   part = divide_exactly(@size, @parts)
-  prove part.value() == @part_size()
   (@first.add(part.mul(@skipped)), part.mul(@kept))
 }

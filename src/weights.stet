@@ -43,7 +43,6 @@ pub fn Weights.new(written: [Fraction]) -> Weights {
   }
 
   if written.find_where(weight => weight.numerator.is_zero()) is some(position) {
-    prove every total: Int { shares_of(written, total)[position] == 0 }
     fail WeightsError.zero(position)
   }
 
@@ -106,7 +105,6 @@ pub fn Weights.without(self, position: Size) -> Weights {
 
   spec shares = @shares()[..position] + @shares()[position + 1..]
   total = @total.checked_sub(@share(position)) else panic("a share is part of the total")
-  prove total.value() == shares.sum()
   scale = Fraction(@total, total)
   kept = @fractions[..position] + @fractions[position + 1..]
   var fractions = List<Fraction>()

@@ -108,6 +108,7 @@ proof fn gap_is_rounded(points: Points, running: Int, share: Int, total: Int) {
     total,
   )
 
+  // Each cut lies between two neighboring points.
   (low, high) = (count_below(points, running, total), count_below(points, running + share, total))
   cut_parts(points, low - 1, running, total)
   cut_parts(points, low, running, total)

@@ -58,8 +58,6 @@ proof fn values_multiply(a: [NodeId], b: [NodeId], counts: [Int]) {
   if b.size > 0 {
     values_multiply(a, b[..b.size - 1], counts)
     one_more_factor(b, counts)
-    one_more_factor(a + b, counts)
-    prove (a + b)[..a.size + b.size - 1] == a + b[..b.size - 1]
   }
 }
 
@@ -82,11 +80,6 @@ proof fn later_are_kept(
   }
 
   pending.parts_are_kept(before.pool, after.pool, group)
-  prove every _, ids in later {
-    stands_for(ids, after.counts(), value_of(ids, before.counts()))
-  } by {
-    value_is_kept(before.counts(), after.counts(), ids)
-  }
 }
 
 spec data Expected { counts: List<Int> }

@@ -112,6 +112,8 @@ pub proof fn either_will_do(
 
   first = row.first() else return
   steps_are_smaller(row)
+
+  // The first choice applies on both paths, or on neither.
   condition.only_what_it_asks_matters(first.condition, with_a, taken.with_key(a))
   condition.only_what_it_asks_matters(first.condition, with_b, taken.with_key(b))
   either_will_do(row[1..], a, b, taken, with_a, with_b)
@@ -367,13 +369,8 @@ pub proof fn rows_multiply(a: [Shape], b: [Shape], taken: SpecSet<Pick>) {
       in_groups(members, low, high)
         == (if low == 0 { a } else { [] }) + if high == 2 { b } else { [] }
     }
-  } by {
-    in_groups_joined(all_in(a, 0), all_in(b, 1), low, high)
-    in_one_group(a, 0, low, high)
-    in_one_group(b, 1, low, high)
   }
 
-  prove in_groups(members, 0, 1) == a and in_groups(members, 1, 2) == b
   counts_multiply(members, 0, 1, 2, taken)
 }
 

@@ -339,12 +339,6 @@ proof fn respects_by_parts(pool: Pool, id: PendingId, kinds: Kinds) {
   }
 
   claim respects(pool.shapes[Int(id)], kinds)
-
-  prove every at, arm in pool.shapes[Int(id)].arms {
-    every k, nested in arm.body { respects(nested, kinds) }
-  } by {
-    prove nested == shape_at(pool.shapes, Int(pool.entries[id].pending.bodies[at][k]))
-  }
 }
 
 proof fn follows_its_kind(

@@ -41,8 +41,6 @@ proof fn same_sum(fractions: [Fraction], a: Int, b: Int) {
 proof fn same_share(weight: Fraction, x: Int, a: Int, y: Int, b: Int) {
   require weight.is_ratio(x, a) and weight.is_ratio(y, b)
   claim x * b == y * a
-
-  prove x * b * weight.denominator.value() == y * a * weight.denominator.value()
 }
 
 proof fn keeps_its_share(
@@ -62,5 +60,4 @@ proof fn keeps_its_share(
 
   bottom = weight.denominator.value() * scale.denominator.value()
   prove scaled.numerator.value() * after * bottom == share * scaled.denominator.value() * bottom
-  is_its_share(scaled, share, after)
 }
