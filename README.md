@@ -37,11 +37,11 @@ This is examples/basin.tree:
       deep: 0.75
     ]
 
-- **A choice** has alternatives, whose weights are decimals or ratios above 0 that add up to exactly 1. Brackets after a weight hold what follows only under that alternative. Line breaks are optional. One comma may follow an alternative, after its weight or its brackets, and a comma may stand nowhere else, not even between two choices.
+- **A choice** has alternatives, whose weights are decimals or ratios above 0 that add up to exactly 1. So write a third as 1/3, and not as 0.333. Brackets after a weight hold what follows only under that alternative. Line breaks are optional. One comma may follow an alternative, after its weight or its brackets, and a comma may stand nowhere else, not even between two choices.
 - **A model** takes one alternative of each choice that applies to it, from the top of the file down. Its weight is the product of theirs.
 - **`when`** makes a choice apply only under earlier ones. Combine tests with `not`, `and`, `or`, which bind in that order, and parentheses. `a = x` is false on a path where `a` isn't chosen at all, so `not a = x` is true there.
 - **`define`** names a subtree, and a later **`use`** stands for its contents. `use fault as north` puts `north/` in front of its names, so one path can use it several times. That goes for the names in its conditions too, unless they start from the top with a slash, as in `when /source = faults`.
-- **Names** are made of letters, the digits 0 to 9 and `_ . - +`. Two choices may have the same full name only if they're nested under different alternatives of one choice.
+- **Names** are made of letters, the digits 0 to 9 and `_ . - +`. Two choices may have the same full name only if they're nested under different alternatives of one choice. Conditions that keep them apart aren't enough.
 
 Every command checks the tree first. It refuses a condition that names a missing choice or alternative, that looks ahead to a later choice, or that no path can meet.
 
@@ -81,7 +81,7 @@ It also refuses a test `a = x`, even inside `not`, `and` or `or`, if every choic
     $ logictree prune examples/basin.tree north/rupture=cascade | logictree count -
     26
 
-`prune` takes a choice's full name, and removes the alternative in every branch that has it. It also drops the choices that no longer apply, and takes a test as false if its alternative is gone, or is now only in another branch. If the uses of a subtree come to differ, it prints a copy, such as `fault_2`. In a rare tree, what's left would be too tied to count (see Size), and then it's refused. To find that out, `prune` counts what's left whenever it has dropped a choice or a test from a tree with conditions, which can double its time. It never changes FILE, and its output has no comments.
+`prune` takes a choice's full name, and removes the alternative in every branch that has it. It also drops the choices that no longer apply, and takes a test as false if its alternative is gone, or is now only in another branch. If the uses of a subtree come to differ, it prints a copy, such as `fault_2`. In a rare tree, what's left would be too tied to count (see Size), and then it's refused with exit code 2. To find that out, `prune` counts what's left whenever it has dropped a choice or a test from a tree with conditions, which can double its time. It never changes FILE, and its output has no comments.
 
 The exit code is 1 for a mistake in the tree, which is reported as `FILE:LINE:COLUMN: what's wrong`. It's 2 for a wrong command line, a file that can't be read, a model or alternative that can't be shown or removed, a sample that wouldn't fit, or a `top` that has no room for more rows. It's 101 if the output couldn't be written.
 
@@ -124,7 +124,7 @@ The same tree, N and seed always give the same sample, by this rule:
 
 ## Size
 
-Ten thousand independent choices, a chain of a thousand conditions, or a list of a hundred thousand alternatives, take a second or two at most. That's so whether or not the choices are nested under an alternative, and however many denominators the weights have. A choice may be inside 2,000 brackets and uses, counting those in the subtrees that lead to it, and a condition may nest as deep.
+Ten thousand independent choices, a chain of a thousand conditions, or a list of a hundred thousand alternatives, take a second or two at most. That's so whether or not the choices are nested under an alternative, and however many denominators the weights have. A choice may be inside 2,000 brackets and uses, counting those in the subtrees that lead to it at each of their uses, and a condition may nest as deep.
 
 Time and memory don't follow the number of models. They follow the number of choices, counting each use of a subtree, except where conditions tie many choices together:
 - **They can grow with the square** of the number that are tied. A chain of 4,000 conditions takes 2 s, and so do 4,000 alternatives that each have a `when` of their own. One condition on 2,000 choices takes 500 MB.
