@@ -7,10 +7,11 @@
 
 import big { Nat }
 import sorted
-import ./budget { TooLarge, candidate_price, fraction_price }
+import ./budget { TooLarge, candidate_price }
 import ./diagram { Diagram, NodeId }
 import ./fraction { Fraction }
 import ./models { Fork, Model, Walk }
+import ./orders { Orders }
 
 // The models that share their first `depth` decisions with the one numbered `first`. `ratio` is the
 // weight of their heaviest over that of the tree's, which is often far shorter than the weight.
@@ -19,12 +20,6 @@ data Candidate { ratio: Fraction, first: Nat, depth: Size, parent: Parent? = non
 // The model that a candidate turns off from, which took the branch at `position` of `node` instead.
 // `depth` is that of the candidate that it was found as. The last of its turnings does without it.
 data Parent { node: NodeId, position: Size, depth: Size }
-
-// A node's branches, in the order of their heaviest models. `next` has the one after each position.
-data Order { best: Size, heaviest: Fraction, next: List<Step?> }
-
-// `ratio` is the weight of this branch's heaviest model, over that of the one before it.
-data Step { position: Size, ratio: Fraction }
 
 // Candidates hold separate ranges of numbers, so a tie goes to the model with the lower number.
 fn ranks_before(a: Candidate, b: Candidate) -> Bool {
@@ -51,7 +46,7 @@ pub fn each_heaviest<E>(
   for found in 1..=limit {
     candidate = queue.pop() else return
     var walk = Walk(diagram)
-    child = orders.best_turning(edit walk, candidate.depth, none, (so_far, fork) => {
+    child = best_turning(orders, edit walk, candidate.depth, none, (so_far, fork) => {
       if fork.depth < candidate.depth { so_far.toward(fork, candidate.first) } else { none }
     })
 
@@ -60,7 +55,7 @@ pub fn each_heaviest<E>(
     if found == limit { return }
 
     if child is some(turning) { queue.push(turning.scaled(candidate.ratio)) }
-    if orders.sibling_after(candidate, model) is some(next) { queue.push(next) }
+    if sibling_after(orders, candidate, model) is some(next) { queue.push(next) }
     queue.trim(limit - found)
     if queue.price > room {
       fail TooLarge { message: "more rows wouldn't fit in 2 GB: there was room for {found} rows" }
@@ -69,12 +64,12 @@ pub fn each_heaviest<E>(
 }
 
 // Returns the next best turning off a candidate's parent. `model` is the candidate's heaviest.
-fn Orders.sibling_after(self, candidate: Candidate, model: Model) -> Candidate? {
+fn sibling_after(orders: Orders, candidate: Candidate, model: Model) -> Candidate? {
   parent = try candidate.parent
-  step = @step_after(parent.node, parent.position) else panic("the candidate took that step")
+  step = orders.step_after(parent.node, parent.position) else panic("the candidate took that step")
   taken = Candidate { ratio: step.ratio, first: candidate.first, depth: candidate.depth }
-  var walk = Walk(@diagram)
-  next = try @best_turning(edit walk, parent.depth, taken, (_, fork) => {
+  var walk = Walk(orders.diagram)
+  next = try best_turning(orders, edit walk, parent.depth, taken, (_, fork) => {
     if fork.depth + 1 == candidate.depth { return parent.position }
     if fork.depth < candidate.depth { model.decisions[fork.depth].position } else { none }
   })
@@ -84,8 +79,8 @@ fn Orders.sibling_after(self, candidate: Candidate, model: Model) -> Candidate? 
 
 // Walks to the end of a model, by the branch that `forced` gives or else by the best. Returns the
 // best turning off it that ranks below `after`, and both have ratios to that model's own weight.
-fn Orders.best_turning(
-  self,
+fn best_turning(
+  orders: Orders,
   edit walk: Walk,
   depth: Size,
   after: Candidate?,
@@ -93,10 +88,10 @@ fn Orders.best_turning(
 ) -> Candidate? {
   var best: Candidate? = none, left = 0
   while walk.next_fork() is some(fork) {
-    position = forced(walk, fork) else @best[fork.node]
+    position = forced(walk, fork) else orders.best_at(fork.node)
 
     // The turnings above the model's own, at `depth`, are already taken care of.
-    if fork.depth + 1 >= depth and @step_after(fork.node, position) is some(step) {
+    if fork.depth + 1 >= depth and orders.step_after(fork.node, position) is some(step) {
       turning = Candidate {
         ratio: step.ratio,
         first: walk.first_by(fork, step.position),
@@ -147,89 +142,4 @@ fn Queue.trim(edit self, wanted: Int) {
   kept.truncate(wanted)
   @price = kept.sum(candidate => candidate.price())
   @candidates = Heap.of(kept, ranks_before)
-}
-
-// Exact weights can take far more memory than the diagram does. So a node's order is only kept
-// while the diagram's budget has room, and the others are worked out again when they're needed.
-type Orders {
-  diagram: read Diagram,
-  best: SideTable<NodeId, Size>,
-  kept: SideTable<NodeId, Order?>,
-  room: Int,
-}
-
-fn Orders.new(diagram: Diagram) -> Orders {
-  var orders = Orders {
-    diagram,
-    best: SideTable<NodeId, Size>.filled(diagram.nodes, 0),
-    kept: SideTable<NodeId, Order?>.filled(diagram.nodes, none),
-    room: diagram.room,
-  }
-
-  for id in diagram.bottom_up {
-    order = orders.work_out(id)
-    orders.best[id] = order.best
-    price = order.price()
-    if price <= orders.room {
-      orders.room -= price
-      orders.kept[id] = order
-    }
-  }
-
-  orders
-}
-
-fn Orders.step_after(self, id: NodeId, position: Size) -> Step? {
-  if @kept[id] is some(order) { order.next[position] } else { @work_out(id).next[position] }
-}
-
-// Every branch of a wide choice may have a long weight, so only so many of those are held too.
-fn Orders.work_out(self, id: NodeId) -> Order {
-  width = @diagram.nodes[id].branches.size
-  var held = List<Fraction>(), room = budget.sorting_limit
-  while held.size < width and room > 0 {
-    weight = @heaviest_by(id, held.size)
-    room -= fraction_price(weight)
-    held.push(weight)
-  }
-
-  Order(width, position => held.get(position) else @heaviest_by(id, position))
-}
-
-// Returns the weight of the heaviest of a node's models that take the branch at `position`.
-fn Orders.heaviest_by(self, id: NodeId, position: Size) -> Fraction {
-  var weight = @own_weight(id, position), left = @diagram.nodes[id].branches[position].reversed()
-  while left.pop() is some(next) {
-    if @kept[next] is some(order) {
-      weight = weight.times(order.heaviest)
-    } else {
-      weight = weight.times(@own_weight(next, @best[next]))
-      left.extend(@diagram.nodes[next].branches[@best[next]])
-    }
-  }
-
-  weight
-}
-
-fn Orders.own_weight(self, id: NodeId, position: Size) -> Fraction {
-  @diagram.expansion.sites[@diagram.nodes[id].site].weights.at(position)
-}
-
-fn Order.price(self) -> Int {
-  fraction_price(@heaviest)
-    + @next.sum(step => step.map(taken => fraction_price(taken.ratio)) else 0)
-}
-
-// The sort is stable, so a tie goes to the branch that's written first.
-fn Order.new(width: Size, weight: fn(Size) -> Fraction) -> Order {
-  var positions: List<Size> = List.filled_by(width, position => position)
-  positions.sort_with((a, b) => weight(a).compare(weight(b)) > 0)
-
-  var next = List<Step?>.filled(width, none)
-  for rank in 1..positions.size {
-    (before, position) = (positions[rank - 1], positions[rank])
-    next[before] = Step { position, ratio: weight(position).over(weight(before)) }
-  }
-
-  Order { best: positions[0], heaviest: weight(positions[0]), next }
 }
