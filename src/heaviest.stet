@@ -1,9 +1,13 @@
 // Finds the heaviest models without listing the rest (Lawler's method).
 //
-// Every model that hasn't been found yet turns off from one that has, at some choice. So each
-// turning is a candidate, ranked by the heaviest model that lies beyond it, and that weight is
-// known exactly. Of the turnings at one choice, each waits until the one before it has been found.
-// So does each of the turnings off one model, which leaves one candidate at most for each model.
+// Every model that hasn't been found yet turns off from one that has, at some choice. The weight of
+// the heaviest model beyond a turning is known exactly, so the turnings are queued as candidates,
+// and the next model is the heaviest of the best candidate.
+//
+// Of the turnings at one choice, each waits until the one before it has been found. So does each of
+// the turnings off one model, which leaves one candidate at most for each model. A candidate that's
+// found therefore queues two at most: its child, the best turning off its own model, and its
+// sibling, the next best off its parent.
 
 import big { Nat }
 import sorted
@@ -13,16 +17,13 @@ import ./fraction { Fraction }
 import ./models { Fork, Model, Walk }
 import ./orders { Orders }
 
-// The models that share their first `depth` decisions with the one numbered `first`. `ratio` is the
-// weight of their heaviest over that of the tree's, which is often far shorter than the weight.
-data Candidate { ratio: Fraction, first: Nat, depth: Size, parent: Parent? = none }
+// How the models beyond a turning rank. `first` is the lowest of their numbers. `ratio` is the
+// weight of their heaviest over that of a base model, which is often far shorter than the weight.
+// So only ranks with the same base can be compared.
+data Rank { ratio: Fraction, first: Nat }
 
-// The model that a candidate turns off from, which took the branch at `position` of `node` instead.
-// `depth` is that of the candidate that it was found as. The last of its turnings does without it.
-data Parent { node: NodeId, position: Size, depth: Size }
-
-// Candidates hold separate ranges of numbers, so a tie goes to the model with the lower number.
-fn ranks_before(a: Candidate, b: Candidate) -> Bool {
+// The ranks are of separate ranges of numbers, so a tie goes to the model with the lower number.
+fn ranks_before(a: Rank, b: Rank) -> Bool {
   claim if b.ratio.is_below(a.ratio) { result }
   claim if a.ratio.is_below(b.ratio) { not result }
   claim if a.ratio == b.ratio { result == (a.first.value() < b.first.value()) }
@@ -30,6 +31,18 @@ fn ranks_before(a: Candidate, b: Candidate) -> Bool {
   order = a.ratio.compare(b.ratio)
   order > 0 or (order == 0 and a.first.compare(b.first) < 0)
 }
+
+// A way to leave a model, which is the base of `rank`. After `turns_at` other choices, the model
+// takes the branch at `position` of `node`, and the turning takes the next best instead.
+data Turning { rank: Rank, turns_at: Size, node: NodeId, position: Size }
+
+// A turning in the queue, where the base of every rank is the tree's heaviest model. `parent` is
+// none if it has no sibling to come, which saves walking the parent again to find that out.
+data Candidate { rank: Rank, turns_at: Size, parent: Parent? }
+
+// The model that a candidate turns off from, which took the branch at `position` of `node`. Its
+// turnings start after `turnings_from` choices.
+data Parent { node: NodeId, position: Size, turnings_from: Size }
 
 // Passes the `limit` heaviest models to `visit`, with the heaviest first. It fails between two of
 // them if it would need more than `bytes` to go on, which is by default all that the tree leaves.
@@ -42,20 +55,15 @@ pub fn each_heaviest<E>(
   orders = Orders(diagram)
   room = bytes else budget.ranking_room(diagram.expansion.sites, orders.room)
   var queue = Queue {}
-  queue.push(Candidate { ratio: Fraction.one(), first: Nat.from_u64(1), depth: 0 })
+  queue.push(first_candidate(orders))
   for found in 1..=limit {
     candidate = queue.pop() else return
-    var walk = Walk(diagram)
-    child = best_turning(orders, edit walk, candidate.depth, none, (so_far, fork) => {
-      if fork.depth < candidate.depth { so_far.toward(fork, candidate.first) } else { none }
-    })
-
-    model = walk.finish()
+    (model, turnings) = heaviest_beyond(orders, candidate)
     visit(model)
     if found == limit { return }
 
-    if child is some(turning) { queue.push(turning.scaled(candidate.ratio)) }
-    if sibling_after(orders, candidate, model) is some(next) { queue.push(next) }
+    if turnings.into_candidate(candidate.rank.ratio) is some(child) { queue.push(child) }
+    if sibling_after(orders, candidate, model) is some(sibling) { queue.push(sibling) }
     queue.trim(limit - found)
     if queue.price > room {
       fail TooLarge { message: "more rows wouldn't fit in 2 GB: there was room for {found} rows" }
@@ -63,71 +71,98 @@ pub fn each_heaviest<E>(
   }
 }
 
-// Returns the next best turning off a candidate's parent. `model` is the candidate's heaviest.
-fn sibling_after(orders: Orders, candidate: Candidate, model: Model) -> Candidate? {
-  parent = try candidate.parent
-  step = orders.step_after(parent.node, parent.position) else panic("the candidate took that step")
-  taken = Candidate { ratio: step.ratio, first: candidate.first, depth: candidate.depth }
+// The first choice's best branch leads to the tree's heaviest model.
+fn first_candidate(orders: Orders) -> Candidate {
   var walk = Walk(orders.diagram)
-  next = try best_turning(orders, edit walk, parent.depth, taken, (_, fork) => {
-    if fork.depth + 1 == candidate.depth { return parent.position }
-    if fork.depth < candidate.depth { model.decisions[fork.depth].position } else { none }
-  })
-
-  next.scaled(candidate.ratio.over(step.ratio))
+  fork = walk.next_fork() else panic("a tree has a choice")
+  rank = Rank { ratio: Fraction.one(), first: walk.first_by(fork, orders.best_at(fork.node)) }
+  Candidate { rank, turns_at: 0, parent: none }
 }
 
-// Walks to the end of a model, by the branch that `forced` gives or else by the best. Returns the
-// best turning off it that ranks below `after`, and both have ratios to that model's own weight.
-fn best_turning(
-  orders: Orders,
-  edit walk: Walk,
-  depth: Size,
-  after: Candidate?,
-  forced: fn(Walk, Fork) -> Size?,
-) -> Candidate? {
-  var best: Candidate? = none, left = 0
+// Returns a candidate's heaviest model, and the turnings off it.
+fn heaviest_beyond(orders: Orders, candidate: Candidate) -> (Model, Turnings) {
+  var walk = Walk(orders.diagram), turnings = Turnings { from: candidate.turns_at }
   while walk.next_fork() is some(fork) {
-    position = forced(walk, fork) else orders.best_at(fork.node)
-
-    // The turnings above the model's own, at `depth`, are already taken care of.
-    if fork.depth + 1 >= depth and orders.step_after(fork.node, position) is some(step) {
-      turning = Candidate {
-        ratio: step.ratio,
-        first: walk.first_by(fork, step.position),
-        depth: fork.depth + 1,
-        parent: Parent { node: fork.node, position, depth },
-      }
-
-      if after.map(other => ranks_before(other, turning)) else true {
-        left += 1
-        if best.map(other => ranks_before(turning, other)) else true { best = turning }
-      }
+    position = if fork.depth <= candidate.turns_at {
+      walk.toward(fork, candidate.rank.first)
+    } else {
+      orders.best_at(fork.node)
     }
 
+    turnings.add(orders, walk, fork, position)
     walk.turn(fork, position)
   }
 
-  if left == 1 and edit best is some(last) { last.parent = none }
-  best
+  (walk.finish(), turnings)
 }
 
-fn Candidate.scaled(self, factor: Fraction) -> Candidate {
-  Candidate { ..self, ratio: @ratio.times(factor) }
+// Returns the next best turning off a candidate's parent. There's no room to keep the parent, so
+// it's walked again. Until the turning, it goes the same way as `model`, the candidate's heaviest.
+fn sibling_after(orders: Orders, candidate: Candidate, model: Model) -> Candidate? {
+  parent = try candidate.parent
+  step = orders.step_after(parent.node, parent.position) else panic("the candidate took that step")
+  found = Rank { ratio: step.ratio, first: candidate.rank.first }
+  var walk = Walk(orders.diagram)
+  var turnings = Turnings { from: parent.turnings_from, last_found: found }
+  while walk.next_fork() is some(fork) {
+    position = if fork.depth < candidate.turns_at {
+      model.decisions[fork.depth].position
+    } else if fork.depth == candidate.turns_at {
+      parent.position
+    } else {
+      orders.best_at(fork.node)
+    }
+
+    turnings.add(orders, walk, fork, position)
+    walk.turn(fork, position)
+  }
+
+  turnings.into_candidate(candidate.rank.ratio.over(step.ratio))
 }
 
-fn Candidate.price(self) -> Int { candidate_price(@ratio, @first) }
+// The turnings off one model that are still to be found. They start `from` the choice where the
+// model itself turned off, as those before that belong to its ancestors. They're found in order, so
+// they all rank after `last_found`. Each has a long number, so only the best is kept.
+type Turnings { from: Size, last_found: Rank? = none, best: Turning? = none, count: Size = 0 }
+
+// Adds the turning at a fork where the model takes the branch at `position`, if there's one left.
+fn Turnings.add(edit self, orders: Orders, walk: Walk, fork: Fork, position: Size) {
+  if fork.depth < @from { return }
+
+  step = orders.step_after(fork.node, position) else return
+  rank = Rank { ratio: step.ratio, first: walk.first_by(fork, step.position) }
+  if @last_found is some(found) and not ranks_before(found, rank) { return }
+
+  @count += 1
+  if @best is some(best) and not ranks_before(rank, best.rank) { return }
+  @best = Turning { rank, turns_at: fork.depth, node: fork.node, position }
+}
+
+// Returns the best of them. `model_ratio` is their model's weight over that of the tree's heaviest.
+fn Turnings.into_candidate(take self, model_ratio: Fraction) -> Candidate? {
+  Turning { rank, turns_at, node, position } = try take @best
+  parent = Parent { node, position, turnings_from: @from }
+  Candidate {
+    rank: Rank { ratio: rank.ratio.times(model_ratio), first: take rank.first },
+    turns_at,
+    parent: if @count > 1 { parent } else { none },
+  }
+}
+
+fn Candidate.price(self) -> Int { candidate_price(@rank.ratio, @rank.first) }
 
 // `price` is the total of the candidates'.
 type Queue { candidates: Heap<Candidate> = Heap(), price: Int = 0 }
 
+fn comes_before(a: Candidate, b: Candidate) -> Bool { ranks_before(a.rank, b.rank) }
+
 fn Queue.push(edit self, take candidate: Candidate) {
   @price += candidate.price()
-  @candidates.push(candidate, ranks_before)
+  @candidates.push(candidate, comes_before)
 }
 
 fn Queue.pop(edit self) -> Candidate? {
-  candidate = try @candidates.pop(ranks_before)
+  candidate = try @candidates.pop(comes_before)
   @price -= candidate.price()
   candidate
 }
@@ -138,8 +173,8 @@ fn Queue.trim(edit self, wanted: Int) {
 
   // This is done in place, as there may be no room for a second heap.
   var kept = replace(edit @candidates, Heap()).into_list()
-  sorted.select_nth(edit kept, wanted, ranks_before)
+  sorted.select_nth(edit kept, wanted, comes_before)
   kept.truncate(wanted)
   @price = kept.sum(candidate => candidate.price())
-  @candidates = Heap.of(kept, ranks_before)
+  @candidates = Heap.of(kept, comes_before)
 }
