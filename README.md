@@ -149,7 +149,7 @@ A name's price is 24 and its length in bytes. A condition's is 16 and two names 
 
 That allows, say, 19 faults in the nested shape above, one condition on 2,400 choices, or a chain of 17,000. A refusal usually comes within seconds, though a long chain takes a minute.
 
-`top` keeps weights in what's left of the diagram's table, and takes longer if they don't fit.
+`top` keeps weights in what's left of the Diagram table: for each choice there, that of its heaviest model, and a ratio for each alternative but the best. Each costs 80 bytes, and 1 for each 8 bits of its numerator and of its denominator. While it sorts one choice's alternatives, it also holds their weights, at that price, until they've taken 400 MB. Those that don't fit are worked out again, which takes longer.
 
 A choice that no condition touches costs nothing, so independent choices are never refused. Each still takes about 2 KB, and a wide one about 0.5 KB for each alternative. So a command stays under 2 GB, unless the tree has several hundred thousand choices with its subtrees put in place.
 
@@ -167,7 +167,7 @@ A sample's time follows the number of draws times the choices and tests on each 
 
 In most trees only the first row matters. It allows a million draws from 350 choices, or 200,000 from 2,000, and the refusal says how many there's room for. A choice with 100,000 different denominators leaves room for none.
 
-**`top` stops early if it has no room to go on.** Its memory follows the rows that it has printed, so N may be as large as you like. Each row leaves at most one more model waiting. That costs 200 bytes, and 2 for each 8 bits of its number and of its weight's ratio to the heaviest. Those that N can't reach are dropped from time to time. There's room for 1,700 MB of them, less the prices above of the choices, the alternatives (without their denominators) and the ties, but always for 100 MB. Past that, `top` stops after a whole row, exits with 2, and says how many rows it had room for. Those rows are still the heaviest, in order, and the same tree and N always stop at the same row.
+**`top` stops early if it has no room to go on.** Its memory follows the rows that it has printed, so N may be as large as you like. Each row leaves at most one more model waiting. That costs 200 bytes, and 2 for each 8 bits of its number and of its weight's ratio to the heaviest. Those that N can't reach are dropped from time to time. There's room for 1,700 MB of them, less the prices above of the choices, the alternatives (without their denominators) and the ties, which here include the weights that it keeps, but always for 100 MB. Past that, `top` stops after a whole row, exits with 2, and says how many rows it had room for. Those rows are still the heaviest, in order, and the same tree and N always stop at the same row.
 
 ## What's proved, and what's tested
 

@@ -36,8 +36,8 @@ pub type NodeId = index of Diagram.nodes
 // that isn't tied would be there without any condition, so it costs the budget nothing.
 pub data Node { site: SiteId, branches: List<List<NodeId>>, is_tied: Bool }
 
-pub fn Diagram.new(tree: Tree, limit: Int = budget.limit) -> Diagram {
-  var left = Budget(limit)
+pub fn Diagram.new(tree: Tree, table_bytes: Int = budget.table_limit) -> Diagram {
+  var left = Budget(table_bytes)
   expansion = expand(tree, edit left)
   check_tests(expansion)
   var frontier = Frontier { pool: Pool(expansion) }, nodes = List<Node>()

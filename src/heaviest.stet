@@ -44,27 +44,28 @@ data Candidate { rank: Rank, turns_at: Size, parent: Parent? }
 // turnings start after `turnings_from` choices.
 data Parent { node: NodeId, position: Size, turnings_from: Size }
 
-// Passes the `limit` heaviest models to `visit`, with the heaviest first. It fails between two of
-// them if it would need more than `bytes` to go on, which is by default all that the tree leaves.
+// Passes so many `rows` of the heaviest models to `visit`, with the heaviest first. It fails
+// between two of them if it would need more than `queue_bytes` to go on, which is by default all
+// that the tree leaves.
 pub fn each_heaviest<E>(
   diagram: Diagram,
-  limit: Int,
-  bytes: Int? = none,
+  rows: Int,
+  queue_bytes: Int? = none,
   visit: fn(Model) fails E,
 ) {
   orders = Orders(diagram)
-  room = bytes else budget.ranking_room(diagram.expansion.sites, orders.room)
+  room = queue_bytes else budget.ranking_room(diagram.expansion.sites, orders.room)
   var queue = Queue {}
   queue.push(first_candidate(orders))
-  for found in 1..=limit {
+  for found in 1..=rows {
     candidate = queue.pop() else return
     (model, turnings) = heaviest_beyond(orders, candidate)
     visit(model)
-    if found == limit { return }
+    if found == rows { return }
 
     if turnings.into_candidate(candidate.rank.ratio) is some(child) { queue.push(child) }
     if sibling_after(orders, candidate, model) is some(sibling) { queue.push(sibling) }
-    queue.trim(limit - found)
+    queue.trim(rows - found)
     if queue.price > room {
       fail TooLarge { message: "more rows wouldn't fit in 2 GB: there was room for {found} rows" }
     }

@@ -1,10 +1,10 @@
 import ./parser
 import ./reference
 
-fn heaviest(text: Str, limit: Int, bytes: Int = budget.limit) -> List<Text> {
+fn heaviest(text: Str, rows: Int, table_bytes: Int = budget.table_limit) -> List<Text> {
   var numbers = List<Text>()
-  diagram = Diagram(parser.parse(text), bytes)
-  each_heaviest(diagram, limit, model => numbers.push("{model.number}"))
+  diagram = Diagram(parser.parse(text), table_bytes)
+  each_heaviest(diagram, rows, model => numbers.push("{model.number}"))
   numbers
 }
 
@@ -32,8 +32,8 @@ test "the heaviest are those of sorting every model" (seed: u32) {
       > i128(outcomes[b].numerator) * outcomes[a].denominator
   })
 
-  for limit in [1, 2, 5, outcomes.size + 1] {
-    expect heaviest(sample.text(), limit) == order.first_items(limit).map(at => "{at + 1}")
+  for rows in [1, 2, 5, outcomes.size + 1] {
+    expect heaviest(sample.text(), rows) == order.first_items(rows).map(at => "{at + 1}")
   }
 }
 
@@ -59,10 +59,10 @@ test "they're found with no room at all" {
 }
 
 // Returns the numbers that were found with so much room for candidates, and why it stopped early.
-fn ranked_within(text: Str, limit: Int, bytes: Int) -> (List<Text>, Text?) {
+fn ranked_within(text: Str, rows: Int, queue_bytes: Int) -> (List<Text>, Text?) {
   var numbers = List<Text>()
   diagram = Diagram(parser.parse(text))
-  each_heaviest(diagram, limit, bytes, model => numbers.push("{model.number}")) catch e {
+  each_heaviest(diagram, rows, queue_bytes, model => numbers.push("{model.number}")) catch e {
     return (numbers, e.message)
   }
 
@@ -74,9 +74,9 @@ test "with any room, none is skipped, and a stop says how many were found" (
   extra: u8,
   bytes: u16,
 ) {
-  (text, limit) = (reference.valid_sample(seed).text(), Int(extra) + 1)
-  all = heaviest(text, limit)
-  (numbers, reason) = ranked_within(text, limit, bytes % 4000)
+  (text, rows) = (reference.valid_sample(seed).text(), Int(extra) + 1)
+  all = heaviest(text, rows)
+  (numbers, reason) = ranked_within(text, rows, bytes % 4000)
   expect numbers == all.first_items(numbers.size)
   if numbers == all {
     expect reason is none

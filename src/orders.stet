@@ -1,6 +1,6 @@
 // Puts each node's branches in the order of their heaviest models.
 
-import ./budget { fraction_price }
+import ./budget { ordered_weight_price }
 import ./diagram { Diagram, NodeId }
 import ./fraction { Fraction }
 
@@ -54,7 +54,7 @@ fn Orders.work_out(self, id: NodeId) -> Order {
   var held = List<Fraction>(), room = budget.sorting_limit
   while held.size < width and room > 0 {
     weight = @heaviest_by(id, held.size)
-    room -= fraction_price(weight)
+    room -= ordered_weight_price(weight)
     held.push(weight)
   }
 
@@ -81,8 +81,8 @@ fn Orders.own_weight(self, id: NodeId, position: Size) -> Fraction {
 }
 
 fn Order.price(self) -> Int {
-  fraction_price(@heaviest)
-    + @next.sum(step => step.map(taken => fraction_price(taken.ratio)) else 0)
+  ordered_weight_price(@heaviest)
+    + @next.sum(step => step.map(taken => ordered_weight_price(taken.ratio)) else 0)
 }
 
 // The sort is stable, so a tie goes to the branch that's written first.

@@ -12,14 +12,19 @@ import ./tree { Alternative, Choice, Item, Subtree, Tree, Use }
 // `unreadable` has the reason that the tree that's left would be refused.
 pub type Refusal = no_such_choice | no_such_alternative | only_alternative | unreadable(Text)
 
-// `diagram` is the tree's, and was built under `limit`. The result keeps the tree's subtrees, and
-// has a second copy of one if its uses now differ.
-pub fn prune(tree: Tree, take diagram: Diagram, removed: Pick, limit: Int = budget.limit) -> Tree {
-  (pruned, has_new_ties) = without(tree, diagram, removed, limit)
+// `diagram` is the tree's, and was built with `table_bytes` for each table. The result keeps the
+// tree's subtrees, and has a second copy of one if its uses now differ.
+pub fn prune(
+  tree: Tree,
+  take diagram: Diagram,
+  removed: Pick,
+  table_bytes: Int = budget.table_limit,
+) -> Tree {
+  (pruned, has_new_ties) = without(tree, diagram, removed, table_bytes)
 
   // Fewer choices can be harder to count, and only counting them tells.
   if has_new_ties {
-    _ = Diagram(parser.parse(pruned.notation()), limit) catch e {
+    _ = Diagram(parser.parse(pruned.notation()), table_bytes) catch e {
       fail Refusal.unreadable(e.message)
     }
   }
@@ -28,7 +33,7 @@ pub fn prune(tree: Tree, take diagram: Diagram, removed: Pick, limit: Int = budg
 }
 
 // Also returns whether the ties differ. This takes the diagram, to free it before another is built.
-fn without(tree: Tree, take diagram: Diagram, removed: Pick, limit: Int) -> (Tree, Bool) {
+fn without(tree: Tree, take diagram: Diagram, removed: Pick, table_bytes: Int) -> (Tree, Bool) {
   named = diagram.expansion.sites.filter(site => site.name == removed.choice)
   if named.is_empty() { fail Refusal.no_such_choice }
   if not named.any(site => site.alternatives.has(removed.alternative)) {
@@ -51,7 +56,7 @@ fn without(tree: Tree, take diagram: Diagram, removed: Pick, limit: Int) -> (Tre
   // on which subtrees were copied, so it only shows in the result.
   loop {
     pruned = pruner.pruned_tree()
-    var budget = Budget(limit)
+    var budget = Budget(table_bytes)
     expansion = expand(pruned, edit budget) catch e { fail Refusal.unreadable(e.message) }
     strays = stray_tests(expansion)
     if strays.is_empty() {

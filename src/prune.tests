@@ -176,8 +176,8 @@ test "a printed tree can be pruned again and again" (seed: u32, rounds: [u16; 5]
   }
 }
 
-// Returns the least limit that a tree is counted under.
-fn least_limit(tree: Tree) -> Int {
+// Returns the fewest bytes for each table that a tree is counted in.
+fn least_table_bytes(tree: Tree) -> Int {
   var low = 0, high = 1 << 20
   while low < high {
     middle = (low + high) / 2
@@ -215,12 +215,12 @@ test "the rest may be harder to count than the whole" {
 // it has to be.
 fn is_rest_within_limit(text: Str, removed: Pick) -> Bool {
   tree = parser.parse(text)
-  (rest, limit) = (prune(tree, Diagram(tree), removed), least_limit(tree))
-  is_within = least_limit(parser.parse(rest.notation())) <= limit
+  (rest, bytes) = (prune(tree, Diagram(tree), removed), least_table_bytes(tree))
+  is_within = least_table_bytes(parser.parse(rest.notation())) <= bytes
   if is_within {
-    expect prune(tree, Diagram(tree, limit), removed, limit).notation() == rest.notation()
+    expect prune(tree, Diagram(tree, bytes), removed, bytes).notation() == rest.notation()
   } else {
-    expect prune(tree, Diagram(tree, limit), removed, limit) fails Refusal(:unreadable(_))
+    expect prune(tree, Diagram(tree, bytes), removed, bytes) fails Refusal(:unreadable(_))
   }
 
   is_within

@@ -7,7 +7,7 @@ import big { Nat }
 import bitset { BitSet }
 import sha256
 import ./balance { Points, Scale }
-import ./budget { TooLarge, command_limit, draw_price, scale_price }
+import ./budget { TooLarge, command_limit, draw_price, sample_room }
 import ./condition { Condition, Pick }
 import ./diagram { Diagram, NodeId }
 import ./expansion { Expansion, SiteId }
@@ -21,7 +21,7 @@ pub type Draw = u32
 pub type Sample {
   pub readonly diagram: read Diagram,
   pub readonly size: DrawCount,
-  pub readonly room: Int,  // the bytes that are left under the limit
+  pub readonly room: Int,  // the bytes that are left for a tally
   paths: Paths,
   taken: SideTable<SiteId, List<Size>>,  // how many draws took each alternative
 }
@@ -33,12 +33,13 @@ pub fn Sample.new(
   diagram: Diagram,
   size: DrawCount,
   seed: u32,
-  limit: Int = command_limit,
+  command_bytes: Int = command_limit,
 ) -> Sample {
   sites = diagram.expansion.sites
   tested = Set.of(sites.flat_map(site => site.condition.picks()))
   width = most_choices(diagram)
-  (room, price) = (limit - tree_price(diagram), draw_price(width, tested.size))
+  room = sample_room(sites, diagram.room, command_bytes)
+  price = draw_price(width, tested.size)
   if size * price > room {
     most = max(room / price, 0)
     fail TooLarge { message: "this sample wouldn't fit in 2 GB: there's room for {most} draws" }
@@ -62,11 +63,6 @@ pub fn Sample.new(
     paths: take drawer.paths,
     taken: take drawer.taken,
   }
-}
-
-fn tree_price(diagram: Diagram) -> Int {
-  sites = diagram.expansion.sites
-  budget.tree_price(sites, diagram.room) + sites.sum(site => scale_price(site))
 }
 
 fn all_draws(size: DrawCount) -> List<Draw> { List.filled_by(size, at => Draw(at + 1)) }

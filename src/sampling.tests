@@ -51,16 +51,16 @@ test "subtrees that share subtrees aren't written out" {
 
 test "a sample is refused just if it's over the limit, by the prices in README.md" {
   diagram = Diagram(parser.parse("choice a [x: 0.5 [choice b [p: 1]], y: 0.5 [choice c [p: 1]]]"))
-  limit = 3 * (1000 + 8) + 4 * (250 + 8) + 10 * (100 + 4 * 2)
-  expect Sample(diagram, 10, 1, limit).room == 0
-  expect Sample(diagram, 10, 1, limit - 1) fails TooLarge {
+  bytes = 3 * (1000 + 8) + 4 * (250 + 8) + 10 * (100 + 4 * 2)
+  expect Sample(diagram, 10, 1, bytes).room == 0
+  expect Sample(diagram, 10, 1, bytes - 1) fails TooLarge {
     message: "this sample wouldn't fit in 2 GB: there's room for 9 draws",
   }
 }
 
 test "conditions and ties are charged for too" {
   diagram = Diagram(parser.parse("choice a [x: 1] choice b when a = x [p: 1]"))
-  ties = 3 * (16 + 25 + 25) + 2 * (budget.limit - diagram.room)
-  limit = 2 * (1000 + 8) + 2 * (250 + 8) + ties + (100 + 4 * 2 + 1)
-  expect Sample(diagram, 1, 1, limit).room == 0
+  ties = 3 * (16 + 25 + 25) + 2 * (budget.table_limit - diagram.room)
+  bytes = 2 * (1000 + 8) + 2 * (250 + 8) + ties + (100 + 4 * 2 + 1)
+  expect Sample(diagram, 1, 1, bytes).room == 0
 }

@@ -1,6 +1,6 @@
 // How well a sample covers the tree: each alternative's weight, and how many draws took it.
 
-import ./budget { TooLarge, held_price }
+import ./budget { TooLarge, tallied_weight_price }
 import ./condition { Pick }
 import ./diagram { NodeId }
 import ./expansion { Expansion, SiteId }
@@ -24,7 +24,7 @@ pub fn Tally.new(sample: Sample) -> Tally {
   for _, id in reverse diagram.bottom_up {
     node = diagram.nodes[id]
     weight = waiting[id].take() else panic("a node comes after one that leads to it")
-    room += held_price(weight)
+    room += tallied_weight_price(weight)
     add(edit reach[node.site], weight, edit room)
     for position, branch in node.branches {
       if branch.is_empty() { continue }
@@ -38,9 +38,9 @@ pub fn Tally.new(sample: Sample) -> Tally {
 
 // Exact weights can take far more memory than the diagram does, so each total is charged for.
 fn add(edit total: Fraction?, weight: Fraction, edit room: Int) {
-  if total is some(before) { room += held_price(before) }
+  if total is some(before) { room += tallied_weight_price(before) }
   sum = if total is some(before) { before.plus(weight) } else { weight }
-  room -= held_price(sum)
+  room -= tallied_weight_price(sum)
   if room < 0 {
     fail TooLarge { message: "this tally's exact weights wouldn't fit in 2 GB" }
   }

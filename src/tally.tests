@@ -5,10 +5,15 @@ import ./reference
 
 fn nat(number: Int) -> Nat { Nat.from_u64(u64(number)) }
 
-fn rows_of(text: Str, size: Int, seed: u32, limit: Int = budget.command_limit) -> List<Row> {
+fn rows_of(
+  text: Str,
+  size: Int,
+  seed: u32,
+  command_bytes: Int = budget.command_limit,
+) -> List<Row> {
   diagram = Diagram(parser.parse(text))
   var rows = List<Row>()
-  sample = Sample(diagram, size, seed, limit)
+  sample = Sample(diagram, size, seed, command_bytes)
   Tally(sample).each_row(row => rows.push(row))
   rows
 }
