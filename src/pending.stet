@@ -4,10 +4,10 @@
 
 part proofs/pending
 
-import graph
 import ./budget { Budget, name_price, pick_price, rewritten_price }
 import ./condition { Condition, Pick }
 import ./expansion { Expansion, Site, SiteId }
+import ./grouping { Grouping }
 import ./kinds { Kinds }
 import ./meaning {
   Member, Sequel, Shape, count_alike, in_groups, leaves_alone, model_count, product, shape_at,
@@ -23,10 +23,10 @@ pub type Group = List<PendingId>
 
 data Pending { site: SiteId, condition: Condition, bodies: List<List<PendingId>> }
 
-type Entry {
+pub type Entry {
   pending: Pending,
-  asks: List<Pick>,     // what the conditions in or under it ask about choices outside it
-  answers: List<Text>,  // the choices in or under it that some condition asks about
+  pub readonly asks: List<Pick>,  // what the conditions in or under it ask about choices outside it
+  pub readonly answers: List<Text>,  // the choices in or under it that some condition asks about
 }
 
 pub type Pool {
@@ -278,7 +278,7 @@ fn Pool.regroup(edit self, row: [PendingId], taken: Pick?, edit budget: Budget) 
   }
 
   spec whole = row_of(@shapes, row)
-  var kept = Kept { asked: proof_only(@asked) }
+  var kept = Grouping(proof_only(@asked))
   for at, id in row {
     invariant model_count(kept.shapes + whole[at..], just(taken)) == model_count(whole, just(taken))
     invariant if taken is some(pick) {
@@ -302,97 +302,6 @@ fn Pool.regroup(edit self, row: [PendingId], taken: Pick?, edit budget: Budget) 
 }
 
 fn Entry.mentions(self, pick: Pick) -> Bool { @asks.has(pick) or @answers.has(pick.choice) }
-
-// The choices of a row that may still apply, and which of them depend on each other.
-type Kept {
-  ids: List<PendingId> = [],
-  links: graph.UnionFind = graph.UnionFind.new(),
-  open: Map<Text, Size> = Map(),  // where in `ids` each choice may yet be made
-  shapes: ProofOnly<List<Shape>> = proof_only([]),
-  asked: ProofOnly<Set<Text>>,
-}
-  claim @shapes.size == @ids.size
-  claim are_indexed(@shapes, @open, @asked)
-  claim are_linked(@shapes, @links)
-
-// A choice that nothing earlier can make was either just made, or skipped.
-fn Kept.known(self, asks: [Pick], taken: Pick?) -> Map<Pick, Bool> {
-  claim every pick, is_taken in result {
-    asks.has(pick) and not @open.has(pick.choice) and is_taken == (taken == pick)
-  }
-
-  var known = Map<Pick, Bool>()
-  for pick in asks {
-    if not @open.has(pick.choice) { known[pick] = taken == pick }
-  }
-
-  known
-}
-
-fn Kept.add(edit self, id: PendingId, entry: Entry, shape: ProofOnly<Shape>) {
-  proved require entry.describes(shape, @asked)
-  claim @ids == old @ids + [id]
-    and @shapes == old @shapes + [shape]
-    and identical(@asked, old @asked)
-
-  position = @ids.size
-  link_to_earlier(edit @links, position, entry.asks, @open)
-  add_open(edit @open, entry.answers, position)
-  @ids.push(id)
-  @shapes = proof_only(@shapes + [shape])
-}
-
-fn link_to_earlier(
-  edit links: graph.UnionFind,
-  position: Size,
-  asks: [Pick],
-  open: Map<Text, Size>,
-) {
-  claim only_merged(old links, links)
-  claim every pick in asks { is_linked(links, open, pick, position) }
-
-  for pick in asks {
-    if open.get(pick.choice) is some(earlier) { _ = links.union(earlier, position) }
-  }
-}
-
-fn add_open(edit open: Map<Text, Size>, names: [Text], position: Size) {
-  claim every name in names { not (old open).has(name) and open.get(name) == position }
-  claim every name, earlier in old open { open.get(name) == earlier }
-
-  for name in names {
-    if open.has(name) { panic("no name is chosen twice") }
-    open[name] = position
-  }
-}
-
-// Returns the groups in the order of their first choices.
-fn Kept.groups(take self, pool: ProofOnly<List<Shape>>) -> List<Group> {
-  proved require are_within(@ids, pool) and @shapes == row_of(pool, @ids)
-  claim every group in result { are_within(group, pool) }
-  claim product(counts_of(pool, result)) == model_count(@shapes, SpecSet<Pick>())
-
-  labels = @links.labels(@ids.size)
-  spec members = members_of(@shapes, labels)
-  var groups = List.filled(@ids.size, Group())
-  for at, id in @ids {
-    invariant groups.size == @ids.size
-    invariant every label, group in groups {
-      are_within(group, pool) and row_of(pool, group) == in_groups(members[..at], label, label + 1)
-    }
-
-    proof one_more_member(members, at)
-    groups[labels[at]].push(id)
-  }
-
-  proof groups_multiply(pool, groups, members, groups.size)
-  proof all_are_in_groups(members, groups.size)
-  prove members[..members.size] == members and members.map(member => member.shape) == @shapes
-  prove groups[..groups.size] == groups
-  proof empty_groups_count_once(pool, groups)
-  groups.retain(group => not group.is_empty())
-  groups
-}
 
 // Returns a choice with `known` filled in, or none if it can't apply. `done` has the results so
 // far, since many branches may lead to one nested choice.
