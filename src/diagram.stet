@@ -9,7 +9,7 @@ import ./branches { check_tests }
 import ./budget { Budget, branch_price, count_price, group_price, node_price }
 import ./expansion { Expansion, SiteId, expand }
 import ./meaning { tree_count }
-import ./pending { Group, Part, Pool }
+import ./pending { Group, Pool, Scope }
 import ./totals { Total }
 import ./tree { Mistake, Tree }
 
@@ -97,8 +97,8 @@ fn Frontier.node(edit self, number: Size, edit budget: Budget) -> Node {
     invariant @are_later(later, group)
 
     spec before = self
-    proof pending.parts_are_kept(old @pool, @pool, group)
-    branch = @branch(group, position, leaders.get(position), edit later, edit budget)
+    proof pending.scopes_are_kept(old @pool, @pool, group)
+    branch = @branch(group, position, leaders[position], edit later, edit budget)
     if @pool.tied_site(group) is some(tied) {
       budget.spend(:diagram, branch_price(branch.size), tied)
     }
@@ -131,8 +131,8 @@ fn Frontier.branch(
     stands_for(result, @counts(), (old @pool).count_after(group, position, :whole))
   }
 
-  part: Part = if leader is none { :whole } else { :nested }
-  own = @after(group, position, part, edit budget)
+  scope: Scope = if leader is none { :whole } else { :nested }
+  own = @after(group, position, scope, edit budget)
   proof later_are_kept(old self, self, later, group)
   first = leader else return own
   if not later.has(first) {
@@ -151,16 +151,16 @@ fn Frontier.after(
   edit self,
   group: Group,
   position: Size,
-  part: Part,
+  scope: Scope,
   edit budget: Budget,
 ) -> List<NodeId> {
   proved require @pool.has(group)
   claim if succeeds {
     @grew_from(old self)
-      and stands_for(result, @counts(), (old @pool).count_after(group, position, part))
+      and stands_for(result, @counts(), (old @pool).count_after(group, position, scope))
   }
 
-  rest = @pool.after(group, position, part, edit budget)
+  rest = @pool.after(group, position, scope, edit budget)
   proof pending.counts_are_kept(old @pool, @pool, @ids.keys())
   @ids_of(rest, edit budget)
 }

@@ -33,8 +33,8 @@ pub spec fn Kinds.refines(self, before: Kinds) -> Bool {
   }
 }
 
-// Parts the alternatives that `condition` may tell apart.
-pub fn Kinds.part_by(edit self, condition: Condition) {
+// Splits up the alternatives that `condition` may tell apart.
+pub fn Kinds.split_by(edit self, condition: Condition) {
   claim @refines(old self)
   claim every a: Pick {
     every b: Pick {
@@ -48,7 +48,7 @@ pub fn Kinds.part_by(edit self, condition: Condition) {
 }
 
 // Adds to `deciders` some alternatives that are each enough to give the condition this `value`, and
-// parts the others that it may tell apart.
+// splits up the others that it may tell apart.
 fn Kinds.gather(edit self, condition: Condition, value: Bool, edit deciders: Set<Pick>) {
   claim @refines(old self)
   claim every pick in old deciders { deciders.has(pick) }

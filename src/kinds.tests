@@ -5,7 +5,7 @@ fn kinds_by(written: Str) -> Text {
   tree = parser.parse("choice c when {written} [x: 1]")
   [:choice(choice)] = tree.items else panic("there's one choice")
   var kinds = Kinds("r"), members = Map<List<Size>, Text>()
-  kinds.part_by(choice.condition)
+  kinds.split_by(choice.condition)
   for number in 1..=5 {
     members.get_or_insert(kinds.of(Pick { choice: "r", alternative: "{number}" }), "")
       .add("{number}")

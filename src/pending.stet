@@ -1,8 +1,11 @@
 // What's left of a tree partway down a path: a row of choices, whose conditions have had the
 // answers so far filled in. Two paths that leave the same row have the same futures, so they're
 // counted once.
+//
+// This file has the pool of those choices. grouping.stet splits a row into independent groups, and
+// leaders.stet finds the alternatives that leave the same later choices.
 
-part proofs/pending
+part leaders, proofs/leaders, proofs/pending
 
 import ./budget { Budget, name_price, pick_price, rewritten_price }
 import ./condition { Condition, Pick }
@@ -49,15 +52,16 @@ pub spec fn Pool.count(self, group: [PendingId]) -> Int {
 
 // Of the choices that follow an alternative: all, those that are nested under it, or the later
 // ones.
-pub type Part = whole | nested | later
+pub type Scope = whole | nested | later
 
-// How many models that part has, after the alternative at `position` of a group's first choice.
-pub spec fn Pool.count_after(self, group: [PendingId], position: Int, part: Part) -> Int {
+// How many models the choices in `scope` have, after the alternative at `position` of a group's
+// first choice.
+pub spec fn Pool.count_after(self, group: [PendingId], position: Int, scope: Scope) -> Int {
   row = row_of(@shapes, group)
   first = row.first() else return 0
   arm = first.arms.get(position) else return 0
   taken = SpecSet<Pick>().with_key(arm.pick)
-  match part {
+  match scope {
     :whole => model_count(arm.body + row[1..], taken)
     :nested => model_count(arm.body, taken)
     :later => model_count(row[1..], taken)
@@ -139,12 +143,13 @@ pub fn Pool.first_site(self, group: Group) -> SiteId {
   first.site
 }
 
-// Returns what's left of a group once its first choice has taken the alternative at `position`.
+// Returns what's left of the choices in `scope`, once a group's first choice has taken the
+// alternative at `position`.
 pub fn Pool.after(
   edit self,
   group: Group,
   position: Size,
-  part: Part,
+  scope: Scope,
   edit budget: Budget,
 ) -> List<Group> {
   proved require @has(group)
@@ -153,12 +158,12 @@ pub fn Pool.after(
   }
 
   claim if succeeds {
-    @joint_count(result) == (old self).count_after(group, position, part)
+    @joint_count(result) == (old self).count_after(group, position, scope)
   }
 
   first = @entries[group[0]].pending
   body = first.bodies[position]
-  row: List<PendingId> = match part {
+  row: List<PendingId> = match scope {
     :whole => body + group[1..]
     :nested => body
     :later => group[1..]
@@ -168,102 +173,6 @@ pub fn Pool.after(
   prove row_of(@shapes, group[1..]) == row_of(@shapes, group)[1..]
   prove row_of(@shapes, body + group[1..]) == row_of(@shapes, body) + row_of(@shapes, group)[1..]
   @regroup(row, @expansion.sites[first.site].pick(position), edit budget)
-}
-
-// Finds the alternatives of a group's first choice that leave its later choices alike. Each
-// position is mapped to the first of its kind, unless what's nested there is tied to the later
-// choices.
-pub fn Pool.leaders(self, group: Group) -> Map<Size, Size> {
-  proved require @has(group)
-  claim every position, leader in result { @follows(group, position, leader) }
-
-  first = @entries[group[0]].pending
-  site = @expansion.sites[first.site]
-
-  // There would seldom be any work to share.
-  if group.size == 1 or first.bodies.size <= 2 { return Map() }
-
-  var kinds = Kinds(site.name), done = Set<PendingId>()
-  @part_by(group[1..], edit kinds, edit done)
-  names = @names_in(group[1..])
-  var leaders = Map<Size, Size>(), by_kind = Map<List<Size>, Size>()
-  for position, body in first.bodies {
-    invariant every kind, leader in by_kind {
-      leader < first.bodies.size and kinds.kind(meaning.pick_of(site, leader)) == kind
-    }
-
-    if body.any(id => @entries[id].answers.any(name => names.has(name))) { continue }
-    leader = by_kind.get_or_insert(kinds.of(site.pick(position)), position)
-    proof follows_its_kind(self, group, kinds, names, position, leader)
-    leaders[position] = leader
-  }
-
-  leaders
-}
-
-pub spec fn Pool.follows(self, group: [PendingId], position: Int, leader: Int) -> Bool {
-  @count_after(group, position, :whole)
-    == @count_after(group, position, :nested) * @count_after(group, leader, :later)
-}
-
-// Returns the choices that could tie a row to another.
-fn Pool.names_in(self, row: [PendingId]) -> Set<Text> {
-  claim are_named(row_of(@shapes, row), result, @asked)
-
-  var names = Set<Text>()
-  for at, id in row {
-    invariant every done in row[..at] {
-      Int(done) < @entries.size
-        and (every pick in @entries[done].asks { names.has(pick.choice) })
-        and every name in @entries[done].answers { names.has(name) }
-    }
-
-    for pick in @entries[id].asks { names.add(pick.choice) }
-    names.extend(@entries[id].answers)
-  }
-
-  names
-}
-
-// Parts the alternatives that a condition in or under the row may tell apart.
-fn Pool.part_by(self, row: [PendingId], edit kinds: Kinds, edit done: Set<PendingId>) {
-  proved require every id in done { respects(shape_at(@shapes, Int(id)), kinds) }
-  claim every id in done { respects(shape_at(@shapes, Int(id)), kinds) }
-  claim kinds.refines(old kinds) and every id in row { respects(shape_at(@shapes, Int(id)), kinds) }
-
-  for at, id in row {
-    invariant every seen in done { respects(shape_at(@shapes, Int(seen)), kinds) }
-    invariant kinds.refines(old kinds)
-    invariant every seen in row[..at] { respects(shape_at(@shapes, Int(seen)), kinds) }
-
-    if done.has(id) { continue }
-    entry = @entries[id]
-    if not entry.involves(kinds.choice) {
-      proof respects_if_unasked(self, id, kinds)
-      continue
-    }
-
-    spec start = kinds
-    kinds.part_by(entry.pending.condition)
-    spec parted = kinds
-    for k, body in entry.pending.bodies {
-      invariant every seen in done { respects(shape_at(@shapes, Int(seen)), kinds) }
-      invariant kinds.refines(parted)
-      invariant every earlier in entry.pending.bodies[..k] {
-        every seen in earlier { respects(shape_at(@shapes, Int(seen)), kinds) }
-      }
-
-      @part_by(body, edit kinds, edit done)
-    }
-
-    proof respects_by_parts(self, id, kinds)
-    prove kinds.refines(start)
-    done.add(id)
-  }
-}
-
-fn Entry.involves(self, choice: Str) -> Bool {
-  @asks.any(pick => pick.choice == choice) or @answers.has(choice)
 }
 
 // Fills in what's now known, drops the choices that can't apply, and groups the others.

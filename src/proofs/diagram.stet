@@ -79,7 +79,7 @@ proof fn later_are_kept(
     after.pool.count_after(group, leader, :later) == before.pool.count_after(group, leader, :later)
   }
 
-  pending.parts_are_kept(before.pool, after.pool, group)
+  pending.scopes_are_kept(before.pool, after.pool, group)
 }
 
 spec data Expected { counts: List<Int> }
