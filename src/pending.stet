@@ -26,8 +26,11 @@ pub type Group = List<PendingId>
 
 data Pending { site: SiteId, condition: Condition, bodies: List<List<PendingId>> }
 
+// A choice that `is_written` has had no answer filled in, so it would be there without any
+// condition.
 pub type Entry {
   pending: Pending,
+  is_written: Bool,
   pub readonly asks: List<Pick>,  // what the conditions in or under it ask about choices outside it
   pub readonly answers: List<Text>,  // the choices in or under it that some condition asks about
 }
@@ -107,7 +110,11 @@ pub fn Pool.start(edit self, edit budget: Budget) -> List<Group> {
 
     bodies = written.bodies.map(body => looked_up(by_site, body))
     proof one_more_site(@shapes, by_site, @expansion.sites, bodies)
-    id = @intern(Pending { site, condition: written.condition, bodies }, edit budget)
+    id = @intern(
+      Pending { site, condition: written.condition, bodies },
+      is_written: true,
+      budget: edit budget,
+    )
     by_site.push(id)
   }
 
@@ -125,9 +132,9 @@ fn looked_up(by_site: [PendingId], sites: [SiteId]) -> List<PendingId> {
 pub fn Pool.alternatives_at(self, site: SiteId) -> Size { @expansion.sites[site].alternatives.size }
 
 // Returns a choice that conditions have put in this group, or none if it's just one choice as it's
-// written. The first entries are those of the sites.
+// written.
 pub fn Pool.tied_site(self, group: Group) -> read Site? {
-  if group is [only] and Int(only) < @expansion.sites.size { return none }
+  if group is [only] and @entries[only].is_written { return none }
   @expansion.sites[@entries[group[0]].pending.site]
 }
 
@@ -252,7 +259,11 @@ fn Pool.settle(
     bodies.push(left)
   }
 
-  settled = @intern(Pending { site: pending.site, condition, bodies }, edit budget)
+  settled = @intern(
+    Pending { site: pending.site, condition, bodies },
+    is_written: false,
+    budget: edit budget,
+  )
   proof meaning.alike_by_parts(shape, @shapes[Int(settled)], known)
   done[id] = settled
   settled
@@ -298,7 +309,12 @@ fn Pool.settle_row(
   kept
 }
 
-fn Pool.intern(edit self, take pending: Pending, edit budget: Budget) -> PendingId {
+fn Pool.intern(
+  edit self,
+  take pending: Pending,
+  is_written: Bool,
+  edit budget: Budget,
+) -> PendingId {
   proved require is_well_formed(pending, @expansion, @shapes)
     and is_covered(pending.condition, @asked)
   claim if succeeds { @grew_from(old self) and Int(result) < @shapes.size }
@@ -309,9 +325,8 @@ fn Pool.intern(edit self, take pending: Pending, edit budget: Budget) -> Pending
   if @ids.get(pending) is some(id) { return id }
 
   spec shape = pending.shape(@expansion, @shapes)
-  entry = @entry(pending)
-  is_written = @entries.size < @expansion.sites.size
-  budget.spend(:pending, entry.price(is_written), @expansion.sites[pending.site])
+  entry = @entry(pending, is_written)
+  budget.spend(:pending, entry.price(), @expansion.sites[pending.site])
   proof shapes_are_kept(@shapes, @shapes + [shape], @expansion)
   @entries.push(entry)
   @shapes = proof_only(@shapes + [shape])
@@ -320,16 +335,15 @@ fn Pool.intern(edit self, take pending: Pending, edit budget: Budget) -> Pending
   id
 }
 
-// A choice as it's written would be there without any condition.
-fn Entry.price(self, is_written: Bool) -> Int {
+fn Entry.price(self) -> Int {
   ties = @asks.sum(pick => pick_price(pick)) + @answers.sum(name => name_price(name))
-  if is_written { return ties }
+  if @is_written { return ties }
 
   nested = @pending.bodies.sum(body => body.size)
   ties + rewritten_price(@pending.condition, @pending.bodies.size, nested)
 }
 
-fn Pool.entry(self, pending: Pending) -> Entry {
+fn Pool.entry(self, pending: Pending, is_written: Bool) -> Entry {
   proved require is_well_formed(pending, @expansion, @shapes)
     and is_covered(pending.condition, @asked)
   claim result.pending == pending and result.describes(pending.shape(@expansion, @shapes), @asked)
@@ -358,5 +372,5 @@ fn Pool.entry(self, pending: Pending) -> Entry {
 
   proof gathered_all(self, pending, asks, answers)
   outside = asks.filter(pick => not answers.has(pick.choice))
-  Entry { pending, asks: outside.keys(), answers: answers.keys() }
+  Entry { pending, is_written, asks: outside.keys(), answers: answers.keys() }
 }
