@@ -1,5 +1,11 @@
 // Complete models, numbered from 1 in the order that the tree is written: the first choice changes
 // most slowly.
+//
+// A Trail follows a path, and there are two ways to number it as it goes. A Walk has the exact
+// numbers at every choice, which it takes to steer toward a number or to rank the turnings on the
+// way. But those are about as long as the path, so its time grows with the square of that. A Replay
+// is for a sample's many paths, whose turns are already known. It only needs the number at the end,
+// so it does most of its work in short numbers.
 
 part proofs/models
 
@@ -70,79 +76,6 @@ pub fn Model.weight(self) -> Fraction {
   weight
 }
 
-// Returns none if no model has this number.
-pub fn numbered(diagram: Diagram, number: Nat) -> Model? {
-  claim (result is not none) == (1 <= number.value() <= tree_count(diagram.expansion))
-  claim if result is some(model) {
-    is_model(diagram.expansion, model.decisions)
-      and model.number.value() == number.value()
-      and number_of(diagram, model.decisions) == number.value()
-  }
-
-  if number.is_zero() or number.compare(diagram.count()) > 0 { return none }
-
-  var walk = Walk(diagram)
-  while walk.next_fork() is some(fork) {
-    invariant identical(walk.trail.diagram, diagram) and walk.leads_to(number.value())
-
-    position = walk.toward(fork, number)
-    proof ranges_meet(fork, diagram, walk.reachable.value(), position)
-    walk.turn(fork, position)
-  }
-
-  walk.finish()
-}
-
-// Returns the model that takes the alternative at each of `positions` in turn.
-pub fn taking(diagram: Diagram, positions: [u32]) -> Model {
-  claim is_model(diagram.expansion, result.decisions)
-  claim number_of(diagram, result.decisions) == result.number.value()
-  claim result.decisions.size == positions.size
-  claim every at, decision in result.decisions { decision.position == positions[at] }
-
-  var trail = Trail(diagram), range = Range(Nat.from_u64(1), diagram.count())
-
-  // The nodes that were made ready since the range was new, so it's already cut finely enough.
-  var recent = Set<NodeId>()
-  for at, position in positions {
-    invariant identical(trail.diagram, diagram) and trail.decisions.size == at
-    invariant every k, decision in trail.decisions { decision.position == positions[k] }
-    invariant if range.is_even() { trail.is_numbered(range.start(), range.count()) }
-
-    node = trail.next_node() else panic("each position is for a choice that applies")
-    branch = diagram.nodes[node].branches[position]
-    count = diagram.count_of([node])
-    if not recent.has(node) { range.cut(count) }
-    spec before = range
-    range.narrow(count, diagram.counts_before(node)[position].whole(), diagram.count_of(branch))
-    spec earlier = trail
-    trail.turn(node, position)
-    prove if range.is_even() { trail.is_numbered(range.start(), range.count()) } by {
-      renumbered(
-        diagram,
-        earlier.decisions,
-        earlier.offered,
-        before.start(),
-        before.count(),
-        node,
-        trail.decisions[at],
-      )
-    }
-
-    if range.is_due() {
-      (first, reachable) = range.bounds()
-      range = Range(first, reachable)
-      recent = Set()
-    } else {
-      recent.extend(branch)
-    }
-  }
-
-  if trail.next_node() is not none { panic("each choice that applies has a position") }
-  (number, reachable) = range.bounds()
-  trail.finish(number, reachable)
-}
-
 // The harm to rule out: that a model is listed twice, or that two of them answer to one number.
 pub proof fn each_model_has_its_own_number(diagram: Diagram, a: [Decision], b: [Decision]) {
   require is_model(diagram.expansion, a) and is_model(diagram.expansion, b)
@@ -177,102 +110,6 @@ spec fn turns_off_earlier(a: [Decision], b: [Decision]) -> Bool {
   } else {
     a[0].position < b[0].position
   }
-}
-
-// A path, with the numbers of the models that it can still lead to.
-pub type Walk {
-  trail: Trail,
-  first: Nat,      // the lowest of them
-  reachable: Nat,  // how many there are
-}
-  claim @trail.is_numbered(@first.value(), @reachable.value())
-
-// A choice that a path has reached, after `depth` others. Each model of its node goes with every
-// combination of the other nodes that are ready, and `others` is the number of those.
-pub data Fork { node: NodeId, depth: Size, others: Nat }
-
-pub fn Walk.new(diagram: Diagram) -> Walk {
-  claim identical(result.trail.diagram, diagram)
-  claim result.first.value() == 1 and result.reachable.value() == tree_count(diagram.expansion)
-
-  Walk { trail: Trail(diagram), first: Nat.from_u64(1), reachable: diagram.count() }
-}
-
-// Passes over the choices that don't apply. Returns none at the end of the path.
-pub fn Walk.next_fork(edit self) -> Fork? {
-  claim identical(@trail.diagram, old @trail.diagram)
-    and @first == old @first
-    and @reachable == old @reachable
-  claim if result is some(fork) { @is_at(fork) } else { @trail.upcoming.size == 0 }
-
-  node = try @trail.next_node()
-  @fork(node)
-}
-
-fn Walk.fork(self, node: NodeId) -> Fork {
-  claim result.node == node and divides(result, @trail.diagram, @reachable.value())
-
-  Fork {
-    node,
-    depth: @trail.decisions.size,
-    others: divide_exactly(@reachable, @trail.diagram.count_of([node])),
-  }
-}
-
-// Returns the lowest number of a model that goes on by the alternative at `position`.
-pub fn Walk.first_by(self, fork: Fork, position: Size) -> Nat {
-  claim result.value() == @first.value() + fork.skips(@trail.diagram, position)
-
-  @first.add(fork.others.mul(@trail.diagram.counts_before(fork.node)[position].whole()))
-}
-
-// Returns the alternative that leads to the model with this number.
-pub fn Walk.toward(self, fork: Fork, number: Nat) -> Size {
-  proved require @is_at(fork)
-  claim result < fork.width(@trail.diagram)
-  claim @first.value() + fork.skips(@trail.diagram, result) <= number.value()
-  claim result + 1 == fork.width(@trail.diagram)
-    or number.value() < @first.value() + fork.skips(@trail.diagram, result + 1)
-
-  skipped = number.checked_sub(@first) else panic("the trail so far leads to that model")
-  within_node = skipped.div_rem(fork.others) else panic("every node has a model")
-  totals.count_up_to(@trail.diagram.counts_before(fork.node), within_node.quotient) - 1
-}
-
-// Takes the alternative at `position`.
-pub fn Walk.turn(edit self, fork: Fork, position: Size) {
-  proved require @is_at(fork)
-  claim identical(@trail.diagram, old @trail.diagram)
-  claim position < fork.width(@trail.diagram)
-    and @first.value() == (old @first).value() + fork.skips(@trail.diagram, position)
-    and @reachable.value() == fork.keeps(@trail.diagram, position)
-
-  first = @first_by(fork, position)
-  reachable =
-    fork.others.mul(@trail.diagram.count_of(@trail.diagram.nodes[fork.node].branches[position]))
-  @trail.turn(fork.node, position)
-  proof renumbered(
-    @trail.diagram,
-    (old @trail).decisions,
-    (old @trail).offered,
-    @first.value(),
-    @reachable.value(),
-    fork.node,
-    @trail.decisions[@trail.decisions.size - 1],
-  )
-
-  @first = first
-  @reachable = reachable
-}
-
-pub fn Walk.finish(take self) -> Model {
-  proved require @trail.upcoming.size == 0
-  claim is_model(@trail.diagram.expansion, result.decisions)
-  claim number_of(@trail.diagram, result.decisions) == result.number.value()
-  claim result.number == @first and @reachable.value() == 1
-
-  Walk { trail, first, reachable } = take self
-  trail.finish(first, reachable)
 }
 
 // One path, partway down. The sites give the order of the choices, and the nodes say which of them
@@ -373,4 +210,203 @@ fn make_ready(
 
     ready[diagram.nodes[node].site] = node
   }
+}
+
+// A trail, with the numbers of the models that it can still lead to.
+pub type Walk {
+  trail: Trail,
+  first: Nat,      // the lowest of them
+  reachable: Nat,  // how many there are
+}
+  claim @trail.is_numbered(@first.value(), @reachable.value())
+
+// A choice that a path has reached, after `depth` others. Each model of its node goes with every
+// combination of the other nodes that are ready, and `others` is the number of those.
+pub data Fork { node: NodeId, depth: Size, others: Nat }
+
+pub fn Walk.new(diagram: Diagram) -> Walk {
+  claim identical(result.trail.diagram, diagram)
+  claim result.first.value() == 1 and result.reachable.value() == tree_count(diagram.expansion)
+
+  Walk { trail: Trail(diagram), first: Nat.from_u64(1), reachable: diagram.count() }
+}
+
+// Passes over the choices that don't apply. Returns none at the end of the path.
+pub fn Walk.next_fork(edit self) -> Fork? {
+  claim identical(@trail.diagram, old @trail.diagram)
+    and @first == old @first
+    and @reachable == old @reachable
+  claim if result is some(fork) { @is_at(fork) } else { @trail.upcoming.size == 0 }
+
+  node = try @trail.next_node()
+  @fork(node)
+}
+
+fn Walk.fork(self, node: NodeId) -> Fork {
+  claim result.node == node and divides(result, @trail.diagram, @reachable.value())
+
+  Fork {
+    node,
+    depth: @trail.decisions.size,
+    others: divide_exactly(@reachable, @trail.diagram.count_of([node])),
+  }
+}
+
+// Returns the lowest number of a model that goes on by the alternative at `position`.
+pub fn Walk.first_by(self, fork: Fork, position: Size) -> Nat {
+  claim result.value() == @first.value() + fork.skips(@trail.diagram, position)
+
+  @first.add(fork.others.mul(@trail.diagram.counts_before(fork.node)[position].whole()))
+}
+
+// Returns the alternative that leads to the model with this number.
+pub fn Walk.toward(self, fork: Fork, number: Nat) -> Size {
+  proved require @is_at(fork)
+  claim result < fork.width(@trail.diagram)
+  claim @first.value() + fork.skips(@trail.diagram, result) <= number.value()
+  claim result + 1 == fork.width(@trail.diagram)
+    or number.value() < @first.value() + fork.skips(@trail.diagram, result + 1)
+
+  skipped = number.checked_sub(@first) else panic("the trail so far leads to that model")
+  within_node = skipped.div_rem(fork.others) else panic("every node has a model")
+  totals.count_up_to(@trail.diagram.counts_before(fork.node), within_node.quotient) - 1
+}
+
+// Takes the alternative at `position`.
+pub fn Walk.turn(edit self, fork: Fork, position: Size) {
+  proved require @is_at(fork)
+  claim identical(@trail.diagram, old @trail.diagram)
+  claim position < fork.width(@trail.diagram)
+    and @first.value() == (old @first).value() + fork.skips(@trail.diagram, position)
+    and @reachable.value() == fork.keeps(@trail.diagram, position)
+
+  first = @first_by(fork, position)
+  reachable =
+    fork.others.mul(@trail.diagram.count_of(@trail.diagram.nodes[fork.node].branches[position]))
+  @trail.turn(fork.node, position)
+  proof renumbered(
+    @trail.diagram,
+    (old @trail).decisions,
+    (old @trail).offered,
+    @first.value(),
+    @reachable.value(),
+    fork.node,
+    @trail.decisions[@trail.decisions.size - 1],
+  )
+
+  @first = first
+  @reachable = reachable
+}
+
+pub fn Walk.finish(take self) -> Model {
+  proved require @trail.upcoming.size == 0
+  claim is_model(@trail.diagram.expansion, result.decisions)
+  claim number_of(@trail.diagram, result.decisions) == result.number.value()
+  claim result.number == @first and @reachable.value() == 1
+
+  Walk { trail, first, reachable } = take self
+  trail.finish(first, reachable)
+}
+
+// Returns none if no model has this number.
+pub fn numbered(diagram: Diagram, number: Nat) -> Model? {
+  claim (result is not none) == (1 <= number.value() <= tree_count(diagram.expansion))
+  claim if result is some(model) {
+    is_model(diagram.expansion, model.decisions)
+      and model.number.value() == number.value()
+      and number_of(diagram, model.decisions) == number.value()
+  }
+
+  if number.is_zero() or number.compare(diagram.count()) > 0 { return none }
+
+  var walk = Walk(diagram)
+  while walk.next_fork() is some(fork) {
+    invariant identical(walk.trail.diagram, diagram) and walk.leads_to(number.value())
+
+    position = walk.toward(fork, number)
+    proof ranges_meet(fork, diagram, walk.reachable.value(), position)
+    walk.turn(fork, position)
+  }
+
+  walk.finish()
+}
+
+// A trail whose numbers are only worked out now and then. `recent` has the nodes that were made
+// ready since `range` was new, so it's already cut finely enough for those.
+type Replay { trail: Trail, range: Range, recent: Set<NodeId> = Set() }
+  claim if @range.is_even() { @trail.is_numbered(@range.start(), @range.count()) }
+
+fn Replay.new(diagram: Diagram) -> Replay {
+  claim identical(result.trail.diagram, diagram) and result.trail.decisions.size == 0
+
+  Replay { trail: Trail(diagram), range: Range(Nat.from_u64(1), diagram.count()) }
+}
+
+// Takes the alternative at `position` of the next choice that applies.
+fn Replay.turn(edit self, position: Size) {
+  claim identical(@trail.diagram, old @trail.diagram)
+  claim @trail.decisions.last() is some(last)
+    and last.position == position
+    and @trail.decisions == (old @trail).decisions + [last]
+
+  node = @trail.next_node() else panic("each position is for a choice that applies")
+  branch = @trail.diagram.nodes[node].branches[position]
+  count = @trail.diagram.count_of([node])
+  if not @recent.has(node) { @range.cut(count) }
+  spec before = @range
+  @range.narrow(
+    count,
+    @trail.diagram.counts_before(node)[position].whole(),
+    @trail.diagram.count_of(branch),
+  )
+  if @range.is_due() {
+    (first, reachable) = @range.bounds()
+    @range = Range(first, reachable)
+    @recent = Set()
+  } else {
+    @recent.extend(branch)
+  }
+
+  spec earlier = @trail
+  @trail.turn(node, position)
+  prove if @range.is_even() { @trail.is_numbered(@range.start(), @range.count()) } by {
+    renumbered(
+      @trail.diagram,
+      earlier.decisions,
+      earlier.offered,
+      before.start(),
+      before.count(),
+      node,
+      @trail.decisions[@trail.decisions.size - 1],
+    )
+  }
+}
+
+fn Replay.finish(take self) -> Model {
+  claim is_model(@trail.diagram.expansion, result.decisions)
+  claim number_of(@trail.diagram, result.decisions) == result.number.value()
+  claim result.decisions == @trail.decisions
+
+  var trail = take @trail
+  if trail.next_node() is not none { panic("each choice that applies has a position") }
+  (number, reachable) = @range.bounds()
+  trail.finish(number, reachable)
+}
+
+// Returns the model that takes the alternative at each of `positions` in turn.
+pub fn taking(diagram: Diagram, positions: [u32]) -> Model {
+  claim is_model(diagram.expansion, result.decisions)
+  claim number_of(diagram, result.decisions) == result.number.value()
+  claim result.decisions.size == positions.size
+  claim every at, decision in result.decisions { decision.position == positions[at] }
+
+  var replay = Replay(diagram)
+  for at, position in positions {
+    invariant identical(replay.trail.diagram, diagram) and replay.trail.decisions.size == at
+    invariant every k, decision in replay.trail.decisions { decision.position == positions[k] }
+
+    replay.turn(position)
+  }
+
+  replay.finish()
 }
