@@ -10,7 +10,9 @@ import ./factors { divide_exactly }
 // the range is the next ones, that are `kept`.
 pub type Range { first: Nat, size: Nat, parts: Nat, skipped: Nat, kept: Nat }
 
-const short_bits = 1024
+// How long `parts` may grow before the steps are applied. With fewer bits the long numbers are
+// worked on more often, and with more each step is slower. Samples were quickest at about this.
+const batch_bits = 1024
 
 // Whether the parts come out even. Only `bounds` checks that.
 pub spec fn Range.is_even(self) -> Bool {
@@ -49,21 +51,21 @@ pub fn Range.cut(edit self, pieces: Nat) {
   prove if @is_even() { (old self).part_size() == @part_size() * pieces.value() }
 }
 
-// Of so many equal `shares` of the range, passes over `before`, and keeps the next `within`. The
+// Of so many equal `slices` of the range, passes over `before`, and keeps the next `within`. The
 // parts have to be fine enough for that.
-pub fn Range.narrow(edit self, shares: Nat, before: Nat, within: Nat) {
-  claim shares.value() > 0 and @is_even() == (old self).is_even()
-  claim @start() == (old self).start() + (old self).count() / shares.value() * before.value()
-  claim @count() == (old self).count() / shares.value() * within.value()
+pub fn Range.narrow(edit self, slices: Nat, before: Nat, within: Nat) {
+  claim slices.value() > 0 and @is_even() == (old self).is_even()
+  claim @start() == (old self).start() + (old self).count() / slices.value() * before.value()
+  claim @count() == (old self).count() / slices.value() * within.value()
 
-  share = divide_exactly(@kept, shares)
-  prove @count() / shares.value() == @part_size() * share.value()
-  @skipped = @skipped.add(share.mul(before))
-  @kept = share.mul(within)
+  slice = divide_exactly(@kept, slices)
+  prove @count() / slices.value() == @part_size() * slice.value()
+  @skipped = @skipped.add(slice.mul(before))
+  @kept = slice.mul(within)
 }
 
 // Whether the steps so far should be applied, by starting a new range from its `bounds`.
-pub fn Range.is_due(self) -> Bool { @parts.bit_length() > short_bits }
+pub fn Range.is_due(self) -> Bool { @parts.bit_length() > batch_bits }
 
 // Returns the first number, and how many there are.
 pub fn Range.bounds(self) -> (Nat, Nat) {

@@ -6,7 +6,9 @@ import big { Nat }
 // Copies share `long`, until so much has been added that `short` no longer is.
 pub type Total { long: Frozen<Nat>?, short: Nat }
 
-const short_bits = 512
+// Each copy holds at most these 64 bytes of its own, which is little beside what an alternative
+// takes anyway. Most trees' counts are shorter, and so never need `long`.
+const unshared_bits = 512
 
 pub spec fn Total.value(self) -> Int {
   @short.value() + if @long is some(long) { long.value.value() } else { 0 }
@@ -22,7 +24,7 @@ pub fn Total.plus(self, more: Nat) -> Total {
   claim result.value() == @value() + more.value()
 
   sum = Total { long: @long, short: @short.add(more) }
-  if sum.short.bit_length() <= short_bits { return sum }
+  if sum.short.bit_length() <= unshared_bits { return sum }
   Total { long: Frozen.of(sum.whole()), short: Nat.zero() }
 }
 

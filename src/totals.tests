@@ -4,6 +4,6 @@ test "a total is the sum of what was added, short or long" (powers: List<u8>) {
     more = Nat.from_u64(7).pow(power)
     total = total.plus(more)
     sum = sum.add(more)
-    expect total.whole() == sum and total.short.bit_length() <= short_bits
+    expect total.whole() == sum and total.short.bit_length() <= unshared_bits
   }
 }
