@@ -36,8 +36,8 @@ test "a tree without conditions costs nothing" {
 }
 
 test "under any limit, a tree is counted exactly or refused" (seed: u32, bytes: u16) {
-  sample = reference.valid_sample(seed)
-  (text, count) = (sample.text(), "{sample.outcomes().size}")
+  tree = reference.valid_tree(seed)
+  (text, count) = (tree.text(), "{tree.outcomes().size}")
   answer = verdict(text, bytes / 8)
   if answer == count {
     expect verdict(text, bytes) == count

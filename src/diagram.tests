@@ -47,8 +47,8 @@ test "one condition can ask about many choices" {
 }
 
 test "the count is that of following every path" (seed: u32) {
-  sample = reference.valid_sample(seed)
-  expect "{count(sample.text())}" == "{sample.outcomes().size}"
+  tree = reference.valid_tree(seed)
+  expect "{count(tree.text())}" == "{tree.outcomes().size}"
 }
 
 test "a choice that no path reaches is refused" {
@@ -109,10 +109,10 @@ test "a subtree's choice needn't apply at every use" {
 }
 
 // A tree with several flaws may be refused for any of them.
-fn check_verdict(sample: reference.Sample) {
-  (text, flaws) = (sample.text(), sample.flaws())
+fn check_verdict(tree: reference.RandomTree) {
+  (text, flaws) = (tree.text(), tree.flaws())
   if flaws.is_empty() {
-    expect "{count(text)}" == "{sample.outcomes().size}"
+    expect "{count(text)}" == "{tree.outcomes().size}"
   } else {
     expect count(text) fails Mistake { offset, message } and flaws.any(flaw => {
       message.cut_text(" (for the one outside").0 == flaw.message
@@ -122,10 +122,10 @@ fn check_verdict(sample: reference.Sample) {
 }
 
 test "a random tree is refused just if it has a flaw, which is named and placed" (seed: u32) {
-  check_verdict(reference.any_sample(seed))
+  check_verdict(reference.any_tree(seed))
 }
 
 // These are known to have every kind of mistake.
-test "so is each of the first 400 samples" {
-  for seed in 0..400 { check_verdict(reference.any_sample(seed)) }
+test "so is each of the first 400 random trees" {
+  for seed in 0..400 { check_verdict(reference.any_tree(seed)) }
 }

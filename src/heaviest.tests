@@ -24,8 +24,8 @@ test "ties among 2^200 models go to the lowest numbers" {
 }
 
 test "the heaviest are those of sorting every model" (seed: u32) {
-  sample = reference.valid_sample(seed)
-  outcomes = sample.outcomes()
+  tree = reference.valid_tree(seed)
+  outcomes = tree.outcomes()
   var order = List.filled_by(outcomes.size, at => at)
   order.sort_with((a, b) => {
     i128(outcomes[a].numerator) * outcomes[b].denominator
@@ -33,12 +33,12 @@ test "the heaviest are those of sorting every model" (seed: u32) {
   })
 
   for rows in [1, 2, 5, outcomes.size + 1] {
-    expect heaviest(sample.text(), rows) == order.first_items(rows).map(at => "{at + 1}")
+    expect heaviest(tree.text(), rows) == order.first_items(rows).map(at => "{at + 1}")
   }
 }
 
 test "they're the same, however few orders there's room to keep" (seed: u32, spare: u8) {
-  text = reference.valid_sample(seed).text()
+  text = reference.valid_tree(seed).text()
 
   // Start from about the least that the tree is counted in.
   var bytes = Int(spare)
@@ -74,7 +74,7 @@ test "with any room, none is skipped, and a stop says how many were found" (
   extra: u8,
   bytes: u16,
 ) {
-  (text, rows) = (reference.valid_sample(seed).text(), Int(extra) + 1)
+  (text, rows) = (reference.valid_tree(seed).text(), Int(extra) + 1)
   all = heaviest(text, rows)
   (numbers, reason) = ranked_within(text, rows, bytes % 4000)
   expect numbers == all.first_items(numbers.size)

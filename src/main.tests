@@ -256,8 +256,8 @@ fn exact_rows(result: CommandResult) -> List<Text> {
 }
 
 test "list, top and show print the same model for a number" (seed: u32, which: u16) with scenarios {
-  sample = reference.valid_sample(seed)
-  (input, outcomes) = (sample.text(), sample.outcomes())
+  tree = reference.valid_tree(seed)
+  (input, outcomes) = (tree.text(), tree.outcomes())
   rows = List.filled_by(outcomes.size, at => {
     Outcome { picks, numerator, denominator, .. } = outcomes[at]
     weight = Fraction(Nat.from_u64(u64(numerator)), Nat.from_u64(u64(denominator)))
@@ -285,9 +285,10 @@ table LineEnd         | written: Str {
   paragraph_separator | "\u{2029}"
 }
 
-// The samples have a comment before each choice, and many have a mistake, whose line is printed.
+// The random trees have a comment before each choice, and many have a mistake, whose line is
+// printed.
 test "it doesn't matter how each line ends" (seed: u32, ends: [LineEnd; 4]) with scenarios {
-  plain = reference.any_sample(seed).text()
+  plain = reference.any_tree(seed).text()
   var input = ""
   for at, line in plain.lines() { input.add("{line}{ends[at % 4].written}") }
 
@@ -487,7 +488,7 @@ fn last_words(rows: [Text], part: Str) -> Text {
 
 test "the shares add up to one, and the tally counts the rows" (shape: u32, extra: u8, seed: u32)
     with scenarios {
-  input = reference.valid_sample(shape).text()
+  input = reference.valid_tree(shape).text()
   command = "sample - -n {Int(extra) + 1} --seed {seed}"
   with_tool(() => {
     var total = Fraction.zero(), taken = Map<Text, Int>()
@@ -613,7 +614,7 @@ test "--places changes only the shares, which stay close and add up to one" (
 ) with scenarios {
   size = Int(extra) + 1
   places = max(wanted, shares.places_needed(size))
-  with_tool(() => check_places(reference.valid_sample(shape).text(), size, seed, places))
+  with_tool(() => check_places(reference.valid_tree(shape).text(), size, seed, places))
 }
 
 // With 4 places, the nearest decimals would add up to 0.9998.

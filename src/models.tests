@@ -5,9 +5,9 @@ import ./weights { Weights }
 fn nat(number: Int) -> Nat { Nat.from_u64(u64(number)) }
 
 test "each number gives the model and weight that following every path does" (seed: u32) {
-  sample = reference.valid_sample(seed)
-  diagram = Diagram(parser.parse(sample.text()))
-  outcomes = sample.outcomes()
+  tree = reference.valid_tree(seed)
+  diagram = Diagram(parser.parse(tree.text()))
+  outcomes = tree.outcomes()
   for at, outcome in outcomes {
     model = try numbered(diagram, nat(at + 1))
     expect model.number == nat(at + 1)
@@ -20,7 +20,7 @@ test "each number gives the model and weight that following every path does" (se
 }
 
 test "the weights of all the models add up to exactly one" (seed: u32) {
-  diagram = Diagram(parser.parse(reference.valid_sample(seed).text()))
+  diagram = Diagram(parser.parse(reference.valid_tree(seed).text()))
   var weights = List<Fraction>()
   while numbered(diagram, nat(weights.size + 1)) is some(model) { weights.push(model.weight()) }
   expect Weights(weights) succeeds

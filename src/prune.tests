@@ -111,30 +111,30 @@ test "an alternative has to exist, and to have a sibling wherever it's offered" 
 
 fn nat(number: Int) -> Nat { Nat.from_u64(u64(number)) }
 
-fn picks_in(sample: reference.Sample) -> List<Text> {
-  Set.of(sample.outcomes().flat_map(outcome => outcome.picks)).keys()
+fn picks_in(tree: reference.RandomTree) -> List<Text> {
+  Set.of(tree.outcomes().flat_map(outcome => outcome.picks)).keys()
 }
 
 test "the printed tree has just the other models, reweighted" (seed: u32, which: u16) {
-  sample = reference.valid_sample(seed)
-  picks = picks_in(sample)
-  check_pruning(sample, picks[which % picks.size])
+  tree = reference.valid_tree(seed)
+  picks = picks_in(tree)
+  check_pruning(tree, picks[which % picks.size])
 }
 
-// These are the samples in which pruning often leaves a test in another branch.
-test "so it has whatever is removed from 100 branching samples" {
+// These are the trees in which pruning often leaves a test in another branch.
+test "so it has whatever is removed from 100 branching trees" {
   for seed in 3..400 by 4 {
-    sample = reference.valid_sample(u32(seed))
-    for removed in picks_in(sample) { check_pruning(sample, removed) }
+    tree = reference.valid_tree(u32(seed))
+    for removed in picks_in(tree) { check_pruning(tree, removed) }
   }
 }
 
-fn check_pruning(sample: reference.Sample, removed: Text) {
-  (before, after) = (sample.outcomes(), sample.outcomes(removed))
+fn check_pruning(tree: reference.RandomTree, removed: Text) {
+  (before, after) = (tree.outcomes(), tree.outcomes(removed))
 
   // If a choice is left with no alternative, the paths to it are lost along with their weight.
   weights = after.map(outcome => Fraction(nat(outcome.numerator), nat(outcome.denominator)))
-  text = pruned(sample.text(), removed) catch Refusal(refusal) {
+  text = pruned(tree.text(), removed) catch Refusal(refusal) {
     expect refusal == :only_alternative
     expect Weights(weights) fails :wrong_sum(_)
     return
@@ -161,8 +161,8 @@ fn picks_of_models(text: Str) -> List<List<Text>> {
 
 // Later rounds start from trees that have copied subtrees and rewritten conditions.
 test "a printed tree can be pruned again and again" (seed: u32, rounds: [u16; 5]) {
-  sample = reference.valid_sample(seed)
-  var text = sample.text(), left = sample.outcomes().map(outcome => copy outcome.picks)
+  tree = reference.valid_tree(seed)
+  var text = tree.text(), left = tree.outcomes().map(outcome => copy outcome.picks)
   for which in rounds {
     picks = Set.of(left.flat_map(model => copy model)).keys()
     removed = picks[which % picks.size]
@@ -193,10 +193,10 @@ fn least_table_bytes(tree: Tree) -> Int {
 }
 
 test "a tree that's at the limit is pruned just if the rest is within it" (seed: u32, which: u16) {
-  sample = reference.valid_sample(seed)
-  picks = picks_in(sample)
+  tree = reference.valid_tree(seed)
+  picks = picks_in(tree)
   (choice, some(alternative)) = picks[which % picks.size].cut('=') else panic("not a pick")
-  _ = is_rest_within_limit(sample.text(), Pick { choice, alternative }) catch Refusal(refusal) {
+  _ = is_rest_within_limit(tree.text(), Pick { choice, alternative }) catch Refusal(refusal) {
     expect refusal == :only_alternative
     return
   }

@@ -9,7 +9,7 @@ type Step = choice(Fork) | use(Int, Text?)
 type Fork { id: Int, name: Text, when: Test?, arms: List<Arm> }
 type Arm { name: Text, share: Int, steps: List<Step> }
 
-pub type Sample { subtrees: List<List<Step>> = [], steps: List<Step> = [] }
+pub type RandomTree { subtrees: List<List<Step>> = [], steps: List<Step> = [] }
 
 // The weight is numerator / denominator, and `forks` has the written choices that applied.
 pub data Outcome {
@@ -20,11 +20,11 @@ pub data Outcome {
 }
 
 // Returns the models in the order that they're written. `removed` is a pick such as "a=x".
-pub fn Sample.outcomes(self, removed: Str = "") -> List<Outcome> {
+pub fn RandomTree.outcomes(self, removed: Str = "") -> List<Outcome> {
   @follow(@steps, "", removed, [Outcome {}])
 }
 
-fn Sample.follow(
+fn RandomTree.follow(
   self,
   steps: [Step],
   prefix: Str,
@@ -42,7 +42,7 @@ fn Sample.follow(
   paths
 }
 
-fn Sample.branch(self, fork: Fork, prefix: Str, removed: Str, path: Outcome) -> List<Outcome> {
+fn RandomTree.branch(self, fork: Fork, prefix: Str, removed: Str, path: Outcome) -> List<Outcome> {
   if fork.when is some(when) and not passes(when, prefix, path.picks) { return [path] }
 
   arms = fork.arms.filter(arm => "{prefix}{fork.name}={arm.name}" != removed)
@@ -80,13 +80,13 @@ type Spot {
 }
 
 // Returns the tree with every subtree written out, from the top of the file down.
-fn Sample.spots(self) -> List<Spot> {
+fn RandomTree.spots(self) -> List<Spot> {
   var spots = List<Spot>()
   @add_spots(edit spots, @steps, "", [])
   spots
 }
 
-fn Sample.add_spots(
+fn RandomTree.add_spots(
   self,
   edit spots: List<Spot>,
   steps: [Step],
@@ -128,7 +128,7 @@ fn asked(when: Test, prefix: Str) -> Seen {
 }
 
 // Returns each pick that the tree offers, in the order of a tally.
-pub fn Sample.picks(self) -> List<Text> {
+pub fn RandomTree.picks(self) -> List<Text> {
   spots = @spots()
   names = spots.map(spot => copy spot.name)
   picks = spots
@@ -138,7 +138,7 @@ pub fn Sample.picks(self) -> List<Text> {
 }
 
 // Returns the picks of each of `size` draws, by the rule as README.md words it.
-pub fn Sample.draws(self, size: Int, seed: u32) -> List<List<Text>> {
+pub fn RandomTree.draws(self, size: Int, seed: u32) -> List<List<Text>> {
   spots = @spots()
   var draws = List.filled(size, List<Text>())
   for spot in spots {
@@ -170,7 +170,7 @@ fn applies(spots: [Spot], spot: Spot, picks: [Text]) -> Bool {
 }
 
 // Whether each arm is taken by its weight times the draws that its choice applies to, rounded.
-pub fn Sample.is_balanced(self, draws: [List<Text>]) -> Bool {
+pub fn RandomTree.is_balanced(self, draws: [List<Text>]) -> Bool {
   spots = @spots()
   spots.all(spot => {
     (reached, total) = (draws.filter(picks => applies(spots, spot, picks)), spot.shares.sum())
@@ -194,7 +194,7 @@ fn are_apart(a: Spot, b: Spot) -> Bool {
 pub data Flaw { message: Text, fork: Int? = none }
 
 // Returns all that's wrong with the tree.
-pub fn Sample.flaws(self) -> List<Flaw> {
+pub fn RandomTree.flaws(self) -> List<Flaw> {
   spots = @spots()
   var flaws = List<Flaw>()
   for at, spot in spots {
@@ -253,18 +253,18 @@ fn is_under_sibling(spots: [Spot], spot: Spot, name: Str, arm: Str) -> Bool {
   spot.route.any(((fork, taken)) => spots[fork].name == name and taken != arm)
 }
 
-fn Sample.asks_across(self) -> Bool {
+fn RandomTree.asks_across(self) -> Bool {
   spots = @spots()
   spots.any(spot => spot.asks.any(((name, arm)) => is_across(spots, spot, name, arm)))
 }
 
-fn Sample.asks_for_sibling(self) -> Bool {
+fn RandomTree.asks_for_sibling(self) -> Bool {
   spots = @spots()
   spots.any(spot => spot.asks.any(((name, arm)) => is_under_sibling(spots, spot, name, arm)))
 }
 
 // Leaves out the subtrees that aren't used.
-pub fn Sample.text(self) -> Text {
+pub fn RandomTree.text(self) -> Text {
   var text = steps_text(@steps)
   for at, steps in reverse @subtrees {
     if text.contains("use s{at}") { text = "define s{at} [{steps_text(steps)}]\n{text}" }
@@ -308,32 +308,32 @@ type Seen = List<(Text, Text)>
 type Maker { rng: random.Rng, forks: Int = 0, offered: List<Seen> = [] }
 
 // A tree that may have any mistake in its names and conditions.
-pub fn any_sample(seed: Int) -> Sample {
-  var maker = Maker { rng: random.new(seed) }, sample = Sample {}
-  if seed % 4 == 3 { return maker.branching_sample() }
+pub fn any_tree(seed: Int) -> RandomTree {
+  var maker = Maker { rng: random.new(seed) }, tree = RandomTree {}
+  if seed % 4 == 3 { return maker.branching_tree() }
 
   for letter in ["a", "b"] {
     var seen: Seen = [("/root", "x"), ("/root", "y")]
-    sample.subtrees.push(maker.steps(letter, edit seen, 1 + maker.rng.below(2), 7))
+    tree.subtrees.push(maker.steps(letter, edit seen, 1 + maker.rng.below(2), 7))
     maker.offered.push(copy seen[2..])
   }
 
   var seen = Seen()
-  sample.steps.push(maker.choice("root", "c", edit seen, 2, 10))
-  sample.steps.append(maker.steps("c", edit seen, maker.rng.below(5), 16))
-  for _ in 0..maker.rng.below(4) { maker.meddle(edit sample) }
-  sample
+  tree.steps.push(maker.choice("root", "c", edit seen, 2, 10))
+  tree.steps.append(maker.steps("c", edit seen, maker.rng.below(5), 16))
+  for _ in 0..maker.rng.below(4) { maker.meddle(edit tree) }
+  tree
 }
 
-pub fn valid_sample(seed: u32) -> Sample {
+pub fn valid_tree(seed: u32) -> RandomTree {
   var next = Int(seed)
-  while not any_sample(next).flaws().is_empty() { next += 1 << 32 }
-  any_sample(next)
+  while not any_tree(next).flaws().is_empty() { next += 1 << 32 }
+  any_tree(next)
 }
 
 // Three branches that may each choose k, and then use a subtree that tests it, or the branch. So
 // the test is often in another branch at some uses, and not at others.
-fn Maker.branching_sample(edit self) -> Sample {
+fn Maker.branching_tree(edit self) -> RandomTree {
   tested: Seen = [("/k", "x"), ("/k", "z"), ("m", "x"), ("m", "y"), ("/root", "y")]
   when = Test.either(@condition(tested, 1), @condition(tested, 1))
   inner: List<Step> = [@fork("m", none, [[], []]), @fork("b", when, [[]])]
@@ -351,7 +351,7 @@ fn Maker.branching_sample(edit self) -> Sample {
     branches.push(steps)
   }
 
-  Sample { subtrees: [inner, outer], steps: [@fork("root", none, branches)] }
+  RandomTree { subtrees: [inner, outer], steps: [@fork("root", none, branches)] }
 }
 
 fn Maker.fork(edit self, name: Str, when: Test?, bodies: [List<Step>]) -> Step {
@@ -426,8 +426,8 @@ fn Maker.condition(edit self, seen: Seen, depth: Int) -> Test {
 }
 
 // Changes one choice or use, with no regard for what a path has seen.
-fn Maker.meddle(edit self, edit sample: Sample) {
-  spots = sample.spots()
+fn Maker.meddle(edit self, edit tree: RandomTree) {
+  spots = tree.spots()
   var pairs = spots.flat_map(spot => spots.map(other => (spot, other)))
   across = pairs.filter(((spot, other)) => is_across(spots, spot, other.name, "x"))
   if not across.is_empty() and @rng.below(4) > 0 { pairs = across }
@@ -438,14 +438,14 @@ fn Maker.meddle(edit self, edit sample: Sample) {
 
   change: Change = match @rng.below(10) {
     0 => :rename(spot.id, short_name)
-    1 => :relabel(@rng.below(sample.subtrees.size), if @rng.below(2) == 0 { "c0" } else { none })
+    1 => :relabel(@rng.below(tree.subtrees.size), if @rng.below(2) == 0 { "c0" } else { none })
     2 => :ask(spot.id, :took(short_name, ["x", "y", "z"][@rng.below(3)]))
     3..=5 => :ask(spot.id, :took("/{other.name}", arm))
     else => :ask(spot.id, :denial(:took("/{other.name}", arm)))
   }
 
-  for edit steps in sample.subtrees { @apply(change, edit steps) }
-  @apply(change, edit sample.steps)
+  for edit steps in tree.subtrees { @apply(change, edit steps) }
+  @apply(change, edit tree.steps)
 }
 
 // `relabel` changes the uses of a subtree, and the others change the choice with that id.
@@ -470,10 +470,10 @@ fn Maker.apply(edit self, change: Change, edit steps: List<Step>) {
   }
 }
 
-test "the samples have every kind of mistake" {
+test "the random trees have every kind of mistake" {
   first_flaws = List
-    .filled_by(400, seed => any_sample(seed))
-    .filter_map(sample => sample.flaws().first().map(flaw => copy flaw.message))
+    .filled_by(400, seed => any_tree(seed))
+    .filter_map(tree => tree.flaws().first().map(flaw => copy flaw.message))
   kind = each(
     "chosen twice",
     "isn't chosen yet",
@@ -485,12 +485,12 @@ test "the samples have every kind of mistake" {
   expect first_flaws.count(message => message.contains(kind)) >= 5
 }
 
-test "the samples vary" {
-  samples = List.filled_by(100, seed => valid_sample(u32(seed)))
-  expect samples.count(sample => sample.outcomes().size >= 20) >= 20
-  expect samples.count(sample => sample.asks_across()) >= 10
-  expect samples.count(sample => sample.asks_for_sibling()) >= 5
+test "the random trees vary" {
+  trees = List.filled_by(100, seed => valid_tree(u32(seed)))
+  expect trees.count(tree => tree.outcomes().size >= 20) >= 20
+  expect trees.count(tree => tree.asks_across()) >= 10
+  expect trees.count(tree => tree.asks_for_sibling()) >= 5
   for word in [" as ", "/root", " and ", " or ", "not "] {
-    expect samples.count(sample => sample.text().contains(word)) >= 10
+    expect trees.count(tree => tree.text().contains(word)) >= 10
   }
 }

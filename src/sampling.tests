@@ -16,7 +16,7 @@ test "a sample is the one that the rule gives, under the models' own numbers" (
   extra: u8,
   seed: u32,
 ) {
-  tree = reference.valid_sample(shape)
+  tree = reference.valid_tree(shape)
   (size, models) = (extra % 100 + 1, tree.outcomes().map(outcome => copy outcome.picks))
   positions = tree.draws(size, seed).map(picks => models.find(picks) else panic("not a model"))
   expect draws_of(tree.text(), size, seed)
@@ -24,7 +24,7 @@ test "a sample is the one that the rule gives, under the models' own numbers" (
 }
 
 test "every choice is balanced" (shape: u32, extra: u8, seed: u32) {
-  tree = reference.valid_sample(shape)
+  tree = reference.valid_tree(shape)
   draws = draws_of(tree.text(), Int(extra) + 1, seed).map(draw => copy draw.1)
   expect draws.size == Int(extra) + 1
   expect tree.is_balanced(draws)

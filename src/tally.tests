@@ -23,7 +23,7 @@ test "each row has the weight of the models that take it, and the draws that do"
   extra: u8,
   seed: u32,
 ) {
-  tree = reference.valid_sample(shape)
+  tree = reference.valid_tree(shape)
   size = extra % 50 + 1
   (rows, outcomes, draws) =
     (rows_of(tree.text(), size, seed), tree.outcomes(), tree.draws(size, seed))
