@@ -1,6 +1,5 @@
 import ./fraction { Fraction }
-
-fn nat(number: Int) -> Nat { Nat.from_u64(u64(number)) }
+import ./helpers { nat }
 
 // Returns the position that each point takes.
 fn positions(shares: [Int], points: Points) -> List<Size> {

@@ -1,4 +1,5 @@
 import ./diagram { Diagram }
+import ./helpers { doubling_subtrees, halves, repeated }
 import ./parser
 import ./reference
 
@@ -7,10 +8,6 @@ fn verdict(text: Str, bytes: Int) -> Text {
   diagram = Diagram(parser.parse(text), bytes) catch e { return "{e.message}|{text[e.offset..]}" }
   "{diagram.count()}"
 }
-
-fn repeated(times: Size, piece: fn(Int) -> Text) -> Text { List.filled_by(times, piece).join(" ") }
-
-const halves = "[x: 0.5, y: 0.5]"
 
 test "the refusal names a tied choice at its place, and the order that it suggests is counted" {
   untied = repeated(50, at => "choice i{at} {halves}")
@@ -27,11 +24,7 @@ test "the refusal names a tied choice at its place, and the order that it sugges
 }
 
 test "a tree without conditions costs nothing" {
-  layers = repeated(20, at => {
-    "define s{at + 1} [choice c{at} [x: 0.5 [use s{at}], y: 0.5 [use s{at}]]]"
-  })
-
-  tree = "define s0 [choice a {halves}] {layers} use s20 as n use s20 as e"
+  tree = "define s0 [choice a {halves}] {doubling_subtrees(20)} use s20 as n use s20 as e"
   expect verdict(tree, 0) == "{1 << 42}"
 }
 

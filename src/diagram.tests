@@ -1,15 +1,10 @@
+import ./helpers { doubling_subtrees, halves, repeated }
 import ./parser
 import ./reference
 
 fn count(text: Str) -> Nat { Diagram(parser.parse(text)).count() }
 
 fn power(base: u64, exponent: Size) -> Nat { Nat.from_u64(base).pow(exponent) }
-
-fn repeated(times: Size, piece: fn(Int) -> Text, between: Str = " ") -> Text {
-  List.filled_by(times, piece).join(between)
-}
-
-const halves = "[x: 0.5, y: 0.5]"
 
 test "choices in a row multiply, and nested ones add" {
   expect "{count("choice a {halves} choice b [p: 0.2, q: 0.3, r: 0.5]")}" == "6"
@@ -26,10 +21,7 @@ test "a choice that doesn't apply doesn't multiply the count" {
 }
 
 test "subtrees that share subtrees aren't written out" {
-  levels = repeated(100, at => {
-    "define s{at + 1} [choice c{at} [x: 0.5 [use s{at}], y: 0.5 [use s{at}]]]"
-  })
-
+  levels = doubling_subtrees(100)
   last = "define s0 [choice last when top = x and c50 = x {halves}]"
   expect count("{last} {levels} choice top {halves} use s100") == power(2, 99).mul(Nat.from_u64(5))
 }

@@ -1,3 +1,5 @@
+import ./helpers { repeated }
+
 fn expanded(text: Str) -> Expansion {
   var budget = Budget()
   expand(parser.parse(text), edit budget)
@@ -42,7 +44,7 @@ test "subtrees that would overflow the stack are refused" {
 }
 
 test "the deepest nesting that the parser allows is accepted" {
-  opening = List.filled_by(max_nesting, level => "choice c{level} [x: 1 [").join("")
+  opening = repeated(max_nesting, level => "choice c{level} [x: 1 [", "")
   expect refusal("{opening} choice last [x: 1] {"]]".repeat(max_nesting)}") == "accepted"
 }
 
@@ -50,7 +52,7 @@ test "a subtree's depth counts at every use, whichever comes first" {
   // Under q, b is inside 1,998 uses and two brackets.
   (shallow, deep) = ("p: 0.5 [use s0]", "q: 0.5 [use s{max_nesting - 3}]")
   alternatives = each("{shallow} {deep}", "{deep} {shallow}")
-  wrappers = List.filled_by(max_nesting - 3, at => "define s{at + 1} [use s{at}]").join(" ")
+  wrappers = repeated(max_nesting - 3, at => "define s{at + 1} [use s{at}]")
   text = "define s0 [choice a [x: 1 [choice b [x: 1]]]] {wrappers}"
   expect refusal("{text} choice r [{alternatives}]") == "accepted"
   expect refusal("{text} choice outer [x: 1 [choice r [{alternatives}]]]")

@@ -1,3 +1,4 @@
+import ./helpers { halves, repeated }
 import ./parser
 import ./reference
 
@@ -19,7 +20,7 @@ test "weights too close for a float are told apart" {
 }
 
 test "ties among 2^200 models go to the lowest numbers" {
-  tree = List.filled_by(200, at => "choice c{at} [x: 0.5, y: 0.5]").join(" ")
+  tree = repeated(200, at => "choice c{at} {halves}")
   expect heaviest(tree, 4) == ["1", "2", "3", "4"]
 }
 
@@ -86,7 +87,7 @@ test "with any room, none is skipped, and a stop says how many were found" (
 }
 
 test "a row needs room for one candidate, however many choices it has or rows are wanted" {
-  tree = List.filled_by(100, at => "choice c{at} [x: 0.75, y: 0.25]").join(" ")
+  tree = repeated(100, at => "choice c{at} [x: 0.75, y: 0.25]")
 
   // A number has up to 100 bits, and a ratio is 1/3 or 1/9.
   expect ranked_within(tree, 50, 50 * (200 + 2 * 12)).1 is none

@@ -1,6 +1,7 @@
 // These tests run the real main on a simulated machine.
 import server/scenarios { CommandResult, run_command }
 import ./fraction { Fraction }
+import ./helpers { halves, nat, repeated }
 import ./reference { Outcome }
 
 const small = "choice source [faults: 0.6 [choice mmax [7.0: 1/3, 7.5: 2/3]], grid: 0.4]"
@@ -260,7 +261,7 @@ test "list, top and show print the same model for a number" (seed: u32, which: u
   (input, outcomes) = (tree.text(), tree.outcomes())
   rows = List.filled_by(outcomes.size, at => {
     Outcome { picks, numerator, denominator, .. } = outcomes[at]
-    weight = Fraction(Nat.from_u64(u64(numerator)), Nat.from_u64(u64(denominator)))
+    weight = Fraction(nat(numerator), nat(denominator))
     "{at + 1} {weight} {picks.join(" ")}"
   })
 
@@ -337,7 +338,7 @@ test "sample prints each model that was drawn, with its share" with scenarios {
 }
 
 fn forty_faults() -> Text {
-  uses = List.filled_by(40, at => "use fault as f{at + 1}").join("\n")
+  uses = repeated(40, at => "use fault as f{at + 1}", "\n")
   """
     define fault [
       choice rupture [segmented: 0.7, cascade: 0.3]
@@ -510,7 +511,7 @@ test "the shares add up to one, and the tally counts the rows" (shape: u32, extr
 }
 
 test "a sample that wouldn't fit prints nothing, and says how many draws would" with scenarios {
-  input = List.filled_by(1000, at => "choice c{at} [x: 0.5, y: 0.5]").join(" ")
+  input = repeated(1000, at => "choice c{at} {halves}")
   with_tool(() => {
     expect run_command("sample - -n 1000000 {each("", "--tally")}", input: input)
       == refused(2, "logictree: this sample wouldn't fit in 2 GB: there's room for 414256 draws")
@@ -629,7 +630,7 @@ test "the basin example's rounded shares add up to one" with scenarios {
 }
 
 fn flat(count: Size) -> Text {
-  List.filled_by(count, at => "choice c{at + 1} [lo: 0.185, mid: 0.63, hi: 0.185]").join("\n")
+  repeated(count, at => "choice c{at + 1} [lo: 0.185, mid: 0.63, hi: 0.185]", "\n")
 }
 
 test "a large N ranks all of a small tree" with scenarios {
@@ -756,9 +757,7 @@ test "a sample of 60 choices has its models' long numbers" with scenarios {
 }
 
 // So many alternatives, with the weights 1/2, 1/6, 1/12 and so on.
-fn falling(count: Size) -> Text {
-  List.filled_by(count, at => "a{at + 1}: 1/{(at + 1) * (at + 2)}").join(" ")
-}
+fn falling(count: Size) -> Text { repeated(count, at => "a{at + 1}: 1/{(at + 1) * (at + 2)}") }
 
 test "weights with many denominators are tallied, and have to add up exactly" with scenarios {
   nearly = "choice r [{falling(199)} z: {"9".repeat(30)}/2{"0".repeat(32)}]"

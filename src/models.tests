@@ -1,8 +1,7 @@
+import ./helpers { nat, repeated }
 import ./parser
 import ./reference
 import ./weights { Weights }
-
-fn nat(number: Int) -> Nat { Nat.from_u64(u64(number)) }
 
 test "each number gives the model and weight that following every path does" (seed: u32) {
   tree = reference.valid_tree(seed)
@@ -27,8 +26,8 @@ test "the weights of all the models add up to exactly one" (seed: u32) {
 }
 
 test "a model among 10^40 is found by the digits of its number" {
-  digits = List.filled_by(10, digit => "{digit}: 0.1").join(" ")
-  diagram = Diagram(parser.parse(List.filled_by(40, at => "choice c{at} [{digits}]").join(" ")))
+  digits = repeated(10, digit => "{digit}: 0.1")
+  diagram = Diagram(parser.parse(repeated(40, at => "choice c{at} [{digits}]")))
   wanted = "3141592653589793238462643383279502884197"
   model = try numbered(diagram, (try fraction.parse_whole(wanted)).add(nat(1)))
   expect model.decisions.map(decision => decision.pick.alternative).join("") == wanted
@@ -41,9 +40,9 @@ test "a long path's turns give the number that it was found by" {
     define slip [choice m when r = x or k = p [a: 0.5, b: 0.25, c: 0.25]]
     """
 
-  faults = List.filled_by(500, at => "use fault as f{at}").join(" ")
+  faults = repeated(500, at => "use fault as f{at}")
   slips = faults.replace("fault", "slip")
-  pairs = List.filled_by(500, at => "use fault as g{at} use slip as g{at}").join(" ")
+  pairs = repeated(500, at => "use fault as g{at} use slip as g{at}")
   tree = each(
     "{faults} {pairs} {slips}",
     "choice s [x: 0.5 [{pairs}], y: 0.5 [{pairs}]] {faults} {slips}",

@@ -1,5 +1,5 @@
-import big { Nat }
 import ./fraction { Fraction }
+import ./helpers { halves, nat, repeated }
 import ./models
 import ./parser
 import ./reference
@@ -109,8 +109,6 @@ test "an alternative has to exist, and to have a sibling wherever it's offered" 
   expect pruned(tree, "b=p") fails :only_alternative
 }
 
-fn nat(number: Int) -> Nat { Nat.from_u64(u64(number)) }
-
 fn picks_in(tree: reference.RandomTree) -> List<Text> {
   Set.of(tree.outcomes().flat_map(outcome => outcome.picks)).keys()
 }
@@ -203,9 +201,9 @@ test "a tree that's at the limit is pruned just if the rest is within it" (seed:
 }
 
 test "the rest may be harder to count than the whole" {
-  faults = List.filled_by(5, at => "choice f{at} [x: 0.5, y: 0.5]").join(" ")
-  slips = List.filled_by(5, at => "choice s{at} when z = r or f{at} = x [x: 1]").join(" ")
-  tests = List.filled_by(5, at => "s{at} = x or").join(" ")
+  faults = repeated(5, at => "choice f{at} {halves}")
+  slips = repeated(5, at => "choice s{at} when z = r or f{at} = x [x: 1]")
+  tests = repeated(5, at => "s{at} = x or")
   text = "{faults} choice z [r: 0.5, other: 0.5] {slips} choice last when {tests} z = other [x: 1]"
   expect not is_rest_within_limit(text, Pick { choice: "z", alternative: "r" })
   expect is_rest_within_limit(text, Pick { choice: "f0", alternative: "x" })

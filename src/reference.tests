@@ -3,6 +3,7 @@
 import big { Nat }
 import random
 import sha256
+import ./helpers { nat }
 
 type Test = took(Text, Text) | denial(Test) | both(Test, Test) | either(Test, Test)
 type Step = choice(Fork) | use(Int, Text?)
@@ -157,8 +158,6 @@ pub fn RandomTree.draws(self, size: Int, seed: u32) -> List<List<Text>> {
 
   draws
 }
-
-fn nat(number: Int) -> Nat { Nat.from_u64(u64(number)) }
 
 fn hashed(seed: u32, number: Int, name: Str) -> Nat {
   Nat.from_bytes(sha256.sha256("{seed}:{number}:{name}"))

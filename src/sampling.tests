@@ -1,3 +1,4 @@
+import ./helpers { doubling_subtrees, nat, repeated }
 import ./parser
 import ./reference
 
@@ -20,7 +21,7 @@ test "a sample is the one that the rule gives, under the models' own numbers" (
   (size, models) = (extra % 100 + 1, tree.outcomes().map(outcome => copy outcome.picks))
   positions = tree.draws(size, seed).map(picks => models.find(picks) else panic("not a model"))
   expect draws_of(tree.text(), size, seed)
-    == positions.sorted().map(at => (Nat.from_u64(u64(at + 1)), models[at]))
+    == positions.sorted().map(at => (nat(at + 1), models[at]))
 }
 
 test "every choice is balanced" (shape: u32, extra: u8, seed: u32) {
@@ -31,7 +32,7 @@ test "every choice is balanced" (shape: u32, extra: u8, seed: u32) {
 }
 
 test "each of 400 faults has a cascade in just 30 of 100 draws" {
-  uses = List.filled_by(400, at => "use fault as f{at}").join(" ")
+  uses = repeated(400, at => "use fault as f{at}")
   draws = draws_of("define fault [choice rupture [segmented: 0.7, cascade: 0.3]] {uses}", 100, 1)
   for at in 0..400 {
     expect draws.count(draw => draw.1[at].ends_with("cascade")) == 30
@@ -39,11 +40,7 @@ test "each of 400 faults has a cascade in just 30 of 100 draws" {
 }
 
 test "subtrees that share subtrees aren't written out" {
-  levels = List.filled_by(100, at => {
-    "define s{at + 1} [choice c{at} [x: 0.5 [use s{at}], y: 0.5 [use s{at}]]]"
-  })
-
-  draws = draws_of("define s0 [choice last [x: 1]] {levels.join(" ")} use s100", 64, 1)
+  draws = draws_of("define s0 [choice last [x: 1]] {doubling_subtrees(100)} use s100", 64, 1)
 
   // Each use is balanced by itself, so the first six choices part all the draws.
   expect Set.of(draws.map(draw => draw.1[..6].join(" "))).size == 64

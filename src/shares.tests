@@ -1,4 +1,5 @@
 import ./diagram { Diagram }
+import ./helpers { repeated }
 import ./parser
 import ./sampling { Sample }
 
@@ -50,7 +51,7 @@ test "no other rounding that adds up to one is nearer" (
 // Each of the 700 models is drawn once, and 300 of them are rounded up from 0.001 to 0.002. If
 // those were the first 300, then x would have 0.65.
 test "rounding doesn't favor the models with low numbers" {
-  alternatives = List.filled_by(350, at => "b{at}: 1/350").join(" ")
+  alternatives = repeated(350, at => "b{at}: 1/350")
   text = "define b [choice b [{alternatives}]] choice a [x: 0.5 [use b], y: 0.5 [use b]]"
   diagram = Diagram(parser.parse(text))
   shares = rounded(Sample(diagram, 700, each(1, 2, 3)).drawn(), 3)

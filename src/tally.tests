@@ -1,9 +1,7 @@
-import big { Nat }
 import ./diagram { Diagram }
+import ./helpers { doubling_subtrees, nat, repeated }
 import ./parser
 import ./reference
-
-fn nat(number: Int) -> Nat { Nat.from_u64(u64(number)) }
 
 fn rows_of(
   text: Str,
@@ -43,19 +41,16 @@ test "each row has the weight of the models that take it, and the draws that do"
 }
 
 test "subtrees that share subtrees aren't written out" {
-  levels = List.filled_by(100, at => {
-    "define s{at + 1} [choice c{at} [x: 0.25 [use s{at}], y: 0.25 [use s{at}], z: 0.5]]"
-  })
-
-  rows = rows_of("define s0 [choice last [x: 1]] {levels.join(" ")} use s100", 8, 1)
+  levels = doubling_subtrees(100, "0.25", "z: 0.5")
+  rows = rows_of("define s0 [choice last [x: 1]] {levels} use s100", 8, 1)
   expect rows.size == 301
   expect rows[300].weight == Fraction(nat(1), nat(1).shl(100))
 }
 
 test "weights that are too long to hold are refused, though the draws fit" {
   long = "[x: 0.{"7".repeat(600)}, y: 0.{"2".repeat(599)}3]"
-  links = List.filled_by(30, at => "choice c{at + 1} when c{at} = x {long}")
-  chain = "choice c0 {long} {links.join(" ")}"
+  links = repeated(30, at => "choice c{at + 1} when c{at} = x {long}")
+  chain = "choice c0 {long} {links}"
   expect Sample(Diagram(parser.parse(chain)), 1, 1, 200_000) succeeds
   expect rows_of(chain, 1, 1, 200_000) fails TooLarge { message } and message.contains("weights")
   expect rows_of(chain, 1, 1, 700_000) == rows_of(chain, 1, 1)
