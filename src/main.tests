@@ -17,6 +17,32 @@ fn refused(exit_code: u8, message: Str) -> CommandResult {
   CommandResult { exit_code, stderr: "{message}\n" }
 }
 
+// What a command printed, taken apart at its tabs.
+type Table { heading: List<Text>, cells: List<List<Text>> }
+
+// The command has to have succeeded, with a cell in every column of each row.
+fn Table.new(result: CommandResult) -> Table {
+  expect result.exit_code == 0 and result.stderr == ""
+  lines = result.stdout.lines().map(line => line.split('\t').map(cell => "{cell}"))
+  expect lines.all(cells => cells.size == lines[0].size)
+  Table { heading: lines[0], cells: lines[1..] }
+}
+
+// Returns each row with a space between its cells. `columns` may name just some, as in "model
+// exact".
+fn Table.rows(self, columns: Str? = none) -> List<Text> {
+  names = columns else return @cells.map(cells => cells.join(" "))
+  positions = names.words().map(name => @heading.find(name) else panic("there's no such column"))
+  @cells.map(cells => positions.map(at => cells[at]).join(" "))
+}
+
+fn Table.draws(self) -> List<Int> {
+  @rows("draws").map(draws => draws.to_int() else panic("the draws are a number"))
+}
+
+// The columns of `list` and `top`, without the rounded weight.
+const exact_columns = "model exact choices"
+
 test "check reads a file or standard input" with scenarios {
   with_tool(() => {
     expect run_command("check small") == printed("ok\n")
@@ -87,7 +113,7 @@ test "a test may come after the branches have joined again" with scenarios {
     """
 
   with_tool(() => {
-    expect exact_rows(run_command("list -", input: input)) == [
+    expect Table(run_command("list -", input: input)).rows(exact_columns) == [
       "1 0.15 source=faults basin=shallow",
       "2 0.45 source=faults basin=deep",
       "3 0.2 source=smoothed kernel=fixed",
@@ -235,24 +261,16 @@ test "the examples in README.md are right" with scenarios {
         basin=deep: 0.75
 
       """)
-    expect exact_rows(run_command("list - --from 81 -n 2", input: basin)) == [
+    expect Table(run_command("list - --from 81 -n 2", input: basin)).rows(exact_columns) == [
       "81 1/15 source=smoothed kernel=fixed ground_motion=ASK14",
       "82 1/15 source=smoothed kernel=fixed ground_motion=BSSA14",
     ]
-    expect exact_rows(run_command("top - -n 1", input: basin)) == [
+    expect Table(run_command("top - -n 1", input: basin)).rows(exact_columns) == [
       "3 0.098 source=faults north/rupture=segmented south/rupture=segmented ground_motion=BSSA14",
     ]
 
     smaller = run_command("prune - north/rupture=cascade", input: basin).stdout
     expect run_command("count -", input: smaller) == printed("26\n")
-  })
-}
-
-// Returns a table's rows, without the rounded weights.
-fn exact_rows(result: CommandResult) -> List<Text> {
-  result.stdout.lines()[1..].map(line => {
-    [number, _, exact, picks] = line.split('\t').list() else panic("a row has four columns")
-    "{number} {exact} {picks}"
   })
 }
 
@@ -267,8 +285,8 @@ test "list, top and show print the same model for a number" (seed: u32, which: u
 
   with_tool(() => {
     expect run_command("count -", input: input) == printed("{rows.size}\n")
-    expect exact_rows(run_command("list -", input: input)) == rows
-    expect exact_rows(run_command("top - -n {rows.size + 1}", input: input)).sorted()
+    expect Table(run_command("list -", input: input)).rows(exact_columns) == rows
+    expect Table(run_command("top - -n {rows.size + 1}", input: input)).rows(exact_columns).sorted()
       == rows.sorted()
 
     at = which % rows.size
@@ -298,12 +316,6 @@ test "it doesn't matter how each line ends" (seed: u32, ends: [LineEnd; 4]) with
   })
 }
 
-// Returns the lines that were printed, with a space for each tab.
-fn spaced(result: CommandResult) -> List<Text> {
-  expect result.exit_code == 0 and result.stderr == ""
-  result.stdout.lines().map(line => line.replace("\t", " "))
-}
-
 test "sample prints each model that was drawn, with its share" with scenarios {
   regions = """
     choice région [stable: 1/3, active: 2/3]
@@ -318,8 +330,9 @@ test "sample prints each model that was drawn, with its share" with scenarios {
       3\t3\t3/7\trégion=active gmm=B
 
       """)
-    expect spaced(run_command("sample - -n 10", input: basin)) == [
-      "model draws share choices",
+    sample = Table(run_command("sample - -n 10", input: basin))
+    expect sample.heading == ["model", "draws", "share", "choices"]
+    expect sample.rows() == [
       "3 2 0.2 source=faults north/rupture=segmented south/rupture=segmented ground_motion=BSSA14",
       "5 1 0.1 source=faults north/rupture=segmented south/rupture=segmented "
         + "ground_motion=CB14 basin=deep",
@@ -349,15 +362,16 @@ fn forty_faults() -> Text {
     """
 }
 
+fn listed_choices(input: Str, number: Str) -> Text {
+  Table(run_command("list - --from {number} -n 1", input: input)).rows("choices")[0]
+}
+
 test "a sample of 10^19 models has the numbers and choices that list gives them" with scenarios {
   input = forty_faults()
   numbers = ["138359688066801379", "300548215763189713", "12157665605088053352"]
   with_tool(() => {
-    expect spaced(run_command("sample - -n 3 --seed 2027", input: input))[1..]
-      == numbers.map(number => {
-        listed = run_command("list - --from {number} -n 1", input: input).stdout
-        "{number} 1 1/3 {listed.trim_end().split('\t').list()[6]}"
-      })
+    expect Table(run_command("sample - -n 3 --seed 2027", input: input)).rows()
+      == numbers.map(number => "{number} 1 1/3 {listed_choices(input, number)}")
   })
 }
 
@@ -383,8 +397,8 @@ test "sample needs a number of draws, and a seed, that are in range" with scenar
 test "sample checks the tree, and doesn't hash a seed's leading zeros" with scenarios {
   with_tool(() => {
     expect run_command("sample bad -n 1") == run_command("check bad")
-    expect spaced(run_command("sample - -n 010 --seed 007", input: basin))
-      == spaced(run_command("sample - -n 10 --seed 7", input: basin))
+    expect Table(run_command("sample - -n 010 --seed 007", input: basin))
+      == Table(run_command("sample - -n 10 --seed 7", input: basin))
   })
 }
 
@@ -392,7 +406,7 @@ test "a tally has each alternative's weight and draws" with scenarios {
   with_tool(() => {
     expect run_command("sample small -n 5 --tally").stdout
       .starts_with("alternative\tweight\texact\tdraws\nsource=faults\t0.6\t0.6\t3\n")
-    expect spaced(run_command("sample - -n 100 --seed 7 --tally", input: basin))[1..] == [
+    expect Table(run_command("sample - -n 100 --seed 7 --tally", input: basin)).rows() == [
       "source=faults 0.6 0.6 60",
       "source=smoothed 0.4 0.4 40",
       "north/rupture=segmented 0.42 0.42 42",
@@ -443,7 +457,7 @@ test "a tally joins the branches that share a name, and has what no model takes"
     """
 
   with_tool(() => {
-    expect spaced(run_command("sample - --tally --seed 4294967295 -n 25", input: input))[1..] == [
+    expect Table(run_command("sample - --tally --seed 4294967295 -n 25", input: input)).rows() == [
       "source=faults 0.7 0.7 17",
       "source=smoothed 0.3 0.3 8",
       "mmax=7.0 0.38 0.38 9",
@@ -463,28 +477,35 @@ test "a tally joins the branches that share a name, and has what no model takes"
   })
 }
 
+// Joins the draws of the rows whose other columns end with `ending`.
+fn draws_at(tally: Table, ending: Str) -> Text {
+  draws = tally.draws()
+  var found = List<Text>()
+  for at, row in tally.rows("alternative weight exact") {
+    if row.ends_with(ending) { found.push("{draws[at]}") }
+  }
+
+  found.join(" ")
+}
+
 test "a tally of 10^19 models" with scenarios {
   with_tool(() => {
-    rows = spaced(run_command("sample - -n 1001 --tally", input: forty_faults()))[1..]
-    expect rows[..2] == ["deformation=geologic 0.4 0.4 400", "deformation=geodetic 0.6 0.6 601"]
-    expect last_words(rows, "/rupture=segmented 0.7 0.7 ")
+    tally = Table(run_command("sample - -n 1001 --tally", input: forty_faults()))
+    expect tally.rows()[..2]
+      == ["deformation=geologic 0.4 0.4 400", "deformation=geodetic 0.6 0.6 601"]
+    expect draws_at(tally, "/rupture=segmented 0.7 0.7")
       == "701 700 701 701 701 700 701 701 701 701 701 701 701 701 701 701 701 700 701 701 "
         + "701 701 700 701 701 701 700 701 700 701 701 701 701 701 701 701 701 701 700 701"
-    expect last_words(rows, "/rupture=cascade 0.3 0.3 ")
+    expect draws_at(tally, "/rupture=cascade 0.3 0.3")
       == "300 301 300 300 300 301 300 300 300 300 300 300 300 300 300 300 300 301 300 300 "
         + "300 300 301 300 300 300 301 300 301 300 300 300 300 300 300 300 300 300 301 300"
-    expect last_words(rows, "/mmax=7.5 0.03 0.03 ")
+    expect draws_at(tally, "/mmax=7.5 0.03 0.03")
       == "31 30 33 27 28 32 29 31 28 30 32 29 33 32 31 31 30 29 31 31 "
         + "32 30 26 29 33 28 31 29 30 29 31 26 29 34 29 29 33 30 30 31"
-    expect last_words(rows, "/mmax=7.8 0.09 0.09 ")
+    expect draws_at(tally, "/mmax=7.8 0.09 0.09")
       == "92 92 97 80 84 95 85 90 86 90 95 87 102 96 94 91 91 90 92 92 "
         + "98 91 81 90 99 83 95 89 93 86 92 77 86 103 87 88 102 93 90 91"
   })
-}
-
-// Joins what follows `part`, in the rows that have it.
-fn last_words(rows: [Text], part: Str) -> Text {
-  rows.filter_map(row => row.cut_text(part).1.map(rest => "{rest}")).join(" ")
 }
 
 test "the shares add up to one, and the tally counts the rows" (shape: u32, extra: u8, seed: u32)
@@ -492,20 +513,23 @@ test "the shares add up to one, and the tally counts the rows" (shape: u32, extr
   input = reference.valid_tree(shape).text()
   command = "sample - -n {Int(extra) + 1} --seed {seed}"
   with_tool(() => {
-    var total = Fraction.zero(), taken = Map<Text, Int>()
-    for row in spaced(run_command(command, input: input))[1..] {
-      words = row.words().list()
-      draws = words[1].to_int() else panic("the draws are a number")
-      total = total.plus(fraction.parse(words[2]) else panic("a share is a fraction"))
-      for pick in words[3..] { taken.get_or_insert(pick, 0) += draws }
+    sample = Table(run_command(command, input: input))
+    var total = Fraction.zero()
+    for share in sample.rows("share") {
+      total = total.plus(fraction.parse(share) else panic("a share is a fraction"))
     }
 
     expect total == Fraction.one()
-    for row in spaced(run_command("{command} --tally", input: input))[1..] {
-      words = row.words().list()
-      expect words[3] == "{taken.swap_remove(words[0]) else 0}"
+
+    var taken = Map<Text, Int>()
+    draws = sample.draws()
+    for at, choices in sample.rows("choices") {
+      for pick in choices.words() { taken.get_or_insert(pick, 0) += draws[at] }
     }
 
+    tally = Table(run_command("{command} --tally", input: input))
+    expect tally.rows("draws")
+      == tally.rows("alternative").map(pick => "{taken.swap_remove(pick) else 0}")
     expect taken.is_empty()
   })
 }
@@ -533,21 +557,21 @@ test "--places writes each share with just that many digits" with scenarios {
       2\t2\t0.666666666667\tmmax=7.8
 
       """)
-    expect spaced(run_command("sample - -n 50 --places 4", input: cascades))[1..] == [
+    expect Table(run_command("sample - -n 50 --places 4", input: cascades)).rows() == [
       "1 35 0.7000 rupture=segmented",
       "2 3 0.0600 rupture=cascade mmax=7.5",
       "3 9 0.1800 rupture=cascade mmax=7.8",
       "4 3 0.0600 rupture=cascade mmax=8.1",
     ]
-    expect spaced(run_command("sample - -n 30 --seed 2 --places 3", input: cascades))[1..] == [
+    expect Table(run_command("sample - -n 30 --seed 2 --places 3", input: cascades)).rows() == [
       "1 21 0.700 rupture=segmented",
       "2 2 0.067 rupture=cascade mmax=7.5",
       "3 6 0.200 rupture=cascade mmax=7.8",
       "4 1 0.033 rupture=cascade mmax=8.1",
     ]
-    expect spaced(run_command("sample - -n 7 --places 4", input: "choice gmm [ASK14: 1]"))[1..]
+    expect Table(run_command("sample - -n 7 --places 4", input: "choice gmm [ASK14: 1]")).rows()
       == ["1 7 1.0000 gmm=ASK14"]
-    expect spaced(run_command("sample - -n 100 --places 2", input: rare))[1..]
+    expect Table(run_command("sample - -n 100 --places 2", input: rare)).rows()
       == ["1 99 0.99 rupture=segmented", "2 1 0.01 rupture=cascade"]
   })
 }
@@ -587,20 +611,18 @@ test "--places is from 1 to 12, and is only for a sample's shares" with scenario
 // Runs a sample of `size` draws with `--places` and without, and compares the two.
 fn check_places(input: Str, size: Int, seed: u32, places: Int) {
   command = "sample - -n {size} --seed {seed}"
-  exact = spaced(run_command(command, input: input))
-  rounded = spaced(run_command("{command} --places {places}", input: input))
-  expect rounded.size == exact.size and rounded[0] == exact[0]
+  exact = Table(run_command(command, input: input))
+  rounded = Table(run_command("{command} --places {places}", input: input))
+  expect rounded.heading == exact.heading
+  expect rounded.rows("model draws choices") == exact.rows("model draws choices")
 
-  one = Int(10).pow(places)
+  (one, draws) = (Int(10).pow(places), rounded.draws())
   var total = 0
-  for at in 1..exact.size {
-    (was, now) = (exact[at].words().list(), rounded[at].words().list())
-    expect now[..2] == was[..2] and now[3..] == was[3..]
-    expect now[2].size == places + 2 and now[2][..2] is "0." | "1."
+  for at, written in rounded.rows("share") {
+    expect written.size == places + 2 and written[..2] is "0." | "1."
 
-    draws = now[1].to_int() else panic("the draws are a number")
-    share = now[2].replace(".", "").parse_digits(10) else panic("the rest is digits")
-    expect share > 0 and (share * size - draws * one).abs() < size
+    share = written.replace(".", "").parse_digits(10) else panic("the rest is digits")
+    expect share > 0 and (share * size - draws[at] * one).abs() < size
     total += share
   }
 
@@ -623,8 +645,7 @@ test "the basin example's rounded shares add up to one" with scenarios {
   input = try basin.utf8()
   with_tool(() => {
     check_places(input, 300, 1, each(3, 4, 12))
-    rows = spaced(run_command("sample - -n 3 --places 4", input: input))[1..]
-    expect rows.map(row => "{row.cut_text(" source").0}")
+    expect Table(run_command("sample - -n 3 --places 4", input: input)).rows("model draws share")
       == ["5 1 0.3334", "21 1 0.3333", "85 1 0.3333"]
   })
 }
@@ -748,11 +769,8 @@ test "a sample of 60 choices has its models' long numbers" with scenarios {
   ]
 
   with_tool(() => {
-    expect spaced(run_command("sample - -n 4 --seed 5", input: flat(60)))[1..]
-      == numbers.map(number => {
-        listed = run_command("list - --from {number} -n 1", input: flat(60)).stdout
-        "{number} 1 0.25 {listed.trim().cut_last('\t').1 else panic("a row has columns")}"
-      })
+    expect Table(run_command("sample - -n 4 --seed 5", input: flat(60))).rows()
+      == numbers.map(number => "{number} 1 0.25 {listed_choices(flat(60), number)}")
   })
 }
 
