@@ -71,3 +71,18 @@ test "a test may come after the branches have joined again" with scenarios {
     ]
   })
 }
+
+test "a condition that looks ahead is placed at its choice, with CR LF too" with scenarios {
+  lines = """
+    # Two choices.
+    choice source [faults: 0.6, smoothed: 0.4]
+      choice basin when gmm = CB14 [shallow: 0.25, deep: 0.75]
+    choice gmm [ASK14: 0.5, CB14: 0.5]
+
+    """
+
+  with_tool(() => {
+    expect run_command("check -", input: lines.replace("\n", "\r\n"))
+      == refused(1, "<stdin>:3:3: this choice depends on gmm, which isn't chosen yet")
+  })
+}

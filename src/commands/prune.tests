@@ -66,3 +66,48 @@ test "a subtree may serve several branches, until its test's own is pruned" with
       """)
   })
 }
+
+test "prune copies a subtree for one label, and drops what depended on it" with scenarios {
+  input = """
+    define fault [choice mmax [7.5: 0.2, 7.8: 0.6, 8.1: 0.2]]
+    use fault as north
+    use fault as south
+    choice tsunami when south/mmax = 8.1 [low: 0.5, high: 0.5]
+    """
+
+  with_tool(() => {
+    expect run_command("prune - south/mmax=8.1", input: input) == printed("""
+      define fault [
+        choice mmax [
+          7.5: 0.2
+          7.8: 0.6
+          8.1: 0.2
+        ]
+      ]
+
+      define fault_2 [
+        choice mmax [
+          7.5: 0.25
+          7.8: 0.75
+        ]
+      ]
+
+      use fault as north
+      use fault_2 as south
+
+      """)
+  })
+}
+
+test "prune refuses an alternative that's the only one in any branch" with scenarios {
+  input = """
+    choice source [
+      faults: 0.6 [choice mmax [7.0: 0.5, 7.5: 0.5]], smoothed: 0.4 [choice mmax [7.0: 1]]
+    ]
+    """
+
+  with_tool(() => {
+    expect run_command("prune - mmax=7.0", input: input)
+      == refused(2, "logictree: can't remove mmax=7.0: that would leave mmax with no alternative")
+  })
+}

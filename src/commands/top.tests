@@ -88,3 +88,29 @@ test "top ranks the choices and uses that are nested under one alternative" with
       """)
   })
 }
+
+test "top ranks the turnings off a chain of conditions" with scenarios {
+  input = """
+    choice f0 [x: 0.9, y: 0.1]
+    choice f1 when f0 = x [x: 0.75, y: 0.25]
+    choice f2 when f1 = x [x: 0.75, y: 0.25]
+    choice f3 when f2 = x [x: 0.75, y: 0.25]
+    choice f4 when f3 = x [x: 0.75, y: 0.25]
+    choice f5 when f4 = x [x: 0.75, y: 0.25]
+    choice g [a: 0.5, b: 0.5]
+    """
+
+  with_tool(() => {
+    expect run_command("top - -n 7", input: input) == printed("""
+      model\tweight\texact\tchoices
+      11\t0.1125\t0.1125\tf0=x f1=y g=a
+      12\t0.1125\t0.1125\tf0=x f1=y g=b
+      1\t0.106787\t0.106787109375\tf0=x f1=x f2=x f3=x f4=x f5=x g=a
+      2\t0.106787\t0.106787109375\tf0=x f1=x f2=x f3=x f4=x f5=x g=b
+      9\t0.084375\t0.084375\tf0=x f1=x f2=y g=a
+      10\t0.084375\t0.084375\tf0=x f1=x f2=y g=b
+      7\t0.0632812\t0.06328125\tf0=x f1=x f2=x f3=y g=a
+
+      """)
+  })
+}
