@@ -2,7 +2,10 @@
 # The largest sample that the limit allows stays under 2 GB, whatever takes the memory. It takes
 # some minutes. From an empty folder, run it with the built program in $PROGRAM.
 set -eu
-. "$(dirname "$0")/../test/shapes.sh"
+helpers=$(dirname "$0")/../test/helpers
+. "$helpers/run.sh"
+. "$helpers/shapes.sh"
+. "$helpers/tied_shapes.sh"
 
 # Tallies as many draws as there's room for, less $1 for the weights, from the tree that follows.
 try_shape() {

@@ -2,7 +2,11 @@
 # Each way that a tie can take memory, at a size that would take far more than 2 GB. It takes some
 # minutes. From an empty folder, run it with the built program in $PROGRAM.
 set -eu
-. "$(dirname "$0")/../test/shapes.sh"
+helpers=$(dirname "$0")/../test/helpers
+. "$helpers/run.sh"
+. "$helpers/checks.sh"
+. "$helpers/shapes.sh"
+. "$helpers/tied_shapes.sh"
 
 # Every tree starts with a choice that isn't tied, and mustn't be blamed.
 try_shape() {

@@ -2,7 +2,11 @@
 # However large N is, `top` stays under 2 GB, whatever takes the memory. It takes some minutes. From
 # an empty folder, run it with the built program in $PROGRAM.
 set -eu
-. "$(dirname "$0")/../test/shapes.sh"
+helpers=$(dirname "$0")/../test/helpers
+. "$helpers/run.sh"
+. "$helpers/checks.sh"
+. "$helpers/shapes.sh"
+. "$helpers/tied_shapes.sh"
 
 # Ranks $1 models of the file `tree`, which has to exit with $2. The rows are only counted.
 try_limit() {

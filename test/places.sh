@@ -1,7 +1,9 @@
 #!/bin/sh
 # Rounds the shares of a large sample with the built program, $PROGRAM.
 set -eu
-. "$(dirname "$0")/shapes.sh"
+helpers=$(dirname "$0")/helpers
+. "$helpers/run.sh"
+. "$helpers/shapes.sh"
 
 echo "nearly a million rounded shares are above zero, and add up to one"
 echo "choice a [$(repeat 5000 '&: 1/5000')] choice b [$(repeat 5000 '&: 1/5000')]" > tree

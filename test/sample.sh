@@ -1,7 +1,11 @@
 #!/bin/sh
 # Draws large samples with the built program, $PROGRAM.
 set -eu
-. "$(dirname "$0")/shapes.sh"
+helpers=$(dirname "$0")/helpers
+. "$helpers/run.sh"
+. "$helpers/checks.sh"
+. "$helpers/shapes.sh"
+. "$helpers/tied_shapes.sh"
 
 # Adds up the column $1 of `out`, over the rows that match $2.
 total() { awk -F '\t' "NR > 1 && /${2-.}/ { sum += \$$1 } END { print sum }" out; }
@@ -50,10 +54,10 @@ echo "on drawn trees, the time follows the draws times the choices"
 seed=0
 for around in '%s' 'choice s [x: 0.9 [%s], y: 0.1]' "choice s $halves choice t when s = y [x: 1 [%s]]"; do
   seed=$((seed + 1))
-  printf "%s $around" "$fault" "$(varied 500 $seed)" > tree
+  printf "%s $around" "$fault_and_one_use" "$(varied 500 $seed)" > tree
   sampled -n 6000
   few=$ticks
-  printf "%s $around" "$fault" "$(varied 60000 $seed)" > tree
+  printf "%s $around" "$fault_and_one_use" "$(varied 60000 $seed)" > tree
   sampled -n 50
   took_about "$few"
 done

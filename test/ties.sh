@@ -2,7 +2,11 @@
 # However conditions tie a tree's choices together, the built program, $PROGRAM, answers or refuses
 # it within 2 GB.
 set -eu
-. "$(dirname "$0")/shapes.sh"
+helpers=$(dirname "$0")/helpers
+. "$helpers/run.sh"
+. "$helpers/checks.sh"
+. "$helpers/shapes.sh"
+. "$helpers/tied_shapes.sh"
 
 nested 30 > tree
 refused 'f[0-9]*/dip\|f[0-9]*/rate\|deformation' count tree

@@ -1,7 +1,10 @@
 #!/bin/sh
 # Ranks the models of large trees with the built program, $PROGRAM.
 set -eu
-. "$(dirname "$0")/shapes.sh"
+helpers=$(dirname "$0")/helpers
+. "$helpers/run.sh"
+. "$helpers/checks.sh"
+. "$helpers/shapes.sh"
 
 echo "a large N gives the same first rows, within 2 GB"
 flat 10000 > tree
@@ -11,7 +14,7 @@ cmp out expected
 
 echo "on drawn trees, memory follows the rows that have been printed, and not those asked for"
 for seed in 1 2 3; do
-  { echo "$fault"; varied $((seed * seed * 200)) "$seed"; } > tree
+  { echo "$fault_and_one_use"; varied $((seed * seed * 200)) "$seed"; } > tree
   run top tree -n 400
   mv out expected
   needed=$peak
@@ -31,7 +34,7 @@ tail -n +2 out | cut -f 4 | cmp - expected
 echo "drawn choices take about as long to rank, however they're nested"
 for seed in 1 2 3; do
   many=$(varied 3000 "$seed")
-  echo "$fault $many" > tree
+  echo "$fault_and_one_use $many" > tree
   run top tree -n 30
   alone=$ticks
   for nested in \
@@ -39,7 +42,7 @@ for seed in 1 2 3; do
       "choice s [x: 0.1, y: 0.9 [choice t [x: 0.7 [$many], y: 0.3]]]" \
       "choice s $halves choice t when s = y [x: 1 [$many]]" \
       "define all [$many] choice s [x: 0.3 [use all], y: 0.3, z: 0.4 [use all as n]]"; do
-    echo "$fault $nested" > tree
+    echo "$fault_and_one_use $nested" > tree
     run top tree -n 30
     took_about "$alone"
   done

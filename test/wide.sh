@@ -1,7 +1,10 @@
 #!/bin/sh
 # Counts trees that have very wide choices with the built program, $PROGRAM.
 set -eu
-. "$(dirname "$0")/shapes.sh"
+helpers=$(dirname "$0")/helpers
+. "$helpers/run.sh"
+. "$helpers/checks.sh"
+. "$helpers/shapes.sh"
 
 equal() { repeat "$1" "a&: 1/$1 ${2-}"; }
 
@@ -92,7 +95,7 @@ drawn_alternatives() {
 echo "on drawn wide choices, memory follows the number of choices and alternatives"
 for seed in 1 2 3; do
   nested=$((seed * 3000))
-  echo "$fault define s [$(varied $nested "$seed")]" > tree
+  echo "$fault_and_one_use define s [$(varied $nested "$seed")]" > tree
   echo "choice w [$(drawn_alternatives $width "$seed")]" >> tree
   for command in 'count tree' 'list tree -n 3' 'top tree' 'prune tree w=a2'; do
     run $command
