@@ -28,8 +28,8 @@ try_shape 0 labeled 1000
 try_shape 2000 nested_and_independent 19
 
 echo "a tally needs a weight for each choice, which may be far longer than its count"
-halves="[x: 0.$(repeat 100 7 | tr -d '\n')7, y: 0.$(repeat 100 2 | tr -d '\n')3]"
-chain 8000 > tree
+long="[x: 0.$(repeat 100 7 | tr -d '\n')7, y: 0.$(repeat 100 2 | tr -d '\n')3]"
+chain 8000 "$long" > tree
 run sample tree -n 1 --tally
 [ "$code" -eq 2 ]
 [ ! -s out ]

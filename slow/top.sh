@@ -8,33 +8,37 @@ helpers=$(dirname "$0")/../test/helpers
 . "$helpers/shapes.sh"
 . "$helpers/tied_shapes.sh"
 
-# Ranks $1 models of the file `tree`, which has to exit with $2. The rows are only counted.
-try_limit() {
-  rm -f pipe
-  mkfifo pipe
-  wc -l < pipe > lines &
-  "$PROGRAM" top tree -n "$1" > pipe 2> err &
-  watch top
-  wait
+# Asks for $1 models of the file `tree`, and only counts the `rows`.
+rank() {
+  run_through 'wc -l' top tree -n "$1"
+  rows=$(($(cat out) - 1))
   echo "$peak KB"
-  [ "$code" -eq "$2" ]
-  rows=$(($(cat lines) - 1))
-  if [ "$2" -eq 0 ]; then [ "$rows" -eq "$1" ]; else grep -q "room for $rows rows" err; fi
+}
+
+ranks_all() {
+  rank "$1"
+  [ "$code" -eq 0 ]
+  [ "$rows" -eq "$1" ]
+}
+
+stops_early() {
+  rank 999999999
+  ran_out_of_room "$rows"
 }
 
 echo "the most candidates, and dropping half of them when they have nearly all the room"
 left_behind 5000 > tree
-try_limit 999999999 2
-try_limit 12300000 0
+stops_early
+ranks_all 12300000
 
 echo "candidates, after ties have taken their share"
 for tied in 'nested 19' 'one_condition 2400'; do
   $tied | sed -n '/^define/p' > tree
   echo "choice tied [no: 0.999, yes: 0.001 [$($tied | sed '/^define/d')]]" >> tree
   left_behind 5000 >> tree
-  try_limit 999999999 2
+  stops_early
 done
 
 echo "ten million rows of 30 choices"
 flat 30 > tree
-try_limit 10000000 0
+ranks_all 10000000

@@ -1,8 +1,9 @@
 #!/bin/sh
 # Runs every command of the built program, $PROGRAM, on large trees of several shapes.
 set -eu
+. "$(dirname "$0")/helpers/shapes.sh"
 
-# Checks a tree's count, and its count without c0=x. The last model has to be found too.
+# Checks a tree's count, and its count without f0=x. The last model has to be found too.
 try_tree() {
   [ "$("$PROGRAM" check "$1")" = ok ]
   [ "$("$PROGRAM" count "$1")" = "$2" ]
@@ -15,46 +16,43 @@ try_tree() {
   "$PROGRAM" sample "$1" -n 20 > out
   [ "$(awk 'NR > 1 { draws += $2 } END { print draws }' out)" -eq 20 ]
   "$PROGRAM" sample "$1" -n 20 --tally > out
-  [ "$(awk '/^c0=/ { draws += $4 } END { print draws }' out)" -eq 20 ]
-  "$PROGRAM" prune "$1" c0=x > pruned
+  [ "$(awk '/^f0=/ { draws += $4 } END { print draws }' out)" -eq 20 ]
+  "$PROGRAM" prune "$1" f0=x > pruned
   [ "$("$PROGRAM" count pruned)" = "$3" ]
 }
 
-# Prints a line of text for each number from FIRST to LAST, with that number in place of &.
-repeat() { seq "$1" "$2" | sed "s/.*/$3/"; }
+zeros() { repeat "$1" 0 | tr -d '\n'; }
 
-zeros() { repeat 1 "$1" 0 | tr -d '\n'; }
-
-halves='[x: 0.5, y: 0.5]'
 fifths='[a: 0.1, b: 0.1, c: 0.2, d: 0.2, e: 0.4]'
 
 echo "10,000 independent choices"
-{ repeat 0 4999 "choice c& $halves"; repeat 0 4999 "choice d& $fifths"; } > flat
+{
+  echo "choice f0 $halves"
+  repeat 4999 "choice f& $halves"
+  repeat 5000 "choice d& $fifths"
+} > flat
 try_tree flat "1$(zeros 5000)" "5$(zeros 4999)"
 
 echo "a chain of 1,000 conditions"
-{
-  echo "choice c0 $halves"
-  for n in $(seq 1000); do echo "choice c$n when c$((n - 1)) = x $halves"; done
-} > chain
+chain 1000 > chain
 try_tree chain 1002 1
 
 echo "100,000 alternatives"
-{ echo 'choice c0 [x: 0.00001'; repeat 2 100000 'x&: 0.00001'; echo ']'; } > wide
+{ echo 'choice f0 [x: 0.00001'; repeat 99999 'x&: 0.00001'; echo ']'; } > wide
 try_tree wide 100000 99999
 timeout 30 "$PROGRAM" list wide > out
 [ "$(wc -l < out)" -eq 100001 ]
 
 echo "the deepest nesting, around the deepest condition"
 {
-  echo "choice c0 $halves"
-  repeat 1 2000 'choice c& [x: 0.5, y: 0.5 ['
+  echo "choice f0 $halves"
+  repeat 2000 'choice c& [x: 0.5, y: 0.5 ['
   echo 'choice last when'
-  repeat 1 2000 'c0 = y and (c0 = x or'
-  echo 'c0 = y'
-  repeat 1 2000 ')'
+  repeat 2000 'f0 = y and (f0 = x or'
+  echo 'f0 = y'
+  repeat 2000 ')'
   echo "$halves"
-  repeat 1 2000 ']]'
+  repeat 2000 ']]'
 } > deep
 try_tree deep 4003 2002
 
@@ -63,9 +61,9 @@ layers() {
   echo "define s0 [choice core $halves]"
   for n in 1 2; do
     echo "define s$n ["
-    repeat 1 "$1" "choice c$n.& [x: 1 ["
+    repeat "$1" "choice c$n.& [x: 1 ["
     echo "use s$((n - 1))"
-    repeat 1 "$1" ']]'
+    repeat "$1" ']]'
     echo ']'
   done
 }
@@ -88,7 +86,7 @@ echo "a list that could never finish starts at once, and stops when its reader d
 echo "a pruned tree that can't be written isn't taken for a success"
 if [ -w /dev/full ]; then
   code=0
-  "$PROGRAM" prune chain c0=x > /dev/full 2> out || code=$?
+  "$PROGRAM" prune chain f0=x > /dev/full 2> out || code=$?
   [ "$code" -eq 101 ]
   grep -q '^logictree: output was lost' out
 fi

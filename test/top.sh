@@ -9,7 +9,7 @@ helpers=$(dirname "$0")/helpers
 echo "a large N gives the same first rows, within 2 GB"
 flat 10000 > tree
 "$PROGRAM" top tree -n 200 > expected
-run_for_rows 200 top tree -n 1000000
+run_through 'head -n 201' top tree -n 1000000
 cmp out expected
 
 echo "on drawn trees, memory follows the rows that have been printed, and not those asked for"
@@ -18,7 +18,7 @@ for seed in 1 2 3; do
   run top tree -n 400
   mv out expected
   needed=$peak
-  run_for_rows 400 top tree -n 999999999
+  run_through 'head -n 401' top tree -n 999999999
   cmp out expected
   echo "seed $seed: $peak KB, against $needed KB"
   [ "$peak" -le $((needed + 30000)) ]
@@ -50,7 +50,9 @@ done
 
 echo "when there's no room to go on, it stops after a whole row, and says how many there were"
 left_behind 1000 "$(flat 10000)" > tree
-out_of_room
+run top tree -n 999999999
+rows=$(($(wc -l < out) - 1))
+ran_out_of_room "$rows"
 [ "$rows" -eq 46924 ]
 awk -v rows="$rows" 'BEGIN {
   for (i = 0; i < rows; i++) print "a=" int(i / 1000) + 1 " b=" i % 1000 + 1 " rare=no"

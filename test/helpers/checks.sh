@@ -26,10 +26,8 @@ refused() {
   sed -n "${line}p" tree | cut -c "$column"- | grep -q "^choice ${name##*/} "
 }
 
-# `top` stops early on the file `tree`, after so many `rows`.
-out_of_room() {
-  run top tree -n 999999999
+# The last command was a `top` that stopped early, after $1 rows.
+ran_out_of_room() {
   [ "$code" -eq 2 ]
-  rows=$(($(wc -l < out) - 1))
-  [ "$(cat err)" = "logictree: more rows wouldn't fit in 2 GB: there was room for $rows rows" ]
+  [ "$(cat err)" = "logictree: more rows wouldn't fit in 2 GB: there was room for $1 rows" ]
 }

@@ -7,11 +7,11 @@ run() {
   watch "$@"
 }
 
-# Like `run`, for the command that follows $1, whose reader stops after so many rows.
-run_for_rows() {
+# Like `run`, for the command that follows $1. Its output goes through $1, such as `wc -l`.
+run_through() {
   rm -f pipe
   mkfifo pipe
-  head -n $(($1 + 1)) < pipe > out &
+  $1 < pipe > out &
   shift
   "$PROGRAM" "$@" > pipe 2> err &
   watch "$@"

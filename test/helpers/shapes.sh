@@ -11,6 +11,7 @@ left_behind() {
   echo "choice rare [no: 0.9, yes: 0.1 [${2-}]]"
 }
 
+# So many independent choices.
 flat() { repeat "$1" 'choice c& [lo: 0.185, mid: 0.63, hi: 0.185]'; }
 
 # So many independent choices and uses of `fault`, whose widths and weights the seed $2 draws. Their
@@ -39,7 +40,8 @@ draw='function below(n) { state = (state * 16807 + seed * 7919) % 2147483647; re
 fault_and_one_use='define fault [choice r [s: 0.713, c: 0.287] choice m when r = c [lo: 0.37, hi: 0.63]]
 use fault'
 
+# The choice f0, and $1 more that each depend on the one before. $2 may give their alternatives.
 chain() {
-  echo "choice f0 $halves"
-  seq "$1" | awk -v h="$halves" '{ print "choice f" $1 " when f" $1 - 1 " = x " h }'
+  echo "choice f0 ${2-$halves}"
+  seq "$1" | awk -v rest="${2-$halves}" '{ print "choice f" $1 " when f" $1 - 1 " = x " rest }'
 }
