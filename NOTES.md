@@ -39,6 +39,3 @@
 - It also drops a subtree's choice from a labeled use where it never applied, which may copy the subtree.
 - A subtree that it copies is judged by its own uses, so the copy may lose a test that the other keeps.
 - Models are numbered afresh in a pruned tree.
-
-### Size
-- Sheer size isn't limited, only ties are. So 30 subtrees that each use the one before under two labels can use up the memory.

@@ -104,7 +104,9 @@ Each model that was drawn has one row, in order of number. `draws` is how often 
     21	1	0.3333
     85	1	0.3333
 
-The rounded shares still add up to exactly 1. Each is the nearest decimal whenever those add up to 1, and is always off by less than one in its last place. All are rounded down, and then those that lost the most are rounded up, until the total is 1. A tie goes to the model with the lowest-numbered draw (see the rule below), so models with the same `draws` may differ in the last place. With few places, that can be much of a small share, so ask for several more than N needs.
+The rounded shares still add up to exactly 1, and each is off by less than one in its last place. All are rounded down, and then those that lost the most are rounded up, until the total is 1. A tie goes to the model with the lowest-numbered draw (see the rule below). Two things follow from that:
+- **A share isn't always the nearest decimal,** though it is whenever the nearest add up to 1. Above, one of the thirds is 0.3334.
+- **Models with the same draws can get different shares,** and nothing warns of it. With the fewest places that are allowed, one can be twice another: `-n 7 --places 1` draws seven of the basin's models once each, and gives three of them 0.2 and four 0.1. So ask for several more places than N needs.
 
 `--tally` prints instead a row for each alternative, by full name, even if several branches have it. Its weight is the total of all the tree's models that take it, or 0 if none does, and `draws` is how many of the N took it. A choice's rows stay together, and choices and alternatives are in the order that they first appear.
 
@@ -153,7 +155,11 @@ That allows, say, 19 faults in the nested shape above, one condition on 2,400 ch
 
 A choice that no condition touches costs nothing, so independent choices are never refused. Each still takes about 2 KB, and a wide one about 0.5 KB for each alternative. So a command stays under 2 GB, unless the tree has several hundred thousand choices with its subtrees put in place.
 
-A sample's time follows the number of draws times the choices and tests on each one's path. 10,000 draws from 2,000 choices take 10 to 20 s, as do 1,000 from 20,000 and 200 from 100,000, and their tally takes about 5 s. The largest that are allowed take several minutes. A tally takes longer if conditions tie many choices together and their exact weights run to thousands of digits.
+**A small file can use up the memory, and isn't refused,** since only ties are limited and sheer size isn't. With 20 subtrees that each use the one before under two labels, `check` takes about 3.5 GB for 22 lines, and each further subtree doubles that. So take care with trees that come from other people.
+
+A sample's time follows the number of draws times the choices and tests on each one's path. 10,000 draws from 2,000 choices take 10 to 20 s, as do 1,000 from 20,000 and 200 from 100,000, and their tally takes about 5 s. The largest that are allowed take several minutes.
+
+**A tally can take minutes, however few its draws,** if conditions tie many choices together and their exact weights run to thousands of digits. Take 1,000 choices with three-digit weights, and a last one whose condition tests them all. A sample of 10 takes under a second, but its tally takes 40 to 100 s.
 
 **A sample is refused if these prices add up to more than 1,700 MB.** It then prints nothing, and exits with 2. A subtree's choices count once under each label.
 
