@@ -136,6 +136,8 @@ A long condition on one wide choice is quick too. Alternatives that are in just 
 
 Each model that's printed takes time for the choices and tests on its path, about a millisecond for 50,000 tests. In `show`, `list` and `top`, which give its exact weight, that grows with the square of its choices: a tenth of a second for 10,000, and 6 s for 100,000. `top` may take as long once more before its first row.
 
+**`top` is slow on a long chain of conditions with lopsided weights.** For each row, it compares the ways to turn off an earlier row's path, and on such a chain their weights are long fractions. Take `choice f0 [x: 0.999999, y: 0.000001]`, and then `f1` to `f1000` with the same weights, each made only when the one before is `x`. `top -n 1000` takes 16 to 24 s on that, though `list` prints all its models in about a second.
+
 **A tree is refused if its conditions would put more than 600 MB in any of counting's three tables.** Every command then prints nothing, exits with 1, and names one of the choices that are `tied together`. The size isn't measured. It's reckoned from the tree by these prices, so a tree fares the same on every machine:
 
 | Table | What's in it | Bytes |
