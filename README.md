@@ -1,10 +1,45 @@
 # logictree
 
-Reads an earthquake logic tree, and counts, lists, samples and prunes the complete models that it describes. All its arithmetic is exact, and counts may be of any size.
+An earthquake risk model rests on things that nobody knows for sure, such as how a fault will rupture and how large its earthquakes can be. A *logic tree* records that uncertainty. Each open question is a *choice*, and each possible answer is an *alternative*, with a weight that says how much it's believed. Some choices only apply after certain answers to earlier ones. A complete *model* takes one alternative of each choice that applies, and its weight is the product of theirs.
 
-Build it with `stet build`, which writes `tmp/main`. The examples call it `logictree`:
+A few dozen choices make far too many models to run, or even to list. `logictree` is a command that checks a tree, counts its models, finds the heaviest, draws a balanced sample of them, and removes an alternative that you no longer want. All its arithmetic is exact, and counts may be of any size.
 
-    alias logictree="$PWD/tmp/main"
+## A first example
+
+Run these from the top of the project, to build the command and put it on your path:
+
+    stet build -o tmp/logictree
+    export PATH="$PWD/tmp:$PATH"
+
+This tree has two choices. The second, the largest magnitude, is only made if the rupture cascades:
+
+    $ cat examples/fault.tree
+    # One fault. The weights are made up.
+    choice rupture [segmented: 0.7, cascade: 0.3]
+    choice mmax when rupture = cascade [7.5: 0.2, 7.8: 0.6, 8.1: 0.2]
+
+So it has four models, and not six. Each is listed with its number, and with its weight both rounded and exact:
+
+    $ logictree count examples/fault.tree
+    4
+    $ logictree list examples/fault.tree
+    model	weight	exact	choices
+    1	0.7	0.7	rupture=segmented
+    2	0.06	0.06	rupture=cascade mmax=7.5
+    3	0.18	0.18	rupture=cascade mmax=7.8
+    4	0.06	0.06	rupture=cascade mmax=8.1
+
+If you rule out a magnitude of 8.1, `prune` prints the tree that's left. The other two still add up to 1, and one is still three times the other:
+
+    $ logictree prune examples/fault.tree mmax=8.1
+    choice rupture [
+      segmented: 0.7
+      cascade: 0.3
+    ]
+    choice mmax when rupture = cascade [
+      7.5: 0.25
+      7.8: 0.75
+    ]
 
 ## The notation
 

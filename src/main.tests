@@ -89,6 +89,33 @@ test "list, top and show print the same model for a number" (seed: u32, which: u
   })
 }
 
+const fault: [u8] = embed "../examples/fault.tree"
+
+test "the first example in README.md is right" with scenarios {
+  with_tool(() => {
+    expect run_command("count -", input: fault) == printed("4\n")
+    expect run_command("list -", input: fault) == printed("""
+      model\tweight\texact\tchoices
+      1\t0.7\t0.7\trupture=segmented
+      2\t0.06\t0.06\trupture=cascade mmax=7.5
+      3\t0.18\t0.18\trupture=cascade mmax=7.8
+      4\t0.06\t0.06\trupture=cascade mmax=8.1
+
+      """)
+    expect run_command("prune - mmax=8.1", input: fault) == printed("""
+      choice rupture [
+        segmented: 0.7
+        cascade: 0.3
+      ]
+      choice mmax when rupture = cascade [
+        7.5: 0.25
+        7.8: 0.75
+      ]
+
+      """)
+  })
+}
+
 // The tree has every part of the notation, for `stet test --thorough` to damage.
 test "the examples in README.md are right" with scenarios {
   with_tool(() => {
