@@ -152,9 +152,13 @@ The rounded shares still add up to exactly 1, so models with the same draws may 
 
 ## What's proved, and what's tested
 
+The program is written in Stet, whose compiler proves claims about the code. A proof holds for every input, while a test tries only some. `stet prove` checks the proofs, and `stet test --scripts` runs the tests, apart from the long ones in slow/.
+
+### Proved
+
 The proofs start from the tree once it's been read and its subtrees put in place, and end before anything is printed. They don't show that the program finishes without a panic, or how long it takes.
 
-Proved, for all inputs:
+These hold for all inputs:
 - **The count** is what following every path would give, where a choice that doesn't apply is passed over. src/meaning.stet has that definition.
 - **A model** that's shown, listed, ranked or in a sample's row takes one alternative of each choice that applies, and of no other. Its weight is the product of just those alternatives' weights.
 - **Numbers.** Those from 1 to the count give a model, and no others do. Different numbers give different models, in the order that they're written, and a model has the same number in `top` and `sample` as in `show` and `list`. As the count is right, that leaves no model without a number, though this last step is an argument and not a claim.
@@ -162,7 +166,7 @@ Proved, for all inputs:
 - **Balance.** When a choice shares out M draws, each alternative gets its weight times M, rounded up or down, by step 4 of [Making the draws](#making-the-draws). The draws in a sample's rows add up to N. Finding the draws that a choice applies to, putting them in order and recording what each took are only tested.
 - **Rounded shares.** The shares that `--places` works out add up to exactly 1, and each differs from draws divided by N by less than one in its last place. None is zero if N is at most 10 to the power D. The number of places that a refusal asks for is the smallest such D. That a larger N is refused is only tested.
 - **Fractions** are added, multiplied, divided and compared exactly. They're always in lowest terms, so two are equal just if their values are.
-- **Ranking.** Given two weights, `top` puts the greater first, and a tie goes to the lower number. Working out those weights is only tested, and so is that `top` finds the heaviest models.
+- **Ranking.** The comparison that `top` ranks by puts the greater of two weights first, and gives a tie to the lower number. Working out those weights is only tested, and so is that `top` finds the heaviest models and prints them in order.
 - **Conditions.** When a test's answer is known, as it is once `prune` has removed its alternative, the test is taken out of its condition. The shorter condition means the same on every path that has that answer. Which tests `prune` takes as false is only tested.
 
 Those proofs rely on some facts that are checked on every call, so that a bug there would be a panic and not a wrong answer:
@@ -171,17 +175,27 @@ Those proofs rely on some facts that are checked on every call, so that a bug th
 - While following a path, each choice that applies is one that the counting reached, its count divides the number of models that are left, and the path ends at exactly one model. A sample checks those divisions for several choices at once.
 - Before a sample's row is printed, its draw has just as many alternatives as there are choices that apply.
 
-Only tested:
-- Putting subtrees in place, and their labels. Which models `top` picks, and their order. Which models are left in a pruned tree, their weights, and that it reads back. That the weights of all the models add up to 1. The numbers, exact weights and choices that the commands print. Each is tried on random trees, against a separate version that follows every path.
-- That a whole sample is the one that the rule gives, and is balanced at every choice, and that its printed shares add up to 1. A tally's weights and order, and that it counts the sample's rows. These are tried on random trees too.
-- That `--places` prints those shares in their own rows and changes nothing else, on random trees. That they're the nearest that add up to 1, on random draws. Its ties and its refusals, by examples.
-- That a sample stays under 2 GB, on the shapes in test/sample.sh and slow/sample.sh.
-- That `top` skips no row and says where it stopped, with any room, on random trees. That it stays under 2 GB, on the shapes in test/top.sh and slow/top.sh.
-- How time and memory grow, on the fixed and drawn shapes in test/top.sh, test/wide.sh and test/sample.sh.
-- Line ends, on random trees, and rounding to six digits, on random weights.
-- The refusals of a condition that looks ahead, names something missing, tests another branch or is never met, and of a name that's chosen twice on a path. The random trees have all of these mistakes, and subtrees whose tests are in another branch at only some uses.
-- The limit on ties. That any limit gives the exact count or a refusal at a choice's place, and that `prune` prints nothing over it, on random trees. That the program stays under 2 GB, on the shapes in test/ties.sh and slow/ties.sh.
-- By examples: the rest of reading and printing the notation, the limit on nesting, the other refusals and the command line.
+### Only tested
+
+Many tests make small random trees, and compare the program with a separate, slow version that follows every path. They check these things:
+- Subtrees are put in place under the right labels.
+- The commands print the right numbers, exact weights and choices, and the weights of all the models add up to 1.
+- `top` picks the heaviest models, in order.
+- A pruned tree can be read again, and has the right models with the right weights.
+- A whole sample is the one that the rule gives, it's balanced at every choice, and its printed shares add up to 1.
+- A tally has the right weights in the right order, and it counts the sample's rows.
+- A condition is refused if it looks ahead, names something missing, tests another branch or is never met, and so is a name that's chosen twice on a path. The random trees have all of these mistakes, and subtrees whose tests are in another branch at only some uses.
+
+Other tests check a rule on random trees, draws or weights:
+- `--places` prints each share in its own row, and changes nothing else. The shares are the nearest that add up to 1.
+- However little room `top` has, it skips no row, and says where it stopped.
+- Whatever the limit on ties is, a tree gets its exact count or a refusal at a choice's place, and `prune` prints nothing that's over the limit.
+- It doesn't matter how a tree's lines end.
+- A rounded weight is the nearest with six digits.
+
+Scripts run the built program on large trees of many shapes. The three named ties.sh, sample.sh and top.sh, in both test/ and slow/, check that it stays under 2 GB. test/top.sh, test/wide.sh and test/sample.sh check how its time and memory grow.
+
+The rest is tested by examples alone. That covers the rest of reading and printing the notation, the limit on nesting, the ties and refusals of `--places`, the other refusals and the command line.
 
 ## The rules in detail
 
