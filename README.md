@@ -75,7 +75,7 @@ This larger tree, examples/basin.tree, also has nested choices and a subtree tha
 - **A choice** has alternatives, whose weights are decimals or ratios above 0 that add up to exactly 1. So write a third as 1/3, and not as 0.333. Brackets after a weight hold what follows only under that alternative.
 - **A model** takes one alternative of each choice that applies to it, from the top of the file down. Its weight is the product of theirs.
 - **`when`** makes a choice apply only under earlier ones. Combine tests with `not`, `and`, `or`, which bind in that order, and parentheses. `a = x` is false on a path where `a` isn't chosen at all, so `not a = x` is true there.
-- **`define`** names a subtree, and a later **`use`** stands for its contents. `use fault as north` puts `north/` in front of its names, so one path can use it several times. That goes for the names in its conditions too, unless they start from the top with a slash, as in `when /source = faults`.
+- **`define`** names a subtree, and a later **`use`** stands for its contents. `use fault as north` gives it a *label*, which puts `north/` in front of its names, so one path can use it several times. That goes for the names in its conditions too, unless they start from the top with a slash, as in `when /source = faults`.
 - **Names** are made of letters, the digits 0 to 9 and `_ . - +`. A choice's *full name* includes the labels in front of it, as in `north/mmax`.
 - **A comment** runs from `#` to the end of the line.
 
@@ -138,7 +138,7 @@ Each model that was drawn has one row, in order of number. `draws` is how often 
     21	1	0.3333
     85	1	0.3333
 
-The rounded shares still add up to exactly 1, so models with the same draws may get different shares. Ask for several more places than N needs, to keep that small (see [Rounding the shares](#rounding-the-shares)).
+The rounded shares still add up to exactly 1. For that, models with the same draws may have to differ in the last place, so ask for several more places than N needs (see [Rounding the shares](#rounding-the-shares)).
 
 `--tally` prints instead a row for each alternative, by full name, even if several branches have it. Its weight is the total of all the tree's models that take it, or 0 if none does, and `draws` is how many of the N took it. A choice's rows stay together, and choices and alternatives are in the order that they first appear.
 
