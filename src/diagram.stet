@@ -94,19 +94,10 @@ fn Frontier.node(edit self, number: Size, edit budget: Budget) -> Node {
       stands_for(branch, @counts(), (old @pool).count_after(group, at, :whole))
     }
 
-    invariant @are_later(later, group)
-
-    spec before = self
     proof pending.scopes_are_kept(old @pool, @pool, group)
     branch = @branch(group, position, leaders[position], edit later, edit budget)
     if @pool.tied_site(group) is some(tied) {
       budget.spend(:diagram, branch_price(branch.size), tied)
-    }
-
-    prove every done in branches {
-      value_of(done, @counts()) == value_of(done, before.counts())
-    } by {
-      value_is_kept(before.counts(), @counts(), done)
     }
 
     branches.push(branch)

@@ -403,6 +403,8 @@ pub fn taking(diagram: Diagram, positions: [u32]) -> Model {
   var replay = Replay(diagram)
   for at, position in positions {
     invariant identical(replay.trail.diagram, diagram) and replay.trail.decisions.size == at
+
+    // A turn adds one decision, and leaves the earlier ones alone.
     invariant every k, decision in replay.trail.decisions { decision.position == positions[k] }
 
     replay.turn(position)
